@@ -1,0 +1,64 @@
+// The ringing chamber is the state that all connections share: who is here, and what each of them
+// has yet to be told.
+import shared_state { SharedState, Table, Tx, Visitor }
+import tasks
+import ./names { Name }
+
+// A player who falls further behind than this many bytes is disconnected.
+pub const max_outbox_size = 64 << 10
+
+const output_added = tasks.Notify.new()
+
+pub shared port Shared = SharedState<Chamber>
+
+// What a player has yet to be sent. If `is_last` is set, their connection ends after that.
+pub data Outbox { text: Text = "", is_last: Bool = false }
+
+pub type Chamber { outboxes: Table<Name, Outbox> = Table() }
+
+fn Chamber.visit_tables(edit self, edit visitor: Visitor) { @outboxes.visit(edit visitor) }
+
+pub fn new() -> SharedState<Chamber> { shared_state.new(Chamber {}, Chamber.visit_tables) }
+
+// ## Coming and going
+
+// Returns false if someone here has that name, in capitals or not.
+pub fn Chamber.enter(edit self, name: Name) -> Bool {
+  if @outboxes.any((other, _) => other.equals_no_case_ascii(name)) { return false }
+  @outboxes.put(name, Outbox {})
+  true
+}
+
+pub fn Chamber.leave(edit self, name: Name) { @outboxes.remove(name) }
+
+// ## Outboxes
+
+// This is woken whenever the player's outbox gets more text.
+pub fn output_signal(name: Name) -> tasks.Notify { output_added.derive_from_text(name) }
+
+pub fn Chamber.has_output(self, name: Name) -> Bool { @outboxes.at(name).text != "" }
+
+pub fn Chamber.take_outbox(edit self, name: Name) -> Outbox {
+  replace(edit @outboxes.at_to_edit(name), Outbox {})
+}
+
+// `message` is one or more lines, without the last line's ending.
+pub fn Chamber.tell(edit self, edit tx: Tx, name: Name, message: Str) {
+  edit outbox = @outboxes.at_to_edit(name)
+  if outbox.is_last { return }
+  outbox.is_last = outbox.text.size + message.size >= max_outbox_size
+  outbox.text.add(
+    if outbox.is_last { "You fell too far behind. Goodbye.\n" } else { "{message}\n" }
+  )
+  tx.wake_all(output_signal(name))
+}
+
+test "a player who stops reading is cut off, and their outbox stops growing" {
+  var chamber = Chamber {}, tx = Tx.for_test()
+  expect chamber.enter("ann")
+  for _ in 0..200 { chamber.tell(edit tx, "ann", "x".repeat(1000)) }
+
+  outbox = chamber.take_outbox("ann")
+  expect outbox.is_last
+  expect outbox.text == ("x".repeat(1000) + "\n").repeat(65) + "You fell too far behind. Goodbye.\n"
+}

@@ -1,0 +1,73 @@
+// These tests run the real main on a simulated network and clock.
+import tasks
+import server/scenarios { checkpoint, close, send_sigterm, wait, write_bytes }
+
+with scenarios
+
+fn with_server(scenario: fn()) {
+  scenarios.run(main, settings: ["--listen", "127.0.0.1:8090"], scenario)
+}
+
+// Sends a line on the named connection, which stays open, and returns what arrives, including any
+// news that was waiting.
+fn send(connection: Str, line: Str) -> Text {
+  write_bytes(connection, "{line}\n", 200ms).bytes().utf8_lossy()
+}
+
+fn receive(connection: Str) -> Text { write_bytes(connection, "", 200ms).bytes().utf8_lossy() }
+
+// The player's connection has their name.
+fn enter(name: Str) { expect send(name, name).contains("Welcome, {name}.") }
+
+// ## Coming and going
+
+test "a player is asked for a name until they give one that's free" {
+  with_server(() => {
+    enter("ann")
+    expect receive("other").ends_with("What's your name?\n")
+    expect send("other", "ANN") == "Someone here has that name. What's your name?\n"
+    expect send("other", "a b") == "A name is 1 to 16 letters, digits, - or _. What's your name?\n"
+    expect send("other", "help") == "Commands can wait until you're in. What's your name?\n"
+
+    close("ann")
+    wait(1s)
+    expect send("other", "ann\r").starts_with("Welcome, ann.")
+  })
+}
+
+test "when several players ask for one name at once, only one gets it" {
+  with_server(() => {
+    replies = simulate(only: [], () => tasks.map_index(3, i => send("client-{i}", "ann")))
+    expect replies.count(reply => reply.contains("Welcome, ann.")) == 1
+  })
+}
+
+test "a mistyped command is forgiven, and quit closes the connection" {
+  with_server(() => {
+    enter("ann")
+    expect send("ann", "dance") == "That isn't a command. Type help for the list.\n"
+    expect send("ann", "help").starts_with("Commands:\n")
+
+    reply = write_bytes("ann", "quit\n", 1s)
+    expect reply.bytes() == "Goodbye.\n"
+    expect reply.is_closed()
+  })
+}
+
+test "a line that's too long closes the connection" {
+  with_server(() => {
+    enter("ann")
+    expect send("ann", "x".repeat(300)) == "That line is too long. Goodbye.\n"
+  })
+}
+
+test "a shutdown says goodbye, and doesn't wait for an idle player" {
+  with_server(() => {
+    enter("ann")
+    since = checkpoint()
+    send_sigterm()
+    expect since.exit_codes() == [0]
+    expect checkpoint().at - since.at < 1000
+    expect receive("ann") == "The tower is closing. Goodbye.\n"
+  })
+}

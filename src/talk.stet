@@ -1,0 +1,94 @@
+// Handles one connection: it asks for a name, and then runs commands and sends the tower's news.
+import net
+import shared_state
+import tasks
+import server/listener
+import ./chamber { Shared }
+import ./commands
+import ./names { max_name_size, Name }
+
+const max_line_size = 256
+const max_silence = 1h  // This is long, since a player may only want to watch.
+
+pub const options: listener.Options = listener.Options {
+  max_connections: 500,
+  memory_per_connection: 4 * chamber.max_outbox_size,
+  limits: tasks.Limits { cpu: :per_slice(10s), memory: 16 << 20 },
+  idle_timeout: 2m,
+  shutdown_timeout: 4s,
+}
+
+const greeting = """
+  NEVER THE SAME ROW
+  Six bells ring in one order after another. Each order is called a row.
+  Start from 123456, go as far as you dare, and come home without repeating a row.
+  What's your name?
+  """
+
+// However the connection ends, its Player is dropped, and that frees the name.
+unique type Player { name: Name } cleanup leave(name)
+
+fn leave(name: Name) {
+  shared_state.change(Shared, (chamber, _) => chamber.leave(name))
+}
+
+pub fn handle_connection(edit connection: listener.Connection) {
+  connection.send("{greeting}\n")
+  player = admit(edit connection) else return connection.send("Goodbye.\n")
+  connection.send("Welcome, {player.name}. Type help for the commands.\n")
+  connection.idle_timeout = max_silence
+  loop {
+    outbox = shared_state.change(Shared, (chamber, _) => chamber.take_outbox(player.name))
+    connection.send(outbox.text)
+    if outbox.is_last { return }
+
+    connection.mark_idle()
+    bytes = connection.read_line_or(
+      max_line_size,
+      chamber.output_signal(player.name),
+      () => shared_state.read(Shared, chamber => chamber.has_output(player.name)),
+    ) else continue
+
+    line = bytes.utf8_lossy()
+    if line.is_blank() { continue }
+    match commands.parse(line) {
+      none => connection.send("That isn't a command. Type help for the list.\n")
+      some(:help) => connection.send("{commands.help}\n")
+      some(:quit) => return connection.send("Goodbye.\n")
+    }
+  }
+}
+
+// Asks until it gets a name that's free. Returns none if the player quits.
+fn admit(edit connection: listener.Connection) -> Player? {
+  loop {
+    connection.mark_idle()
+    line = connection.read_line(max_line_size).utf8_lossy()
+    problem: Text = match (commands.parse(line), Name.of(line.trim())) {
+      (some(:quit), _) => return none
+      (some(_), _) => "Commands can wait until you're in."
+      (none, none) => "A name is 1 to {max_name_size} letters, digits, - or _."
+      (none, some(name)) => {
+        if shared_state.change(Shared, (chamber, _) => chamber.enter(name)) {
+          return Player { name }
+        }
+
+        "Someone here has that name."
+      }
+    }
+
+    connection.send("{problem} What's your name?\n")
+  }
+}
+
+pub fn send_goodbye(socket: net.Conn, reason: listener.EndReason) {
+  message = match reason {
+    :full => "The tower is full. Try again later.\n"
+    :draining => "The tower is closing. Goodbye.\n"
+    :idle => "You've been quiet for a long time. Goodbye.\n"
+    :too_long => "That line is too long. Goodbye.\n"
+    :stopped(_) | :closed | :aborted => return
+  }
+
+  _ = Net.write(socket, message)
+}
