@@ -1,4 +1,5 @@
-// Rows for tests, written as text.
+// Rows and performances for tests, written as text.
+import ./performance { Performance }
 import ./row { rounds, Row }
 
 // Returns every row that changes can reach from rounds, nearest first.
@@ -22,3 +23,21 @@ pub fn rows_of(text: Str) -> List<Row> {
 }
 
 pub fn row_of(text: Str) -> Row { rows_of(text)[0] }
+
+// Rings the rows, which all have to be fresh, from rounds.
+pub fn performance_of(text: Str) -> Performance {
+  var performance = Performance()
+  for next in rows_of(text) {
+    if not performance.fresh_rows().has(next) { panic("{next} can't be rung here") }
+    _ = performance.ring(next)
+  }
+
+  performance
+}
+
+// These two use up every row next to their last one.
+pub const boxed_in_beside_home =
+  "124356 214356 241356 241365 241635 214635 124635 124365 123465 213456 213465 214365"
+
+pub const boxed_in_away_from_home =
+  "213465 231465 324156 234156 234165 321465 324165 321456 321546 231546 213456 213546 231456"
