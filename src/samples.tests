@@ -1,4 +1,5 @@
 // Rows and performances for tests, written as text.
+import random
 import ./performance { Performance }
 import ./row { rounds, Row }
 
@@ -41,3 +42,18 @@ pub const boxed_in_beside_home =
 
 pub const boxed_in_away_from_home =
   "213465 231465 324156 234156 234165 321465 324165 321456 321546 231546 213456 213546 231456"
+
+// This one uses up every row next to rounds, and then moves away.
+pub const cut_off_from_home =
+  "124365 124356 213456 213465 214365 214356 123465 132465 132456 132546 123546 213546 231456"
+
+// Rings fresh rows at random, and stops early if it's boxed in.
+pub fn random_walk(seed: Int, max_length: Int) -> Performance {
+  var performance = Performance(), rng = random.new(seed)
+  while performance.length() < max_length {
+    next = rng.choice(performance.fresh_rows()) else break
+    _ = performance.ring(next)
+  }
+
+  performance
+}
