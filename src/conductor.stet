@@ -1,0 +1,72 @@
+// The conductor picks each row. It reconciles the ringers' wishes, and steers the other bells.
+import ./performance { Performance }
+import ./row { Bell, Move, Row }
+import ./ways_home { WaysHome }
+
+// `times_refused` is how many of this ringer's wishes have been refused since one was granted.
+pub data Wish { bell: Bell, move: Move, times_refused: Int = 0 }
+
+pub fn Wish.is_granted(self, from: Row, to: Row) -> Bool { from.move_to(to, @bell) == @move }
+
+spec fn wishes_granted(wishes: [Wish], from: Row, to: Row) -> Int {
+  wishes.count(wish => from.move_to(to, wish.bell) == wish.move)
+}
+
+pub fn choose_row(performance: Performance, wishes: [Wish]) -> Row {
+  claim performance.allows(result)
+
+  // **Rule 4.** No fresh row would grant more wishes, unless this is the finish that was called.
+  spec is_called_finish = performance.is_finish_called and result == row.rounds
+  claim every other: Row {
+    if performance.is_fresh_and_near(other) and not is_called_finish {
+      wishes_granted(wishes, performance.current(), other)
+        <= wishes_granted(wishes, performance.current(), result)
+    }
+  }
+
+  break_tie(
+    performance,
+    wishes,
+    most_wished_for(performance.choices(), wishes, performance.current()),
+  )
+}
+
+// Returns the rows that tie for granting the most wishes.
+fn most_wished_for(choices: [Row], wishes: [Wish], from: Row) -> List<Row> {
+  claim every best in result {
+    choices.has(best) and every other in choices {
+      wishes_granted(wishes, from, other) <= wishes_granted(wishes, from, best)
+    }
+  }
+
+  most = choices.map(to => count_granted(wishes, from, to)).max() else return []
+  choices.filter(to => count_granted(wishes, from, to) == most)
+}
+
+fn count_granted(wishes: [Wish], from: Row, to: Row) -> Int {
+  claim result == wishes_granted(wishes, from, to)
+
+  wishes.count(wish => wish.is_granted(from, to))
+}
+
+fn break_tie(performance: Performance, wishes: [Wish], tied: [Row]) -> Row {
+  claim tied.has(result)
+
+  from = performance.current()
+  ways_home = WaysHome(performance)
+  tied.min_by(to => (-amends(wishes, from, to), steering_cost(performance, ways_home, to)))
+    else panic("there's always a choice")
+}
+
+// How much a row makes up for earlier refusals. Ringers who keep clashing take turns to win.
+fn amends(wishes: [Wish], from: Row, to: Row) -> Int {
+  wishes.sum(wish => if wish.is_granted(from, to) { wish.times_refused } else { 0 })
+}
+
+// Lower is better. The conductor keeps a way home open, and follows it once the finish is called.
+// Otherwise it heads for open ground. Among equal rows, the first has the most bells moving.
+fn steering_cost(performance: Performance, ways_home: WaysHome, to: Row) -> (Bool, Int, Int) {
+  used_nearby = to.neighbors().count(next => performance.rows.has(next))
+  distance = ways_home.distance_from(to) else return (true, 0, used_nearby)
+  (false, if performance.is_finish_called { distance } else { 0 }, used_nearby)
+}

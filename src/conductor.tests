@@ -1,0 +1,84 @@
+import ./samples { all_rows, performance_of, random_walk, row_of }
+
+fn wish(bell: Bell, move: Move, times_refused: Int = 0) -> Wish {
+  Wish { bell, move, times_refused }
+}
+
+expect choose_row(Performance(), []) == row_of("214365")
+
+test "an unattended bell makes way for a ringer" {
+  expect choose_row(Performance(), [wish(3, :earlier)]) == row_of("132546")
+}
+
+test "two wishes outweigh one, however often it's been refused" {
+  wishes = [wish(1, :later), wish(2, :earlier), wish(3, :earlier, times_refused: 9)]
+  expect "{choose_row(Performance(), wishes)}".starts_with("21")
+}
+
+test "a clash goes to the ringer who has been refused more" {
+  expect choose_row(Performance(), [wish(1, :later, 1), wish(2, :hold)]).bells[0] == 2
+  expect choose_row(Performance(), [wish(1, :later), wish(2, :hold, 1)]).bells[1] == 2
+}
+
+test "six ringers who all hold still get a fresh row, with just one swap" {
+  next = choose_row(Performance(), all_wish(:hold))
+  expect all_wish(:hold).count(each => each.is_granted(row.rounds, next)) == 4
+}
+
+fn all_wish(move: Move) -> List<Wish> { row.rounds.bells.map(bell => wish(bell, move)) }
+
+test "a wish for the row before is refused" {
+  wishes = [wish(1, :earlier), wish(2, :later), wish(3, :hold), wish(5, :hold)]
+  expect choose_row(performance_of("213456"), wishes) != row.rounds
+}
+
+test "left alone, the conductor doesn't ring the last row that leads home" {
+  performance =
+    performance_of("124365 124356 213456 213465 214365 214356 123465 132465 132456 132546 123546")
+  last_way_in = row_of("213546")
+  expect choose_row(performance, [wish(1, :later), wish(4, :hold)]) != last_way_in
+
+  // The ringers can insist.
+  expect choose_row(performance, [wish(1, :later), wish(3, :hold), wish(4, :hold)]) == last_way_in
+}
+
+test "once the finish is called, the conductor takes the shortest way home" {
+  var performance = random_walk(seed: each(0..6), max_length: each(5, 60))
+  performance.call_finish()
+  distance = WaysHome(performance).distance_from(performance.current()) else panic("it's cut off")
+  for _ in 1..distance {
+    expect performance.ring(choose_row(performance, [])) is :going_on
+  }
+
+  expect performance.ring(choose_row(performance, [])) is :came_home(_)
+}
+
+// This checks rules 2 to 4 from places alone, against all 720 rows.
+test "whatever is wished, the row is the best of the fresh ones" (seed: u8, moves: [Move?; 6]) {
+  performance = random_walk(seed, max_length: seed % 50)
+  from = performance.current()
+  wishes = row.rounds.bells.filter_map(bell => moves[bell - 1].map(move => wish(bell, move)))
+  fresh = every_row.filter(to => {
+    from.bells.all(bell => shift(from, to, bell).abs() <= 1) and not performance.rows.has(to)
+  })
+
+  chosen = choose_row(performance, wishes)
+  expect fresh.is_empty() or fresh.has(chosen)
+  for other in fresh {
+    expect score(wishes, from, other) <= score(wishes, from, chosen)
+  }
+}
+
+const every_row = all_rows()
+
+fn shift(from: Row, to: Row, bell: Bell) -> Int { to.place_of(bell) - from.place_of(bell) }
+
+fn score(wishes: [Wish], from: Row, to: Row) -> Int {
+  wishes.count(each => {
+    shift(from, to, each.bell) == match each.move {
+      :earlier => -1
+      :hold => 0
+      :later => 1
+    }
+  })
+}
