@@ -1,8 +1,11 @@
-// The ringing chamber is the state that all connections share: who is here, and what each of them
-// has yet to be told.
+// The ringing chamber is the state that all connections share: the tower, who is here, and what
+// each of them has yet to be told.
 import shared_state { SharedState, Table, Tx, Visitor }
 import tasks
+import ./commands { Action }
 import ./names { Name }
+import ./tower { News, Tower }
+import ./wording
 
 // A player who falls further behind than this many bytes is disconnected.
 pub const max_outbox_size = 64 << 10
@@ -14,7 +17,7 @@ pub shared port Shared = SharedState<Chamber>
 // What a player has yet to be sent. If `is_last` is set, their connection ends after that.
 pub data Outbox { text: Text = "", is_last: Bool = false }
 
-pub type Chamber { outboxes: Table<Name, Outbox> = Table() }
+pub type Chamber { tower: Tower = Tower(), outboxes: Table<Name, Outbox> = Table() }
 
 fn Chamber.visit_tables(edit self, edit visitor: Visitor) { @outboxes.visit(edit visitor) }
 
@@ -29,7 +32,36 @@ pub fn Chamber.enter(edit self, name: Name) -> Bool {
   true
 }
 
-pub fn Chamber.leave(edit self, name: Name) { @outboxes.remove(name) }
+pub fn Chamber.leave(edit self, edit tx: Tx, name: Name, now: MonotonicTime) {
+  if @tower.ringer_named(name) is not none { @act(edit tx, name, :drop_rope, now) }
+  @outboxes.remove(name)
+}
+
+// ## Playing
+
+pub fn Chamber.look(edit self, edit tx: Tx, name: Name) {
+  @tell(edit tx, name, wording.of_ropes(@tower))
+}
+
+// Everyone is told what happens, but only the player is told of a refusal.
+pub fn Chamber.act(edit self, edit tx: Tx, name: Name, action: Action, now: MonotonicTime) {
+  news = apply(edit @tower, name, action, now) catch refusal {
+    return @tell(edit tx, name, wording.of_refusal(refusal))
+  }
+
+  for item in news { @announce(edit tx, item) }
+}
+
+fn apply(edit tower: Tower, name: Name, action: Action, now: MonotonicTime) -> List<News> {
+  match action {
+    :take_rope(bell) => tower.take_rope(name, bell else tower.spare_bell(now), now)
+    :drop_rope => tower.drop_rope(name)
+  }
+}
+
+fn Chamber.announce(edit self, edit tx: Tx, news: News) {
+  @tell_everyone(edit tx, wording.of_news(news))
+}
 
 // ## Outboxes
 
@@ -42,8 +74,12 @@ pub fn Chamber.take_outbox(edit self, name: Name) -> Outbox {
   replace(edit @outboxes.at_to_edit(name), Outbox {})
 }
 
+fn Chamber.tell_everyone(edit self, edit tx: Tx, message: Str) {
+  for name in @outboxes.keys() { @tell(edit tx, name, message) }
+}
+
 // `message` is one or more lines, without the last line's ending.
-pub fn Chamber.tell(edit self, edit tx: Tx, name: Name, message: Str) {
+fn Chamber.tell(edit self, edit tx: Tx, name: Name, message: Str) {
   edit outbox = @outboxes.at_to_edit(name)
   if outbox.is_last { return }
   outbox.is_last = outbox.text.size + message.size >= max_outbox_size

@@ -1,9 +1,16 @@
 // What a player can type.
+import ./row { Bell }
 
-pub type Command = help | quit
+pub type Command = act(Action) | look | help | quit
+
+// A command that changes the tower.
+pub type Action = take_rope(Bell?) | drop_rope
 
 pub const help = """
   Commands:
+    take [1-6]     take a rope
+    drop           let go of your rope, and watch
+    look           see who is ringing
     help           show this list
     quit           leave the tower
   """
@@ -11,6 +18,10 @@ pub const help = """
 pub fn parse(line: Str) -> Command? {
   lower = line.lower_ascii()
   match lower.words().list() {
+    ["take"] => :act(:take_rope(none))
+    ["take", bell] => :act(:take_rope(try Bell.of(try bell.parse_digits(10))))
+    ["drop"] => :act(:drop_rope)
+    ["look"] => :look
     ["help"] | ["?"] => :help
     ["quit"] => :quit
     else => none
@@ -18,4 +29,5 @@ pub fn parse(line: Str) -> Command? {
 }
 
 expect parse("  HELP ") == :help
-expect parse(each("", "dance", "quit now")) is none
+expect parse("take 6") == :act(:take_rope(6))
+expect parse(each("", "dance", "quit now", "take 0", "take 7", "take 257", "take -1")) is none

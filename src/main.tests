@@ -71,3 +71,27 @@ test "a shutdown says goodbye, and doesn't wait for an idle player" {
     expect receive("ann") == "The tower is closing. Goodbye.\n"
   })
 }
+
+// ## Ropes
+
+test "everyone sees a rope taken, and it's freed when its ringer's connection drops" {
+  with_server(() => {
+    for name in ["ann", "bob"] { enter(name) }
+    expect send("ann", "take 3").starts_with("ann takes rope 3.\n")
+    expect send("bob", "take 3") == "ann takes rope 3.\nann has that rope.\n"
+    expect send("bob", "look").starts_with("Ropes: 1 (free), 2 (free), 3 ann, 4 (free),")
+
+    close("ann")
+    expect receive("bob") == "ann lets go of rope 3.\n"
+    expect send("bob", "take 3").starts_with("bob takes rope 3.\n")
+  })
+}
+
+test "when seven players reach for a rope at once, six get one each" {
+  with_server(() => {
+    for i in 0..7 { enter("p{i}") }
+    replies = simulate(only: [], () => tasks.map_index(7, i => send("p{i}", "take")))
+    expect replies.count(reply => reply.contains("All six ropes are taken.")) == 1
+    expect not send("p0", "look").contains("(free)")
+  })
+}

@@ -4,7 +4,7 @@ import shared_state
 import tasks
 import server/listener
 import ./chamber { Shared }
-import ./commands
+import ./commands { Action }
 import ./names { max_name_size, Name }
 
 const max_line_size = 256
@@ -25,17 +25,18 @@ const greeting = """
   What's your name?
   """
 
-// However the connection ends, its Player is dropped, and that frees the name.
+// However the connection ends, its Player is dropped, and that frees the name and the rope.
 unique type Player { name: Name } cleanup leave(name)
 
 fn leave(name: Name) {
-  shared_state.change(Shared, (chamber, _) => chamber.leave(name))
+  shared_state.change(Shared, (chamber, tx) => chamber.leave(edit tx, name, Clock.monotonic()))
 }
 
 pub fn handle_connection(edit connection: listener.Connection) {
   connection.send("{greeting}\n")
   player = admit(edit connection) else return connection.send("Goodbye.\n")
-  connection.send("Welcome, {player.name}. Type help for the commands.\n")
+  connection.send("Welcome, {player.name}. Type take for a rope, or help for the commands.\n")
+  look(player.name)
   connection.idle_timeout = max_silence
   loop {
     outbox = shared_state.change(Shared, (chamber, _) => chamber.take_outbox(player.name))
@@ -53,10 +54,23 @@ pub fn handle_connection(edit connection: listener.Connection) {
     if line.is_blank() { continue }
     match commands.parse(line) {
       none => connection.send("That isn't a command. Type help for the list.\n")
+      some(:act(action)) => act(player.name, action)
+      some(:look) => look(player.name)
       some(:help) => connection.send("{commands.help}\n")
       some(:quit) => return connection.send("Goodbye.\n")
     }
   }
+}
+
+fn act(name: Name, action: Action) {
+  shared_state.change(
+    Shared,
+    (chamber, tx) => chamber.act(edit tx, name, action, Clock.monotonic()),
+  )
+}
+
+fn look(name: Name) {
+  shared_state.change(Shared, (chamber, tx) => chamber.look(edit tx, name))
 }
 
 // Asks until it gets a name that's free. Returns none if the player quits.
