@@ -4,6 +4,8 @@ import shared_state { SharedState, Table, Tx, Visitor }
 import tasks
 import ./commands { Action }
 import ./names { Name }
+import ./outlook { Outlook }
+import ./row { Bell }
 import ./tower { News, Tower }
 import ./wording
 
@@ -41,7 +43,14 @@ pub fn Chamber.leave(edit self, edit tx: Tx, name: Name, now: MonotonicTime) {
 
 pub fn Chamber.look(edit self, edit tx: Tx, name: Name) {
   @tell(edit tx, name, wording.of_ropes(@tower))
+  @show_row(edit tx, name)
 }
+
+fn Chamber.show_row(edit self, edit tx: Tx, name: Name) {
+  @tell(edit tx, name, wording.of_outlook(Outlook(@tower.performance), @bell_of(name)))
+}
+
+fn Chamber.bell_of(self, name: Name) -> Bell? { @tower.ringer_named(name)?.bell }
 
 // Everyone is told what happens, but only the player is told of a refusal.
 pub fn Chamber.act(edit self, edit tx: Tx, name: Name, action: Action, now: MonotonicTime) {
@@ -49,18 +58,27 @@ pub fn Chamber.act(edit self, edit tx: Tx, name: Name, action: Action, now: Mono
     return @tell(edit tx, name, wording.of_refusal(refusal))
   }
 
-  for item in news { @announce(edit tx, item) }
+  @announce(edit tx, news)
+  if action is :take_rope(_) {
+    @tell(edit tx, name, "Type earlier, hold or later (or e, h or l) for each row.")
+    @show_row(edit tx, name)
+  }
+
+  @announce(edit tx, @tower.advance())
 }
 
 fn apply(edit tower: Tower, name: Name, action: Action, now: MonotonicTime) -> List<News> {
   match action {
     :take_rope(bell) => tower.take_rope(name, bell else tower.spare_bell(now), now)
     :drop_rope => tower.drop_rope(name)
+    :ask(move) => tower.ask(name, move, now)
   }
 }
 
-fn Chamber.announce(edit self, edit tx: Tx, news: News) {
-  @tell_everyone(edit tx, wording.of_news(news))
+fn Chamber.announce(edit self, edit tx: Tx, news: [News]) {
+  for item in news {
+    for name in @outboxes.keys() { @tell(edit tx, name, wording.of_news(item, @bell_of(name))) }
+  }
 }
 
 // ## Outboxes
@@ -72,10 +90,6 @@ pub fn Chamber.has_output(self, name: Name) -> Bool { @outboxes.at(name).text !=
 
 pub fn Chamber.take_outbox(edit self, name: Name) -> Outbox {
   replace(edit @outboxes.at_to_edit(name), Outbox {})
-}
-
-fn Chamber.tell_everyone(edit self, edit tx: Tx, message: Str) {
-  for name in @outboxes.keys() { @tell(edit tx, name, message) }
 }
 
 // `message` is one or more lines, without the last line's ending.

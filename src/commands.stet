@@ -1,16 +1,19 @@
 // What a player can type.
-import ./row { Bell }
+import ./row { Bell, Move }
 
 pub type Command = act(Action) | look | help | quit
 
 // A command that changes the tower.
-pub type Action = take_rope(Bell?) | drop_rope
+pub type Action = take_rope(Bell?) | drop_rope | ask(Move)
 
 pub const help = """
   Commands:
     take [1-6]     take a rope
+    earlier, e     ask for your bell to sound one place earlier in the next row
+    later, l       ask for it to sound one place later
+    hold, h        ask for it to stay where it is
     drop           let go of your rope, and watch
-    look           see who is ringing
+    look           see the ropes and the current row
     help           show this list
     quit           leave the tower
   """
@@ -21,6 +24,9 @@ pub fn parse(line: Str) -> Command? {
     ["take"] => :act(:take_rope(none))
     ["take", bell] => :act(:take_rope(try Bell.of(try bell.parse_digits(10))))
     ["drop"] => :act(:drop_rope)
+    ["earlier"] | ["e"] => :act(:ask(:earlier))
+    ["later"] | ["l"] => :act(:ask(:later))
+    ["hold"] | ["h"] => :act(:ask(:hold))
     ["look"] => :look
     ["help"] | ["?"] => :help
     ["quit"] => :quit

@@ -95,3 +95,43 @@ test "when seven players reach for a rope at once, six get one each" {
     expect not send("p0", "look").contains("(free)")
   })
 }
+
+// ## Ringing
+
+// Each player enters and takes the next rope, and has then read all their news.
+fn take_ropes(names: [Str]) {
+  for name in names {
+    enter(name)
+    expect send(name, "take").contains("{name} takes rope")
+  }
+
+  for name in names { _ = receive(name) }
+}
+
+test "ringers see each other's wishes, and then the row with their own bell marked" {
+  with_server(() => {
+    take_ropes(["ann", "bob"])
+    enter("cy")
+    expect send("ann", "later") == "ann (1) asks to move later.\n"
+    expect send("cy", "hold")
+      == "ann (1) asks to move later.\nYou have no rope. Type take to get one.\n"
+
+    _ = receive("bob")
+    expect send("bob", "e")
+      == "Row   1  [2] 1  4  3  6  5    fresh rows: earlier 0, hold 7, later 4\n"
+    expect receive("ann")
+      == "Row   1   2 [1] 4  3  6  5    fresh rows: earlier 4, hold 4, later 3\n"
+    expect receive("cy") == "Row   1   2  1  4  3  6  5\n"
+  })
+}
+
+test "when ringers all ask at once, just one row is rung, and it grants their wishes" {
+  with_server(() => {
+    take_ropes(["ann", "bob", "cy"])
+    enter("dee")
+    wishes = [("ann", "hold"), ("bob", "later"), ("cy", "earlier")]
+    _ = simulate(only: [], () => tasks.map(wishes, ((name, wish)) => send(name, wish)))
+    rows = receive("dee").lines().filter(line => line.starts_with("Row"))
+    expect rows == ["Row   1   1  3  2  5  4  6"]
+  })
+}

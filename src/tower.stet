@@ -1,13 +1,26 @@
-// The rules of play: who holds each rope. Nothing here waits or reads the clock.
+// The rules of play: who holds each rope, what they've asked for, and when the next row is rung.
+// Nothing here waits or reads the clock.
+import ./conductor { Wish }
 import ./names { Name }
-import ./row { Bell }
+import ./outlook { Outlook }
+import ./performance { Completed, Performance }
+import ./row { Bell, Move, Row }
 
 // A newcomer may take over the rope of a ringer who has been silent for this long.
 pub const max_silence = 2m
 
-pub data Ringer { name: Name, bell: Bell, last_heard: MonotonicTime }
+pub data Ringer {
+  name: Name,
+  bell: Bell,
+  last_heard: MonotonicTime,
+  wish: Move? = none,      // for the next row
+  times_refused: Int = 0,  // since a wish was last granted
+}
 
-pub type Tower { pub readonly ringers: List<Ringer> = [] }
+pub type Tower {
+  pub readonly ringers: List<Ringer> = [],
+  pub readonly performance: Performance = Performance(),
+}
   // **Rule 5.** No rope has two ringers, and no ringer has two ropes.
   claim every i in 0..@ringers.size {
     every j in 0..i {
@@ -18,9 +31,23 @@ pub type Tower { pub readonly ringers: List<Ringer> = [] }
 pub fn Tower.new() -> Tower { Tower {} }
 
 // Something that everyone in the tower is told.
-pub type News = took_rope(Name, Bell) | dropped_rope(Name, Bell) | lost_rope(Name, Bell)
+pub type News =
+  | took_rope(Name, Bell)
+  | dropped_rope(Name, Bell)
+  | lost_rope(Name, Bell)
+  | asked(Name, Bell, Move)
+  | refused(Name, Move)
+  | reached(Outlook)
+  | came_home(Completed)
+  | repeated(number: Int, row: Row, first_number: Int)
 
-pub type Refusal = has_no_rope | has_rope(Bell) | rope_is_held(Name) | all_ropes_held
+pub type Refusal =
+  | has_no_rope
+  | has_rope(Bell)
+  | rope_is_held(Name)
+  | all_ropes_held
+  | already_first
+  | already_last
 
 pub fn Tower.ringer_named(self, name: Name) -> read Ringer? {
   @ringers.first_where(ringer => ringer.name == name)
@@ -64,4 +91,85 @@ pub fn Tower.drop_rope(edit self, name: Name) -> List<News> {
   bell = @ringer_named(name)?.bell else fail Refusal.has_no_rope
   @ringers.retain(ringer => ringer.name != name)
   [:dropped_rope(name, bell)]
+}
+
+// ## Wishes
+
+// A ringer may change their wish until the row is rung.
+pub fn Tower.ask(edit self, name: Name, move: Move, now: MonotonicTime) -> List<News> {
+  // **Rule 5.** A player's wish is for their own bell, and touches nobody else's.
+  claim @ringers.size == old @ringers.size
+  claim every i, ringer in old @ringers {
+    if ringer.name != name {
+      @ringers[i] == ringer
+    } else {
+      @ringers[i].bell == ringer.bell and (fails or @ringers[i].wish == move)
+    }
+  }
+
+  index = @ringers.find_where(ringer => ringer.name == name) else fail Refusal.has_no_rope
+  bell = @ringers[index].bell
+  place = @performance.current().place_of(bell)
+  if move is :earlier and place == 0 { fail Refusal.already_first }
+  if move is :later and place == row.bell_count - 1 { fail Refusal.already_last }
+
+  @ringers[index].wish = move
+  @ringers[index].last_heard = now
+
+  // The last wish isn't news, since the row itself follows at once.
+  if @is_row_due() { [] } else { [:asked(name, bell, move)] }
+}
+
+// ## Ringing
+
+fn Tower.is_row_due(self) -> Bool {
+  not @ringers.is_empty() and @ringers.all(ringer => ringer.wish is not none)
+}
+
+// Does whatever has become due. Call it after each action.
+pub fn Tower.advance(edit self) -> List<News> {
+  if @is_row_due() { @ring_row() } else { [] }
+}
+
+fn Ringer.to_wish(self) -> Wish? {
+  Wish { bell: @bell, move: try @wish, times_refused: @times_refused }
+}
+
+fn Tower.ring_row(edit self) -> List<News> {
+  from = @performance.current()
+  to = conductor.choose_row(@performance, @ringers.filter_map(ringer => ringer.to_wish()))
+  news = @settle_wishes(from, to)
+  match @performance.ring(to) {
+    :going_on => news + [:reached(Outlook(@performance))]
+    :came_home(completed) => news + @end_performance(:came_home(completed))
+    :repeated => {
+      first_number = @performance.rows.find(to) else panic("a repeated row has been rung")
+      news + @end_performance(:repeated(@performance.length() + 1, to, first_number))
+    }
+  }
+}
+
+// Clears every wish, and reports those that the change refused.
+fn Tower.settle_wishes(edit self, from: Row, to: Row) -> List<News> {
+  claim @performance == old @performance
+
+  var news = List<News>()
+  for edit ringer in @ringers {
+    wish = ringer.to_wish() else continue
+    ringer.wish = none
+    if wish.is_granted(from, to) {
+      ringer.times_refused = 0
+    } else {
+      ringer.times_refused += 1
+      news.push(:refused(ringer.name, wish.move))
+    }
+  }
+
+  news
+}
+
+// The ringers keep their ropes for the next performance.
+fn Tower.end_performance(edit self, ending: News) -> List<News> {
+  @performance = Performance()
+  [ending, :reached(Outlook(@performance))]
 }

@@ -1,3 +1,5 @@
+import ./samples { boxed_in_away_from_home, boxed_in_beside_home, row_of, rows_of }
+
 // Returns a tower in which the named players hold ropes 1, 2 and so on.
 fn tower_with(names: [Name]) -> Tower {
   var tower = Tower()
@@ -24,4 +26,73 @@ test "six silent players can't keep a newcomer out" {
   expect tower.spare_bell(now() + 119s) fails :all_ropes_held
   expect tower.spare_bell(now() + 2m) == 1
   expect tower.take_rope("gil", 1, now() + 2m) == [:lost_rope("a", 1), :took_rope("gil", 1)]
+}
+
+// ## Wishes
+
+const full_band: List<Name> = ["a", "b", "c", "d", "e", "f"]
+
+// Makes a wish, and returns all the news that follows.
+fn Tower.play(edit self, name: Name, move: Move) -> List<News> {
+  @ask(name, move, now()) + @advance()
+}
+
+// A full band asks for each of these rows. Returns the news of the last.
+fn Tower.play_rows(edit self, rows: Str) -> List<News> {
+  var news = List<News>()
+  for to in rows_of(rows) {
+    from = @performance.current()
+    for ringer in copy @ringers { news = @play(ringer.name, from.move_to(to, ringer.bell)) }
+  }
+
+  news
+}
+
+test "a row is rung once every ringer has asked, and the latest wish counts" {
+  var tower = tower_with(["ann", "bob"])
+  expect tower.play("ann", :later) == [:asked("ann", 1, :later)]
+  expect tower.play("ann", :hold) == [:asked("ann", 1, :hold)]
+  expect tower.play("bob", :later) is [:reached(_)]
+  expect tower.performance.rows == rows_of("123456 132546")
+  expect tower.ringers.all(ringer => ringer.wish is none)
+}
+
+test "a row doesn't wait for a ringer who has left" {
+  var tower = tower_with(["ann", "bob"])
+  _ = tower.play("ann", :hold)
+  _ = tower.drop_rope("bob")
+  expect tower.advance() is [:reached(_)]
+}
+
+test "a watcher can't ask, and no bell can leave the row" {
+  var tower = tower_with(full_band)
+  expect tower.play("gil", :hold) fails :has_no_rope
+  expect tower.play("a", :earlier) fails :already_first
+  expect tower.play("f", :later) fails :already_last
+}
+
+test "a refusal is remembered until a wish is granted" {
+  var tower = tower_with(["ann", "bob"])
+  _ = tower.play("ann", :later)
+  expect tower.play("bob", :hold) is [:refused("bob", :hold), :reached(_)]
+  expect tower.ringers.map(ringer => ringer.times_refused) == [0, 1]
+
+  // They clash again, and this time it goes bob's way.
+  _ = tower.play("ann", :hold)
+  expect tower.play("bob", :later) is [:refused("ann", :hold), :reached(_)]
+  expect tower.ringers.map(ringer => ringer.times_refused) == [1, 0]
+}
+
+test "a band that's boxed in repeats a row, and starts again" {
+  var tower = tower_with(full_band)
+  news = tower.play_rows("{boxed_in_away_from_home} 321456")
+  expect news == [:repeated(14, row_of("321456"), 8), :reached(Outlook(Performance()))]
+  expect tower.performance.length() == 0 and tower.ringers.size == 6
+}
+
+test "a band that's boxed in beside home is brought home" {
+  var tower = tower_with(full_band)
+  [:came_home(completed), _] =
+    tower.play_rows("{boxed_in_beside_home} 123456") else panic("it didn't come home")
+  expect completed.rows == rows_of("123456 {boxed_in_beside_home} 123456")
 }

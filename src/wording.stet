@@ -1,13 +1,44 @@
 // Puts the tower's news and state into words.
-import ./row
+import ./outlook { Outlook }
+import ./row { Bell, Move, Row }
 import ./tower { News, Refusal, Tower }
 
-pub fn of_news(news: News) -> Text {
+// `own_bell` is the reader's, if they hold a rope.
+pub fn of_news(news: News, own_bell: Bell?) -> Text {
   match news {
     :took_rope(name, bell) => "{name} takes rope {bell}."
     :dropped_rope(name, bell) => "{name} lets go of rope {bell}."
     :lost_rope(name, bell) => "{name} has gone quiet, and loses rope {bell}."
+    :asked(name, bell, move) => "{name} ({bell}) asks to {of_move(move)}."
+    :refused(name, move) => "{name} couldn't {of_move(move)} this time."
+    :reached(outlook) => of_outlook(outlook, own_bell)
+    :came_home(completed) => {
+      length = completed.length()
+      "{of_row(length, row.rounds, own_bell)}\nHome! That's {length} rows, and never the same one twice.\n"
+    }
+    :repeated(number, row, first_number) => {
+      "{of_row(number, row, own_bell)}\nBoxed in! That was row {first_number} again, so the performance is lost.\n"
+    }
   }
+}
+
+table of_move(move: Move) -> Str {
+  :earlier => "move earlier"
+  :hold    => "hold their place"
+  :later   => "move later"
+}
+
+fn of_row(number: Int, row: Row, own_bell: Bell?) -> Text {
+  bells = row.bells.map(bell => if bell == own_bell { "[{bell}]" } else { " {bell} " })
+  "Row {"{number}".pad_start(3)}  {bells.join("")}".trim_end()
+}
+
+// A ringer also sees how many fresh rows each of their moves leads to.
+pub fn of_outlook(outlook: Outlook, own_bell: Bell?) -> Text {
+  line = of_row(outlook.number, outlook.row, own_bell)
+  bell = own_bell else return line
+  counts = Move.all.map(move => "{move.name} {outlook.fresh_rows_with(bell, move)}")
+  "{line.pad_end(30)}fresh rows: {counts.join(", ")}"
 }
 
 pub fn of_refusal(refusal: Refusal) -> Text {
@@ -16,6 +47,8 @@ pub fn of_refusal(refusal: Refusal) -> Text {
     :has_rope(bell) => "You already have rope {bell}. Type drop to let it go."
     :rope_is_held(name) => "{name} has that rope."
     :all_ropes_held => "All six ropes are taken. You can watch until one is free."
+    :already_first => "Your bell is already first. It can hold or move later."
+    :already_last => "Your bell is already last. It can hold or move earlier."
   }
 }
 
