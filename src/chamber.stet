@@ -13,6 +13,7 @@ import ./wording
 pub const max_outbox_size = 64 << 10
 
 const output_added = tasks.Notify.new()
+pub const player_acted = tasks.Notify.new()
 
 pub shared port Shared = SharedState<Chamber>
 
@@ -64,7 +65,14 @@ pub fn Chamber.act(edit self, edit tx: Tx, name: Name, action: Action, now: Mono
     @show_row(edit tx, name)
   }
 
-  @announce(edit tx, @tower.advance())
+  @advance(edit tx, now)
+  tx.wake_all(player_acted)
+}
+
+pub fn Chamber.deadline(self) -> MonotonicTime? { @tower.deadline() }
+
+pub fn Chamber.advance(edit self, edit tx: Tx, now: MonotonicTime) {
+  @announce(edit tx, @tower.advance(now))
 }
 
 fn apply(edit tower: Tower, name: Name, action: Action, now: MonotonicTime) -> List<News> {

@@ -1,12 +1,13 @@
 // What a player can type.
 import ./row { Bell, Move }
+import ./tower
 
 pub type Command = act(Action) | look | help | quit
 
 // A command that changes the tower.
 pub type Action = take_rope(Bell?) | drop_rope | ask(Move)
 
-pub const help = """
+pub const help: Text = """
   Commands:
     take [1-6]     take a rope
     earlier, e     ask for your bell to sound one place earlier in the next row
@@ -16,6 +17,7 @@ pub const help = """
     look           see the ropes and the current row
     help           show this list
     quit           leave the tower
+  A row is rung once every ringer has asked, or {tower.max_wait} after the first of them did.
   """
 
 pub fn parse(line: Str) -> Command? {

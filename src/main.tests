@@ -135,3 +135,16 @@ test "when ringers all ask at once, just one row is rung, and it grants their wi
     expect rows == ["Row   1   1  3  2  5  4  6"]
   })
 }
+
+test "a silent ringer's bell is steered after eight seconds" {
+  with_server(() => {
+    take_ropes(["ann", "bob"])
+    for number in 1..=2 {
+      expect send("ann", "hold") == "ann (1) asks to hold their place.\n"
+      wait(7s)
+      expect receive("ann") == ""
+      wait(1s)
+      expect receive("ann").starts_with("Row   {number}  [1]")
+    }
+  })
+}

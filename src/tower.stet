@@ -6,15 +6,25 @@ import ./outlook { Outlook }
 import ./performance { Completed, Performance }
 import ./row { Bell, Move, Row }
 
+// A row waits this long, from its first wish, for the other ringers.
+pub const max_wait = 8s
+
+// A ringer who lets this many rows go by without a wish loses their rope.
+const max_rows_missed = 3
+
 // A newcomer may take over the rope of a ringer who has been silent for this long.
-pub const max_silence = 2m
+const max_silence = 2m
+
+// `since` is when the ringer first asked, even if they've changed their mind.
+pub data Request { move: Move, since: MonotonicTime }
 
 pub data Ringer {
   name: Name,
   bell: Bell,
   last_heard: MonotonicTime,
-  wish: Move? = none,      // for the next row
-  times_refused: Int = 0,  // since a wish was last granted
+  request: Request? = none,  // for the next row
+  rows_missed: Int = 0,      // since they last asked
+  times_refused: Int = 0,    // since a wish was last granted
 }
 
 pub type Tower {
@@ -103,7 +113,7 @@ pub fn Tower.ask(edit self, name: Name, move: Move, now: MonotonicTime) -> List<
     if ringer.name != name {
       @ringers[i] == ringer
     } else {
-      @ringers[i].bell == ringer.bell and (fails or @ringers[i].wish == move)
+      @ringers[i].bell == ringer.bell and (fails or @ringers[i].request?.move == move)
     }
   }
 
@@ -113,26 +123,45 @@ pub fn Tower.ask(edit self, name: Name, move: Move, now: MonotonicTime) -> List<
   if move is :earlier and place == 0 { fail Refusal.already_first }
   if move is :later and place == row.bell_count - 1 { fail Refusal.already_last }
 
-  @ringers[index].wish = move
+  @ringers[index].request = Request { move, since: @ringers[index].request?.since else now }
+  @ringers[index].rows_missed = 0
   @ringers[index].last_heard = now
 
   // The last wish isn't news, since the row itself follows at once.
-  if @is_row_due() { [] } else { [:asked(name, bell, move)] }
+  if @is_row_due(now) { [] } else { [:asked(name, bell, move)] }
 }
 
 // ## Ringing
 
-fn Tower.is_row_due(self) -> Bool {
-  not @ringers.is_empty() and @ringers.all(ringer => ringer.wish is not none)
+// Returns when the next row will be rung at the latest, or none if nobody has asked for one.
+pub fn Tower.deadline(self) -> MonotonicTime? {
+  @ringers.filter_map(ringer => ringer.request?.since).min().map(first => first + max_wait)
 }
 
-// Does whatever has become due. Call it after each action.
-pub fn Tower.advance(edit self) -> List<News> {
-  if @is_row_due() { @ring_row() } else { [] }
+fn Tower.is_row_due(self, now: MonotonicTime) -> Bool {
+  deadline = @deadline() else return false
+  now >= deadline or @ringers.all(ringer => ringer.request is not none)
+}
+
+// Does whatever has become due. Call it after each action, and at the deadline.
+pub fn Tower.advance(edit self, now: MonotonicTime) -> List<News> {
+  // **Rule 5.** Whatever the other ringers do, no wish is left waiting after eight seconds.
+  claim every ringer in @ringers {
+    if ringer.request is some(request) { now < request.since + 8s }
+  }
+
+  if not @is_row_due(now) { return [] }
+  @ring_row() + @free_neglected_ropes()
+}
+
+fn Tower.free_neglected_ropes(edit self) -> List<News> {
+  absent = @ringers.filter(ringer => ringer.rows_missed >= max_rows_missed)
+  @ringers.retain(ringer => ringer.rows_missed < max_rows_missed)
+  absent.map(ringer => News.lost_rope(ringer.name, ringer.bell))
 }
 
 fn Ringer.to_wish(self) -> Wish? {
-  Wish { bell: @bell, move: try @wish, times_refused: @times_refused }
+  Wish { bell: @bell, move: try @request?.move, times_refused: @times_refused }
 }
 
 fn Tower.ring_row(edit self) -> List<News> {
@@ -155,8 +184,12 @@ fn Tower.settle_wishes(edit self, from: Row, to: Row) -> List<News> {
 
   var news = List<News>()
   for edit ringer in @ringers {
-    wish = ringer.to_wish() else continue
-    ringer.wish = none
+    wish = ringer.to_wish() else {
+      ringer.rows_missed += 1
+      continue
+    }
+
+    ringer.request = none
     if wish.is_granted(from, to) {
       ringer.times_refused = 0
     } else {

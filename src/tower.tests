@@ -34,7 +34,7 @@ const full_band: List<Name> = ["a", "b", "c", "d", "e", "f"]
 
 // Makes a wish, and returns all the news that follows.
 fn Tower.play(edit self, name: Name, move: Move) -> List<News> {
-  @ask(name, move, now()) + @advance()
+  @ask(name, move, now()) + @advance(now())
 }
 
 // A full band asks for each of these rows. Returns the news of the last.
@@ -54,14 +54,14 @@ test "a row is rung once every ringer has asked, and the latest wish counts" {
   expect tower.play("ann", :hold) == [:asked("ann", 1, :hold)]
   expect tower.play("bob", :later) is [:reached(_)]
   expect tower.performance.rows == rows_of("123456 132546")
-  expect tower.ringers.all(ringer => ringer.wish is none)
+  expect tower.ringers.all(ringer => ringer.request is none)
 }
 
 test "a row doesn't wait for a ringer who has left" {
   var tower = tower_with(["ann", "bob"])
   _ = tower.play("ann", :hold)
   _ = tower.drop_rope("bob")
-  expect tower.advance() is [:reached(_)]
+  expect tower.advance(now()) is [:reached(_)]
 }
 
 test "a watcher can't ask, and no bell can leave the row" {
@@ -95,4 +95,37 @@ test "a band that's boxed in beside home is brought home" {
   [:came_home(completed), _] =
     tower.play_rows("{boxed_in_beside_home} 123456") else panic("it didn't come home")
   expect completed.rows == rows_of("123456 {boxed_in_beside_home} 123456")
+}
+
+// ## Waiting
+
+test "a row waits eight seconds from its first wish, however that's changed" {
+  var tower = tower_with(["ann", "bob"])
+  expect tower.advance(now() + 1h) == []
+
+  _ = tower.ask("ann", :hold, now())
+  _ = tower.ask("ann", :later, now() + 5s)
+  expect tower.advance(now() + 7999ms) == []
+  expect tower.advance(now() + 8s) is [:reached(_)]
+  expect tower.deadline() is none
+}
+
+test "a wish leaves with its ringer" {
+  var tower = tower_with(["ann", "bob"])
+  _ = tower.play("ann", :hold)
+  _ = tower.drop_rope("ann")
+  expect tower.advance(now() + 1m) == []
+}
+
+// Only ann asks, and the row is rung at its deadline.
+fn Tower.play_without_bob(edit self) -> List<News> { @play("ann", :hold) + @advance(now() + 8s) }
+
+test "a ringer who misses three rows running loses their rope" {
+  var tower = tower_with(["ann", "bob"])
+  for _ in 0..2 { _ = tower.play_without_bob() }
+  _ = tower.play("bob", :hold) + tower.play("ann", :hold)
+  for _ in 0..2 { _ = tower.play_without_bob() }
+  expect tower.ringers.size == 2
+  expect tower.play_without_bob().last() == :lost_rope("bob", 2)
+  expect tower.ringers.size == 1
 }
