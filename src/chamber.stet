@@ -80,6 +80,7 @@ fn apply(edit tower: Tower, name: Name, action: Action, now: MonotonicTime) -> L
     :take_rope(bell) => tower.take_rope(name, bell else tower.spare_bell(now), now)
     :drop_rope => tower.drop_rope(name)
     :ask(move) => tower.ask(name, move, now)
+    :finish => tower.vote_to_finish(name, now)
   }
 }
 

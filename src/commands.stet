@@ -5,7 +5,7 @@ import ./tower
 pub type Command = act(Action) | look | help | quit
 
 // A command that changes the tower.
-pub type Action = take_rope(Bell?) | drop_rope | ask(Move)
+pub type Action = take_rope(Bell?) | drop_rope | ask(Move) | finish
 
 pub const help: Text = """
   Commands:
@@ -13,6 +13,7 @@ pub const help: Text = """
     earlier, e     ask for your bell to sound one place earlier in the next row
     later, l       ask for it to sound one place later
     hold, h        ask for it to stay where it is
+    finish         vote to head home, which takes more than half of the ringers
     drop           let go of your rope, and watch
     look           see the ropes and the current row
     help           show this list
@@ -29,6 +30,7 @@ pub fn parse(line: Str) -> Command? {
     ["earlier"] | ["e"] => :act(:ask(:earlier))
     ["later"] | ["l"] => :act(:ask(:later))
     ["hold"] | ["h"] => :act(:ask(:hold))
+    ["finish"] => :act(:finish)
     ["look"] => :look
     ["help"] | ["?"] => :help
     ["quit"] => :quit

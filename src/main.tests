@@ -148,3 +148,18 @@ test "a silent ringer's bell is steered after eight seconds" {
     }
   })
 }
+
+test "a lone ringer calls the finish, and is shown the way home" {
+  with_server(() => {
+    take_ropes(["ann"])
+    _ = send("ann", "later\nlater")
+
+    // The only two-row way back from 241635 is by 214365, which has been rung.
+    called = send("ann", "finish")
+    expect called.starts_with("\"That's all!\"")
+      and called.ends_with("home in 3: ask for earlier\n")
+    expect send("ann", "earlier").ends_with("home in 2: ask for earlier\n")
+    expect send("ann", "earlier").ends_with("home in 1: ask for hold\n")
+    expect send("ann", "hold").contains("Row   5  [1] 2  3  4  5  6\nHome! That's 5 rows,")
+  })
+}

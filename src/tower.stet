@@ -5,6 +5,7 @@ import ./names { Name }
 import ./outlook { Outlook }
 import ./performance { Completed, Performance }
 import ./row { Bell, Move, Row }
+import ./ways_home { WaysHome }
 
 // A row waits this long, from its first wish, for the other ringers.
 pub const max_wait = 8s
@@ -24,7 +25,8 @@ pub data Ringer {
   last_heard: MonotonicTime,
   request: Request? = none,  // for the next row
   rows_missed: Int = 0,      // since they last asked
-  times_refused: Int = 0,    // since a wish was last granted
+  wants_finish: Bool = false,
+  times_refused: Int = 0,  // since a wish was last granted
 }
 
 pub type Tower {
@@ -48,6 +50,9 @@ pub type News =
   | asked(Name, Bell, Move)
   | refused(Name, Move)
   | reached(Outlook)
+  | wants_finish(name: Name, votes: Int, needed: Int)
+  | finish_called
+  | gave_up
   | came_home(Completed)
   | repeated(number: Int, row: Row, first_number: Int)
 
@@ -58,6 +63,8 @@ pub type Refusal =
   | all_ropes_held
   | already_first
   | already_last
+  | not_started
+  | already_called
 
 pub fn Tower.ringer_named(self, name: Name) -> read Ringer? {
   @ringers.first_where(ringer => ringer.name == name)
@@ -131,6 +138,42 @@ pub fn Tower.ask(edit self, name: Name, move: Move, now: MonotonicTime) -> List<
   if @is_row_due(now) { [] } else { [:asked(name, bell, move)] }
 }
 
+// ## Finishing
+
+pub fn Tower.vote_to_finish(edit self, name: Name, now: MonotonicTime) -> List<News> {
+  index = @ringers.find_where(ringer => ringer.name == name) else fail Refusal.has_no_rope
+  if @performance.length() == 0 { fail Refusal.not_started }
+  if @performance.is_finish_called or @ringers[index].wants_finish { fail Refusal.already_called }
+
+  @ringers[index].wants_finish = true
+  @ringers[index].last_heard = now
+  if @votes() >= @votes_needed() { [] } else { [:wants_finish(name, @votes(), @votes_needed())] }
+}
+
+fn Tower.votes(self) -> Int { @ringers.count(ringer => ringer.wants_finish) }
+
+fn Tower.votes_needed(self) -> Int { @ringers.size / 2 + 1 }
+
+// A vote can also be carried by the departure of a ringer who hadn't joined it.
+fn Tower.count_votes(edit self) -> List<News> {
+  claim @performance.is_finish_called
+    == (old @performance.is_finish_called
+      or 2 * @ringers.count(ringer => ringer.wants_finish) > @ringers.size)
+
+  if @performance.is_finish_called or @votes() < @votes_needed() { return [] }
+  @performance.call_finish()
+  [:finish_called, :reached(Outlook(@performance))]
+}
+
+// A band that wants to finish, but has no way home, needn't ring on until it's boxed in.
+fn Tower.give_up_if_cut_off(edit self) -> List<News> {
+  claim @ringers == old @ringers or every ringer in @ringers { ringer.request is none }
+
+  if not @performance.is_finish_called { return [] }
+  if WaysHome(@performance).distance_from(@performance.current()) is not none { return [] }
+  @end_performance(:gave_up)
+}
+
 // ## Ringing
 
 // Returns when the next row will be rung at the latest, or none if nobody has asked for one.
@@ -150,8 +193,14 @@ pub fn Tower.advance(edit self, now: MonotonicTime) -> List<News> {
     if ringer.request is some(request) { now < request.since + 8s }
   }
 
-  if not @is_row_due(now) { return [] }
-  @ring_row() + @free_neglected_ropes()
+  // Votes are counted before the row, so that it obeys a call, and again once ropes have been
+  // freed.
+  var news = @count_votes()
+  if @is_row_due(now) {
+    news += @ring_row() + @free_neglected_ropes() + @count_votes()
+  }
+
+  news + @give_up_if_cut_off()
 }
 
 fn Tower.free_neglected_ropes(edit self) -> List<News> {
@@ -165,6 +214,8 @@ fn Ringer.to_wish(self) -> Wish? {
 }
 
 fn Tower.ring_row(edit self) -> List<News> {
+  claim every ringer in @ringers { ringer.request is none }
+
   from = @performance.current()
   to = conductor.choose_row(@performance, @ringers.filter_map(ringer => ringer.to_wish()))
   news = @settle_wishes(from, to)
@@ -204,5 +255,10 @@ fn Tower.settle_wishes(edit self, from: Row, to: Row) -> List<News> {
 // The ringers keep their ropes for the next performance.
 fn Tower.end_performance(edit self, ending: News) -> List<News> {
   @performance = Performance()
+  for edit ringer in @ringers {
+    ringer.request = none
+    ringer.wants_finish = false
+  }
+
   [ending, :reached(Outlook(@performance))]
 }

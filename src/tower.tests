@@ -1,4 +1,6 @@
-import ./samples { boxed_in_away_from_home, boxed_in_beside_home, row_of, rows_of }
+import ./samples {
+  boxed_in_away_from_home, boxed_in_beside_home, cut_off_from_home, row_of, rows_of,
+}
 
 // Returns a tower in which the named players hold ropes 1, 2 and so on.
 fn tower_with(names: [Name]) -> Tower {
@@ -128,4 +130,59 @@ test "a ringer who misses three rows running loses their rope" {
   expect tower.ringers.size == 2
   expect tower.play_without_bob().last() == :lost_rope("bob", 2)
   expect tower.ringers.size == 1
+}
+
+// ## Finishing
+
+fn Tower.vote(edit self, name: Name) -> List<News> {
+  @vote_to_finish(name, now()) + @advance(now())
+}
+
+test "it takes more than half of the ringers to call the finish" {
+  var tower = tower_with(["ann", "bob"])
+  expect tower.vote("ann") fails :not_started
+  _ = tower.play_rows("214365")
+  expect tower.vote("cy") fails :has_no_rope
+  expect tower.vote("ann") == [:wants_finish("ann", 1, 2)]
+  expect tower.vote("ann") fails :already_called
+  expect tower.vote("bob") is [:finish_called, :reached(_)]
+
+  // The call stands when newcomers arrive.
+  for name in full_band[..2] { _ = tower.take_rope(name, tower.spare_bell(now()), now()) }
+  expect tower.play_rows("123456") is [:came_home(_), :reached(_)]
+  expect not tower.performance.is_finish_called and tower.votes() == 0
+}
+
+test "a vote is carried when the ringer who was against it leaves" {
+  var tower = tower_with(["ann", "bob"])
+  _ = tower.play_rows("214365") + tower.vote("ann") + tower.play("ann", :hold)
+  _ = tower.drop_rope("bob")
+  expect tower.advance(now()) is [:finish_called, _, :refused("ann", :hold), :came_home(_), _]
+}
+
+test "calling the finish with no way home ends the performance" {
+  var tower = tower_with(full_band)
+  _ = tower.play_rows(cut_off_from_home) + tower.play("f", :hold)
+  for name in full_band[..3] { _ = tower.vote(name) }
+  expect tower.vote("d") is [:finish_called, _, :gave_up, :reached(_)]
+  expect tower.performance.length() == 0 and tower.deadline() is none
+}
+
+test "ringers who follow the directions are home when they were told" (
+  size: u8,
+  moves: List<Move>,
+) {
+  var tower = tower_with(full_band[..size % 6 + 1])
+  for move in [Move.hold] + moves.first_items(8) {
+    for ringer in copy tower.ringers {
+      _ = tower.play(ringer.name, move) catch _ { tower.play(ringer.name, :hold) }
+    }
+  }
+
+  for name in full_band[..tower.votes_needed()] { _ = tower.vote(name) }
+  promised = Outlook(tower.performance).directions?.distance else panic("it's cut off")
+  for left in reverse 0..promised {
+    way = Outlook(tower.performance).directions else panic("it's cut off")
+    expect (tower.play_rows("{way.next}") is [:came_home(_), _]) == (left == 0)
+  }
 }

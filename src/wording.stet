@@ -12,6 +12,10 @@ pub fn of_news(news: News, own_bell: Bell?) -> Text {
     :asked(name, bell, move) => "{name} ({bell}) asks to {of_move(move)}."
     :refused(name, move) => "{name} couldn't {of_move(move)} this time."
     :reached(outlook) => of_outlook(outlook, own_bell)
+    :wants_finish(name, votes, needed) =>
+      "{name} wants to finish. That's {votes} of the {needed} ringers needed: type finish to agree."
+    :finish_called => "\"That's all!\" The finish is called, and the bells head for {row.rounds}."
+    :gave_up => "There's no way home, so the bells stand and the performance is lost.\n"
     :came_home(completed) => {
       length = completed.length()
       "{of_row(length, row.rounds, own_bell)}\nHome! That's {length} rows, and never the same one twice.\n"
@@ -33,12 +37,20 @@ fn of_row(number: Int, row: Row, own_bell: Bell?) -> Text {
   "Row {"{number}".pad_start(3)}  {bells.join("")}".trim_end()
 }
 
-// A ringer also sees how many fresh rows each of their moves leads to.
+// A ringer also sees how many fresh rows each of their moves leads to, or else the way home.
 pub fn of_outlook(outlook: Outlook, own_bell: Bell?) -> Text {
   line = of_row(outlook.number, outlook.row, own_bell)
   bell = own_bell else return line
+  "{line.pad_end(30)}{advice(outlook, bell)}"
+}
+
+fn advice(outlook: Outlook, bell: Bell) -> Text {
+  if outlook.directions is some(way) {
+    return "home in {way.distance}: ask for {outlook.row.move_to(way.next, bell).name}"
+  }
+
   counts = Move.all.map(move => "{move.name} {outlook.fresh_rows_with(bell, move)}")
-  "{line.pad_end(30)}fresh rows: {counts.join(", ")}"
+  "fresh rows: {counts.join(", ")}"
 }
 
 pub fn of_refusal(refusal: Refusal) -> Text {
@@ -49,6 +61,8 @@ pub fn of_refusal(refusal: Refusal) -> Text {
     :all_ropes_held => "All six ropes are taken. You can watch until one is free."
     :already_first => "Your bell is already first. It can hold or move later."
     :already_last => "Your bell is already last. It can hold or move earlier."
+    :not_started => "There's nothing to finish yet. Ring a row first."
+    :already_called => "That's been called already. Keep ringing."
   }
 }
 
