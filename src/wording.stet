@@ -1,5 +1,5 @@
 // Puts the tower's news and state into words.
-import ./outlook { Outlook }
+import ./outlook { Outlook, Warning }
 import ./row { Bell, Move, Row }
 import ./tower { News, Refusal, Tower }
 
@@ -39,9 +39,21 @@ fn of_row(number: Int, row: Row, own_bell: Bell?) -> Text {
 
 // A ringer also sees how many fresh rows each of their moves leads to, or else the way home.
 pub fn of_outlook(outlook: Outlook, own_bell: Bell?) -> Text {
-  line = of_row(outlook.number, outlook.row, own_bell)
-  bell = own_bell else return line
-  "{line.pad_end(30)}{advice(outlook, bell)}"
+  var text = of_row(outlook.number, outlook.row, own_bell)
+  if own_bell is some(bell) { text = text.pad_end(30) + advice(outlook, bell) }
+  for warning in outlook.warnings { text.add("\nWarning: {of_warning(warning)}") }
+  text
+}
+
+fn of_warning(warning: Warning) -> Text {
+  match warning {
+    :few_fresh_rows(count) => "only {count.with_noun("fresh row", "fresh rows")} within reach."
+    :boxed_in => "no fresh row is within reach. The next will be a repeat."
+    :boxed_in_beside_home => "no fresh row is within reach, but home is. The next row will finish."
+    :few_ways_in(count) => "only {count.with_noun("fresh row", "fresh rows")} left next to home."
+    :last_chance => "this is the last chance to get home. Call finish now."
+    :cut_off => "there's no way home by fresh rows. Call finish to start again."
+  }
 }
 
 fn advice(outlook: Outlook, bell: Bell) -> Text {
