@@ -1,6 +1,6 @@
 // Rows and performances for tests, written as text.
 import random
-import ./performance { Performance }
+import ./performance { Completed, Performance }
 import ./row { rounds, Row }
 
 // Returns every row that changes can reach from rounds, nearest first.
@@ -56,4 +56,13 @@ pub fn random_walk(seed: Int, max_length: Int) -> Performance {
   }
 
   performance
+}
+
+// Rings the rows, the last of which has to be next to rounds, and finishes.
+pub fn completed_of(text: Str) -> Completed {
+  var performance = performance_of(text)
+  performance.call_finish()
+  if not performance.choices().has(rounds) { panic("it isn't next to rounds") }
+  :came_home(completed) = performance.ring(rounds) else panic("rounds always comes home")
+  completed
 }
