@@ -1,0 +1,74 @@
+// The board of completed performances. It's the only thing that the server saves.
+import time
+import server/saved_state
+import server/store
+import ./band { Band }
+import ./performance { Completed }
+
+const max_entries = 10_000
+const page_size = 20
+
+// `id` is random, and tells one entry from another before it has a number.
+pub data Entry { id: Text, completed: Completed, band: Band, date: time.Date }
+
+// Entries rank longest first, and the earlier of two equal ones is ahead.
+data EntryIndexes { rank: store.Index<(Int, Int)> }
+
+EntryIndexes is store.Indexes<Int, Entry> {
+  fn add_keys(edit self, number: Int, entry: Entry) {
+    @rank.add((-entry.completed.length(), number))
+  }
+}
+
+pub type Board {
+  entries: store.Table<Int, Entry, store.InMemory, EntryIndexes> =
+    store.Table(max_rows: max_entries),
+  last_number: Int = 0,
+}
+
+pub Board is store.Tables
+
+pub Board is saved_state.Stored {
+  fn rules(before: Board, after: Board, edit tx: saved_state.Tx) {
+    numbers_are_fixed = after.entries.all_changes(
+      before.entries,
+      (number, _, entry) => entry is none or number > before.last_number,
+    )
+    tx.guard_rule("an entry is never edited, and its number is never reused", numbers_are_fixed)
+  }
+}
+
+pub const database = saved_state.Database<Board>.new()
+
+// Returns the entry's number. Adding the latest entry again changes nothing, so it's safe to retry
+// a save whose outcome is unknown. A full board makes room by dropping its lowest entry.
+pub fn Board.add(edit self, entry: Entry, capacity: Int = max_entries) -> Int {
+  if @entries.get(@last_number)?.id == entry.id { return @last_number }
+  if @entries.size() >= capacity {
+    for lowest in @entries.all_by(it => it.rank).reversed().limit(1).keys() {
+      @entries.remove(lowest)
+    }
+  }
+
+  @last_number += 1
+  @entries.insert(@last_number, entry)
+  @last_number
+}
+
+pub fn Board.entry(self, number: Int) -> Entry? { @entries.get(number) }
+
+pub data Ranked { rank: Int, number: Int, entry: Entry }
+
+pub fn Board.page_count(self) -> Int { @entries.size().ceil_div(page_size) }
+
+// The first page is 1. Returns none if there's no such page.
+pub fn Board.page(self, page: Int) -> List<Ranked>? {
+  if not (1 <= page <= @page_count()) { return none }
+  skipped = (page - 1) * page_size
+  numbers = @entries.all_by(it => it.rank).limit(skipped + page_size).keys()
+  List.filled_by(numbers.size - skipped, i => {
+    number = numbers[skipped + i]
+    entry = @entry(number) else panic("the index only has entries that exist")
+    Ranked { rank: skipped + i + 1, number, entry }
+  })
+}
