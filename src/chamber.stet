@@ -1,10 +1,15 @@
 // The ringing chamber is the state that all connections share: the tower, who is here, and what
 // each of them has yet to be told.
-import shared_state { SharedState, Table, Tx, Visitor }
+import shared_state { Queue, SharedState, Table, Tx, Visitor }
 import tasks
+import time
+import uuid
+import ./band { Band }
+import ./board { Entry }
 import ./commands { Action }
 import ./names { Name }
 import ./outlook { Outlook }
+import ./performance { Completed }
 import ./row { Bell }
 import ./tower { News, Tower }
 import ./wording
@@ -12,17 +17,29 @@ import ./wording
 // A player who falls further behind than this many bytes is disconnected.
 pub const max_outbox_size = 64 << 10
 
+// This many performances can wait in memory while the disk is failing.
+const max_unsaved = 1_000
+
 const output_added = tasks.Notify.new()
 pub const player_acted = tasks.Notify.new()
+pub const performance_completed = tasks.Notify.new()
 
 pub shared port Shared = SharedState<Chamber>
 
 // What a player has yet to be sent. If `is_last` is set, their connection ends after that.
 pub data Outbox { text: Text = "", is_last: Bool = false }
 
-pub type Chamber { tower: Tower = Tower(), outboxes: Table<Name, Outbox> = Table() }
+pub type Chamber {
+  tower: Tower = Tower(),
+  outboxes: Table<Name, Outbox> = Table(),
+  unsaved: Queue<Entry> = Queue(),
+  is_saving_delayed: Bool = false,
+}
 
-fn Chamber.visit_tables(edit self, edit visitor: Visitor) { @outboxes.visit(edit visitor) }
+fn Chamber.visit_tables(edit self, edit visitor: Visitor) {
+  @outboxes.visit(edit visitor)
+  @unsaved.visit(edit visitor)
+}
 
 pub fn new() -> SharedState<Chamber> { shared_state.new(Chamber {}, Chamber.visit_tables) }
 
@@ -87,7 +104,37 @@ fn apply(edit tower: Tower, name: Name, action: Action, now: MonotonicTime) -> L
 fn Chamber.announce(edit self, edit tx: Tx, news: [News]) {
   for item in news {
     for name in @outboxes.keys() { @tell(edit tx, name, wording.of_news(item, @bell_of(name))) }
+    if item is :came_home(completed, band) { @queue_for_board(edit tx, completed, band) }
   }
+}
+
+// ## Performances on their way to the board
+
+fn Chamber.queue_for_board(edit self, edit tx: Tx, completed: Completed, band: Band) {
+  if @unsaved.size() >= max_unsaved {
+    return @tell_everyone(
+      edit tx,
+      "The board can't be written, so that performance won't be on it.",
+    )
+  }
+
+  id = uuid.v4(Random.bytes(16))
+  @unsaved.push_back(Entry { id: "{id}", completed, band, date: time.date(Clock.now()) })
+  tx.wake_all(performance_completed)
+}
+
+pub fn Chamber.next_unsaved(self) -> Entry? { @unsaved.first() }
+
+pub fn Chamber.mark_saved(edit self, edit tx: Tx, number: Int) {
+  entry = @unsaved.pop_front() else panic("only the recorder takes entries from the queue")
+  @is_saving_delayed = false
+  @tell_everyone(edit tx, wording.of_saved(entry, number))
+}
+
+pub fn Chamber.mark_save_failed(edit self, edit tx: Tx) {
+  if @is_saving_delayed { return }
+  @is_saving_delayed = true
+  @tell_everyone(edit tx, "The board can't be written just now. The tower will keep trying.")
 }
 
 // ## Outboxes
@@ -99,6 +146,10 @@ pub fn Chamber.has_output(self, name: Name) -> Bool { @outboxes.at(name).text !=
 
 pub fn Chamber.take_outbox(edit self, name: Name) -> Outbox {
   replace(edit @outboxes.at_to_edit(name), Outbox {})
+}
+
+fn Chamber.tell_everyone(edit self, edit tx: Tx, message: Str) {
+  for name in @outboxes.keys() { @tell(edit tx, name, message) }
 }
 
 // `message` is one or more lines, without the last line's ending.

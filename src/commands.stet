@@ -2,7 +2,7 @@
 import ./row { Bell, Move }
 import ./tower
 
-pub type Command = act(Action) | look | help | quit
+pub type Command = act(Action) | look | board(page: Int) | show(number: Int) | help | quit
 
 // A command that changes the tower.
 pub type Action = take_rope(Bell?) | drop_rope | ask(Move) | finish
@@ -16,6 +16,8 @@ pub const help: Text = """
     finish         vote to head home, which takes more than half of the ringers
     drop           let go of your rope, and watch
     look           see the ropes and the current row
+    board [PAGE]   list the completed performances, longest first
+    show NUMBER    draw every bell's path through one of them
     help           show this list
     quit           leave the tower
   A row is rung once every ringer has asked, or {tower.max_wait} after the first of them did.
@@ -32,6 +34,9 @@ pub fn parse(line: Str) -> Command? {
     ["hold"] | ["h"] => :act(:ask(:hold))
     ["finish"] => :act(:finish)
     ["look"] => :look
+    ["board"] => :board(1)
+    ["board", page] => :board(try page.to_int())
+    ["show", number] => :show(try number.to_int())
     ["help"] | ["?"] => :help
     ["quit"] => :quit
     else => none

@@ -1,6 +1,8 @@
-// These tests run the real main on a simulated network and clock.
+// These tests run the real main on a simulated network, disk and clock.
 import tasks
-import server/scenarios { checkpoint, close, send_sigterm, wait, write_bytes }
+import server/scenarios {
+  checkpoint, close, power_loss, send_sigterm, set_disk_fault, start, wait, write_bytes,
+}
 
 with scenarios
 
@@ -161,5 +163,79 @@ test "a lone ringer calls the finish, and is shown the way home" {
     expect send("ann", "earlier").ends_with("home in 2: ask for earlier\n")
     expect send("ann", "earlier").ends_with("home in 1: ask for hold\n")
     expect send("ann", "hold").contains("Row   5  [1] 2  3  4  5  6\nHome! That's 5 rows,")
+  })
+}
+
+// ## The board
+
+// A lone ringer on bell 1 rings the shortest performance there is.
+fn ring_two_rows(name: Str) -> Text { send(name, "later\nfinish\nearlier") }
+
+// Enters under a new name, and counts the entries on the board's first page.
+fn count_entries(reader: Str) -> Int {
+  enter(reader)
+  send(reader, "board").count("  ann\n")
+}
+
+test "a completed performance goes on the board with its diagram, and survives a power failure" {
+  with_server(() => {
+    take_ropes(["ann"])
+    expect send("ann", "board").starts_with("The board is empty.")
+    expect ring_two_rows("ann")
+      .ends_with("On the board: 2 rows by ann. Type show 1 for the diagram.\n")
+
+    power_loss()
+    start([])
+    enter("bob")
+    listing = send("bob", "board").lines().map(line => copy line)
+    expect listing.size == 3
+    expect listing[1].starts_with("   1     2       1  ") and listing[1].ends_with("  ann")
+    expect send("bob", "board 2") == "The board has 1 page.\n"
+
+    drawing = send("bob", "show 1")
+    expect drawing.starts_with("Number 1: 2 rows by ann, on ")
+    expect drawing.contains("\n  1  214365  .\\....  /.....")
+    expect send("bob", "show 2") == "Number 2 isn't on the board.\n"
+  })
+}
+
+test "ringing goes on while the disk is full, and the board catches up" {
+  with_server(() => {
+    take_ropes(["ann"])
+    set_disk_fault(:full)
+    expect ring_two_rows("ann").ends_with("The tower will keep trying.\n")
+    expect ring_two_rows("ann").contains("Home!")
+    expect count_entries("bob") == 0
+
+    set_disk_fault(:ok)
+    wait(10s)
+    expect receive("ann").count("On the board") == 2
+    expect count_entries("cy") == 2
+  })
+}
+
+test "a shutdown saves the performances that were waiting" {
+  with_server(() => {
+    take_ropes(["ann"])
+    set_disk_fault(:slow(500ms))
+    for _ in 0..2 { expect not ring_two_rows("ann").contains("show 2") }
+    since = checkpoint()
+    send_sigterm()
+    expect since.exit_codes() == [0]
+
+    set_disk_fault(:ok)
+    start([])
+    expect count_entries("bob") == 2
+  })
+}
+
+test "whatever fails, a performance is on the board at most once, and is there if we were told so" {
+  with_server(() => {
+    take_ropes(["ann"])
+    heard = simulate(() => ring_two_rows("ann"))
+    wait(10s)
+    was_told = (heard + receive("ann")).contains("On the board")
+    count = count_entries("bob")
+    expect count == 1 or (count == 0 and not was_told)
   })
 }

@@ -3,9 +3,11 @@ import net
 import shared_state
 import tasks
 import server/listener
+import ./board { database }
 import ./chamber { Shared }
 import ./commands { Action }
 import ./names { max_name_size, Name }
+import ./wording
 
 const max_line_size = 256
 const max_silence = 1h  // This is long, since a player may only want to watch.
@@ -56,6 +58,8 @@ pub fn handle_connection(edit connection: listener.Connection) {
       none => connection.send("That isn't a command. Type help for the list.\n")
       some(:act(action)) => act(player.name, action)
       some(:look) => look(player.name)
+      some(:board(page)) => connection.send("{wording.of_board(database.state(), page)}\n")
+      some(:show(number)) => connection.send("{wording.of_entry(database.state(), number)}\n")
       some(:help) => connection.send("{commands.help}\n")
       some(:quit) => return connection.send("Goodbye.\n")
     }

@@ -1,5 +1,6 @@
 // The rules of play: who holds each rope, what they've asked for, and when the next row is rung.
 // Nothing here waits or reads the clock.
+import ./band { Band }
 import ./conductor { Wish }
 import ./names { Name }
 import ./outlook { Outlook }
@@ -32,6 +33,7 @@ pub data Ringer {
 pub type Tower {
   pub readonly ringers: List<Ringer> = [],
   pub readonly performance: Performance = Performance(),
+  band: Band = Band(),
 }
   // **Rule 5.** No rope has two ringers, and no ringer has two ropes.
   claim every i in 0..@ringers.size {
@@ -53,7 +55,7 @@ pub type News =
   | wants_finish(name: Name, votes: Int, needed: Int)
   | finish_called
   | gave_up
-  | came_home(Completed)
+  | came_home(Completed, Band)
   | repeated(number: Int, row: Row, first_number: Int)
 
 pub type Refusal =
@@ -218,10 +220,14 @@ fn Tower.ring_row(edit self) -> List<News> {
 
   from = @performance.current()
   to = conductor.choose_row(@performance, @ringers.filter_map(ringer => ringer.to_wish()))
+  for ringer in @ringers {
+    if ringer.request is not none { @band.add(ringer.name) }
+  }
+
   news = @settle_wishes(from, to)
   match @performance.ring(to) {
     :going_on => news + [:reached(Outlook(@performance))]
-    :came_home(completed) => news + @end_performance(:came_home(completed))
+    :came_home(completed) => news + @end_performance(:came_home(completed, @band))
     :repeated => {
       first_number = @performance.rows.find(to) else panic("a repeated row has been rung")
       news + @end_performance(:repeated(@performance.length() + 1, to, first_number))
@@ -255,6 +261,7 @@ fn Tower.settle_wishes(edit self, from: Row, to: Row) -> List<News> {
 // The ringers keep their ropes for the next performance.
 fn Tower.end_performance(edit self, ending: News) -> List<News> {
   @performance = Performance()
+  @band = Band()
   for edit ringer in @ringers {
     ringer.request = none
     ringer.wants_finish = false

@@ -94,7 +94,7 @@ test "a band that's boxed in repeats a row, and starts again" {
 
 test "a band that's boxed in beside home is brought home" {
   var tower = tower_with(full_band)
-  [:came_home(completed), _] =
+  [:came_home(completed, _), _] =
     tower.play_rows("{boxed_in_beside_home} 123456") else panic("it didn't come home")
   expect completed.rows == rows_of("123456 {boxed_in_beside_home} 123456")
 }
@@ -149,7 +149,7 @@ test "it takes more than half of the ringers to call the finish" {
 
   // The call stands when newcomers arrive.
   for name in full_band[..2] { _ = tower.take_rope(name, tower.spare_bell(now()), now()) }
-  expect tower.play_rows("123456") is [:came_home(_), :reached(_)]
+  expect tower.play_rows("123456") is [:came_home(_, _), :reached(_)]
   expect not tower.performance.is_finish_called and tower.votes() == 0
 }
 
@@ -157,7 +157,7 @@ test "a vote is carried when the ringer who was against it leaves" {
   var tower = tower_with(["ann", "bob"])
   _ = tower.play_rows("214365") + tower.vote("ann") + tower.play("ann", :hold)
   _ = tower.drop_rope("bob")
-  expect tower.advance(now()) is [:finish_called, _, :refused("ann", :hold), :came_home(_), _]
+  expect tower.advance(now()) is [:finish_called, _, :refused("ann", :hold), :came_home(_, _), _]
 }
 
 test "calling the finish with no way home ends the performance" {
@@ -183,6 +183,15 @@ test "ringers who follow the directions are home when they were told" (
   promised = Outlook(tower.performance).directions?.distance else panic("it's cut off")
   for left in reverse 0..promised {
     way = Outlook(tower.performance).directions else panic("it's cut off")
-    expect (tower.play_rows("{way.next}") is [:came_home(_), _]) == (left == 0)
+    expect (tower.play_rows("{way.next}") is [:came_home(_, _), _]) == (left == 0)
   }
+}
+
+test "a performance is credited to those who rang in it, even if they've left" {
+  var tower = tower_with(["ann", "bob"])
+  _ = tower.play_rows("214365") + tower.drop_rope("bob") + tower.vote("ann")
+  _ = tower.take_rope("idle", 6, now()) + tower.play("ann", :earlier)
+  [:came_home(_, band), ..] = tower.advance(now() + 8s) else panic("it didn't come home")
+  expect "{band}" == "ann, bob"
+  expect "{tower.band}" == ""
 }

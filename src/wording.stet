@@ -1,4 +1,6 @@
-// Puts the tower's news and state into words.
+// Puts the tower and the board into words.
+import ./board { Board, Entry }
+import ./diagram
 import ./outlook { Outlook, Warning }
 import ./row { Bell, Move, Row }
 import ./tower { News, Refusal, Tower }
@@ -16,7 +18,7 @@ pub fn of_news(news: News, own_bell: Bell?) -> Text {
       "{name} wants to finish. That's {votes} of the {needed} ringers needed: type finish to agree."
     :finish_called => "\"That's all!\" The finish is called, and the bells head for {row.rounds}."
     :gave_up => "There's no way home, so the bells stand and the performance is lost.\n"
-    :came_home(completed) => {
+    :came_home(completed, _) => {
       length = completed.length()
       "{of_row(length, row.rounds, own_bell)}\nHome! That's {length} rows, and never the same one twice.\n"
     }
@@ -34,7 +36,7 @@ table of_move(move: Move) -> Str {
 
 fn of_row(number: Int, row: Row, own_bell: Bell?) -> Text {
   bells = row.bells.map(bell => if bell == own_bell { "[{bell}]" } else { " {bell} " })
-  "Row {"{number}".pad_start(3)}  {bells.join("")}".trim_end()
+  "Row {column(number, 3)}  {bells.join("")}".trim_end()
 }
 
 // A ringer also sees how many fresh rows each of their moves leads to, or else the way home.
@@ -82,3 +84,34 @@ pub fn of_ropes(tower: Tower) -> Text {
   ropes = row.rounds.bells.map(bell => "{bell} {tower.ringer_of(bell)?.name else "(free)"}")
   "Ropes: {ropes.join(", ")}"
 }
+
+// ## The board
+
+pub fn of_board(board: Board, page: Int) -> Text {
+  if board.page_count() == 0 {
+    return "The board is empty. Bring a performance home to be the first."
+  }
+
+  ranked =
+    board.page(page) else return "The board has {board.page_count().with_noun("page", "pages")}."
+  var text = "Rank  Rows  Number  Date        Ringers\n"
+  for line in ranked {
+    text.add("{column(line.rank, 4)}  {column(line.entry.completed.length(), 4)}  ")
+    text.add("{column(line.number, 6)}  {line.entry.date}  {line.entry.band}\n")
+  }
+
+  text + "Page {page} of {board.page_count()}. Type show and a number for its diagram."
+}
+
+fn column(number: Int, width: Size) -> Text { "{number}".pad_start(width) }
+
+pub fn of_entry(board: Board, number: Int) -> Text {
+  entry = board.entry(number) else return "Number {number} isn't on the board."
+  "Number {number}: {summary(entry)}, on {entry.date}\n{diagram.draw(entry.completed)}"
+}
+
+pub fn of_saved(entry: Entry, number: Int) -> Text {
+  "On the board: {summary(entry)}. Type show {number} for the diagram."
+}
+
+fn summary(entry: Entry) -> Text { "{entry.completed.length()} rows by {entry.band}" }
