@@ -239,3 +239,27 @@ test "whatever fails, a performance is on the board at most once, and is there i
     expect count == 1 or (count == 0 and not was_told)
   })
 }
+
+// ## Unruly players
+
+test "a flood of commands is slowed down, and none is lost" {
+  with_server(() => {
+    take_ropes(["ann"])
+    enter("bob")
+    _ = write_bytes("ann", "drop\ntake\n".repeat(150), 1ms)
+    early = receive("bob").count("rope")
+    expect 100 <= early < 150
+    wait(5s)
+    expect early + receive("bob").count("rope") == 300
+  })
+}
+
+test "a watcher who stops reading doesn't hold up the ringers" {
+  with_server(() => {
+    take_ropes(["ann"])
+    enter("stuck")
+    _ = send("stuck", "help\n".repeat(200))  // The replies are more than its socket holds.
+    wait(5s)
+    expect ring_two_rows("ann").contains("On the board")
+  })
+}

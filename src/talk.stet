@@ -1,5 +1,6 @@
 // Handles one connection: it asks for a name, and then runs commands and sends the tower's news.
 import net
+import rate_limit
 import shared_state
 import tasks
 import server/listener
@@ -11,6 +12,9 @@ import ./wording
 
 const max_line_size = 256
 const max_silence = 1h  // This is long, since a player may only want to watch.
+
+// Most commands are news to everyone, so one player's flood could overrun the others' outboxes.
+const pace = rate_limit.BucketLimit { n: 50, per: 1s, burst: 100 }
 
 pub const options: listener.Options = listener.Options {
   max_connections: 500,
@@ -40,6 +44,7 @@ pub fn handle_connection(edit connection: listener.Connection) {
   connection.send("Welcome, {player.name}. Type take for a rope, or help for the commands.\n")
   look(player.name)
   connection.idle_timeout = max_silence
+  var allowance = rate_limit.Bucket.full(pace, Clock.monotonic())
   loop {
     outbox = shared_state.change(Shared, (chamber, _) => chamber.take_outbox(player.name))
     connection.send(outbox.text)
@@ -52,6 +57,7 @@ pub fn handle_connection(edit connection: listener.Connection) {
       () => shared_state.read(Shared, chamber => chamber.has_output(player.name)),
     ) else continue
 
+    keep_pace(edit connection, edit allowance)
     line = bytes.utf8_lossy()
     if line.is_blank() { continue }
     match commands.parse(line) {
@@ -63,6 +69,14 @@ pub fn handle_connection(edit connection: listener.Connection) {
       some(:help) => connection.send("{commands.help}\n")
       some(:quit) => return connection.send("Goodbye.\n")
     }
+  }
+}
+
+// Slows down a player who sends lines too fast. None of their lines is dropped.
+fn keep_pace(edit connection: listener.Connection, edit allowance: rate_limit.Bucket) {
+  while allowance.try_take(pace, Clock.monotonic()) is :wait(delay) {
+    connection.flush()
+    if tasks.sleep(delay) is not :woke { fail listener.EndReason.aborted }
   }
 }
 
