@@ -195,3 +195,51 @@ test "a performance is credited to those who rang in it, even if they've left" {
   expect "{band}" == "ann, bob"
   expect "{tower.band}" == ""
 }
+
+// ## Anything at all
+
+type Player = Int where 0 <= it < 3
+type Step = grab(Player, Bell) | leave(Player) | wish(Player, Move) | vote(Player) | pause(u8)
+
+fn Tower.take_step(edit self, step: Step, time: MonotonicTime) -> List<News> {
+  match step {
+    :grab(player, bell) => @take_rope(full_band[player], bell, time)
+    :leave(player) => @drop_rope(full_band[player])
+    :wish(player, move) => @ask(full_band[player], move, time)
+    :vote(player) => @vote_to_finish(full_band[player], time)
+    :pause(_) => []
+  }
+}
+
+// This follows the news as a watcher would, and judges each row by what it has seen so far.
+test "whatever players do, the rows that are announced keep the rules" (steps: List<Step>) {
+  var tower = tower_with(full_band[..2]), time = now()
+  var seen: List<Row> = [row.rounds], is_called = false
+  for step in steps {
+    if step is :pause(seconds) { time = time + 1s * Int(seconds) }
+    caused = tower.take_step(step, time) catch _ { continue }
+    for news in caused + tower.advance(time) {
+      if news is :finish_called { is_called = true }
+      if news is :came_home(completed, _) {
+        expect completed.rows == seen + [row.rounds]
+        expect is_called or seen[seen.size - 1].neighbors().all(near => seen.has(near))
+      }
+
+      if news is :repeated(_, _, _) {
+        expect seen[seen.size - 1].neighbors().all(near => seen.has(near))
+      }
+
+      if news is :came_home(_, _) | :repeated(_, _, _) | :gave_up {
+        seen = [row.rounds]
+        is_called = false
+      }
+
+      if news is :reached(outlook) and outlook.number == seen.size {
+        expect seen[seen.size - 1].neighbors().has(outlook.row) and not seen.has(outlook.row)
+        seen.push(outlook.row)
+      }
+    }
+
+    expect tower.performance.rows == seen
+  }
+}
