@@ -18,6 +18,7 @@ const pace = rate_limit.BucketLimit { n: 50, per: 1s, burst: 100 }
 
 pub const options: listener.Options = listener.Options {
   max_connections: 500,
+  files_per_connection: 0,
   memory_per_connection: 4 * chamber.max_outbox_size,
   limits: tasks.Limits { cpu: :per_slice(10s), memory: 16 << 20 },
   idle_timeout: 2m,
