@@ -78,7 +78,7 @@ pub fn Chamber.act(edit self, edit tx: Tx, name: Name, action: Action, now: Mono
 
   @announce(edit tx, news)
   if action is :take_rope(_) {
-    @tell(edit tx, name, "Type earlier, hold or later (or e, h or l) for each row.")
+    @tell(edit tx, name, wording.how_to_ring)
     @show_row(edit tx, name)
   }
 

@@ -1,13 +1,12 @@
 // What a player can type.
 import ./row { Bell, Move }
-import ./tower
 
 pub type Command = act(Action) | look | board(page: Int) | show(number: Int) | help | quit
 
 // A command that changes the tower.
 pub type Action = take_rope(Bell?) | drop_rope | ask(Move) | finish
 
-pub const help: Text = """
+pub const help = """
   Commands:
     take [1-6]     take a rope
     earlier, e     ask for your bell to sound one place earlier in the next row
@@ -20,7 +19,9 @@ pub const help: Text = """
     show NUMBER    draw every bell's path through one of them
     help           show this list
     quit           leave the tower
-  A row is rung once every ringer has asked, or {tower.max_wait} after the first of them did.
+  Beside each row, you see how many fresh rows each of your moves could lead to.
+  The tower steers the other bells, and refuses a wish sooner than repeat a row.
+  The longer you stay out, the higher you'll rank, and the fewer fresh rows remain.
   """
 
 pub fn parse(line: Str) -> Command? {

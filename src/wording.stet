@@ -5,6 +5,11 @@ import ./outlook { Outlook, Warning }
 import ./row { Bell, Move, Row }
 import ./tower { News, Refusal, Tower }
 
+pub const how_to_ring: Text = """
+  For each row, type earlier, hold or later (or e, h or l). Type finish to head home.
+  A row is rung once every ringer has asked, or {tower.max_wait} after the first of them did.
+  """
+
 // `own_bell` is the reader's, if they hold a rope.
 pub fn of_news(news: News, own_bell: Bell?) -> Text {
   match news {
