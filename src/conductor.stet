@@ -33,6 +33,7 @@ pub fn choose_row(performance: Performance, wishes: [Wish]) -> Row {
 
 // Returns the rows that tie for granting the most wishes.
 fn most_wished_for(choices: [Row], wishes: [Wish], from: Row) -> List<Row> {
+  claim result.is_empty() == choices.is_empty()
   claim every best in result {
     choices.has(best) and every other in choices {
       wishes_granted(wishes, from, other) <= wishes_granted(wishes, from, best)
@@ -50,6 +51,7 @@ fn count_granted(wishes: [Wish], from: Row, to: Row) -> Int {
 }
 
 fn break_tie(performance: Performance, wishes: [Wish], tied: [Row]) -> Row {
+  proved require tied.size > 0
   claim tied.has(result)
 
   from = performance.current()
