@@ -30,6 +30,13 @@ test "six silent players can't keep a newcomer out" {
   expect tower.take_rope("gil", 1, now() + 2m) == [:lost_rope("a", 1), :took_rope("gil", 1)]
 }
 
+test "a wish or a vote keeps a rope from being taken over" {
+  var tower = tower_with(["ann", "bob"])
+  _ = tower.play_rows("214365")
+  _ = tower.ask("ann", :hold, now() + 1m) + tower.vote_to_finish("bob", now() + 1m)
+  expect tower.take_rope("cy", each(1, 2), now() + 179s) fails :rope_is_held(_)
+}
+
 // ## Wishes
 
 const full_band: List<Name> = ["a", "b", "c", "d", "e", "f"]
