@@ -12,3 +12,20 @@
 4. Our wishes count: no fresh row would have granted more of them than the row that we got, unless that row is the finish that we called.
 5. Nobody else can ring my bell while I hold its rope, and no silent or slow player can hold up the tower.
 6. Only a true performance goes on the board: it starts and ends on the opening order, and repeats nothing in between. Once we're told that it's there, it's there just once, even after a crash.
+
+## Other rules
+- Nothing is rung until somebody asks. If everyone leaves, the performance waits for the next ringer.
+- A ringer may change their wish until the row is rung. A wish to move off either end of the row is turned down at once.
+- Among rows that grant equally many wishes, the tower favors the ringers who have been refused most since they last got their way. After that it keeps a way home open, takes the shortest one if the finish is called, and prefers rows with the most fresh rows around them.
+- Once the finish is called, the opening order is rung as soon as it's one change away, whatever is wished. Until then wishes still come first, so ringers can stray.
+- The finish can't be called before the first change. If it's been called and no way home is left, the performance ends at once and is lost.
+- When a performance ends, the bells go back to the opening order, and the ringers keep their ropes.
+- Ringers are warned when three fresh rows or fewer are within reach, and when there's no way home. Beside home, they're also warned when three or fewer of the rows around it are fresh, and at their last chance to finish.
+- A ringer loses their rope after three rows running without a wish. A newcomer can take it after two minutes without a wish or a vote.
+- A performance's length is its number of changes, so the opening order counts once.
+- The board credits the first 50 players whose wishes went into a row, and gives the date in UTC. Of two equal lengths, the earlier ranks higher.
+- The board holds 10,000 performances. After that, each new one pushes off the lowest of the others, which is the one exception to rule 6.
+- If the board can't be written, everyone is told, ringing goes on, and up to 1,000 performances wait in memory to be saved.
+- A name is 1 to 16 ASCII letters, digits, `-` or `_`, and can't be a command. It's only reserved while its player is connected, and capitals make no difference.
+- The tower admits 500 players, and slows each to 50 lines a second after a burst of 100.
+- A mistyped command is forgiven. A player is disconnected for a line of over 256 bytes, for falling 64 KB behind with the news, or for sending nothing for an hour (two minutes before they have a name).
