@@ -89,6 +89,14 @@ test "everyone sees a rope taken, and it's freed when its ringer's connection dr
   })
 }
 
+test "when two players reach for the same rope at once, one gets it" {
+  with_server(() => {
+    for i in 0..2 { enter("p{i}") }
+    replies = simulate(only: [], () => tasks.map_index(2, i => send("p{i}", "take 1")))
+    expect replies.count(reply => reply.contains("has that rope.")) == 1
+  })
+}
+
 test "when seven players reach for a rope at once, six get one each" {
   with_server(() => {
     for i in 0..7 { enter("p{i}") }

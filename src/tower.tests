@@ -208,6 +208,16 @@ test "a performance is credited to those who rang in it, even if they've left" {
 type Player = Int where 0 <= it < 3
 type Step = grab(Player, Bell) | leave(Player) | wish(Player, Move) | vote(Player) | pause(u8)
 
+// Generated play is too short to get into trouble by itself, so some of it starts there.
+type Start = fresh | boxed_in | beside_home | cut_off
+
+table rows_at(start: Start) -> Str {
+  :fresh       => ""
+  :boxed_in    => boxed_in_away_from_home
+  :beside_home => boxed_in_beside_home
+  :cut_off     => cut_off_from_home
+}
+
 fn Tower.take_step(edit self, step: Step, time: MonotonicTime) -> List<News> {
   match step {
     :grab(player, bell) => @take_rope(full_band[player], bell, time)
@@ -219,9 +229,15 @@ fn Tower.take_step(edit self, step: Step, time: MonotonicTime) -> List<News> {
 }
 
 // This follows the news as a watcher would, and judges each row by what it has seen so far.
-test "whatever players do, the rows that are announced keep the rules" (steps: List<Step>) {
-  var tower = tower_with(full_band[..2]), time = now()
-  var seen: List<Row> = [row.rounds], is_called = false
+test "whatever players do, the rows that are announced keep the rules" (
+  start: Start,
+  steps: List<Step>,
+) {
+  var tower = tower_with(full_band), time = now()
+  _ = tower.play_rows(rows_at(start))
+  for name in full_band[2..] { _ = tower.drop_rope(name) }
+
+  var seen = rows_of("123456 {rows_at(start)}"), is_called = false
   for step in steps {
     if step is :pause(seconds) { time = time + 1s * Int(seconds) }
     caused = tower.take_step(step, time) catch _ { continue }
