@@ -94,6 +94,18 @@ pub fn Tower.take_rope(edit self, name: Name, bell: Bell, now: MonotonicTime) ->
     if now - ringer.last_heard < 2m { @ringers.has(ringer) }
   }
 
+  // **Rule 5.** The other ropes are left as they were, and the newcomer brings no wish or vote.
+  claim fails == any ringer in old @ringers {
+    ringer.name == name or (ringer.bell == bell and now - ringer.last_heard < 2m)
+  }
+
+  claim if fails { @ringers == old @ringers }
+  claim if succeeds {
+    @ringers
+      == (old @ringers).filter(ringer => ringer.bell != bell)
+        + [Ringer { name, bell, last_heard: now, request: none, wants_finish: false }]
+  }
+
   if @ringer_named(name) is some(ringer) { fail Refusal.has_rope(ringer.bell) }
   var news = List<News>()
   if @ringer_of(bell) is some(holder) {
@@ -107,6 +119,10 @@ pub fn Tower.take_rope(edit self, name: Name, bell: Bell, now: MonotonicTime) ->
 }
 
 pub fn Tower.drop_rope(edit self, name: Name) -> List<News> {
+  // **Rule 5.** A player lets go of their own rope, and the other ringers stay as they were.
+  claim fails == every ringer in old @ringers { ringer.name != name }
+  claim @ringers == (old @ringers).filter(ringer => ringer.name != name)
+
   bell = @ringer_named(name)?.bell else fail Refusal.has_no_rope
   @ringers.retain(ringer => ringer.name != name)
   [:dropped_rope(name, bell)]
@@ -126,6 +142,27 @@ pub fn Tower.ask(edit self, name: Name, move: Move, now: MonotonicTime) -> List<
     }
   }
 
+  // A wish isn't a vote. It keeps its ringer's rope, and changing it doesn't put the row off.
+  claim if fails { @ringers == old @ringers }
+  claim every i, ringer in old @ringers {
+    if succeeds and ringer.name == name {
+      @ringers[i] == Ringer {
+        ..ringer,
+        request: Request { move, since: ringer.request?.since else now },
+        rows_missed: 0,
+        last_heard: now,
+      }
+    }
+  }
+
+  // A ringer's wish is only turned down if it would take their bell off the end of the row.
+  spec bells = old @performance.current().bells
+  claim succeeds == any ringer in old @ringers {
+    ringer.name == name
+      and not (move is :earlier and bells[0] == ringer.bell)
+      and not (move is :later and bells[5] == ringer.bell)
+  }
+
   index = @ringers.find_where(ringer => ringer.name == name) else fail Refusal.has_no_rope
   bell = @ringers[index].bell
   place = @performance.current().place_of(bell)
@@ -143,6 +180,23 @@ pub fn Tower.ask(edit self, name: Name, move: Move, now: MonotonicTime) -> List<
 // ## Finishing
 
 pub fn Tower.vote_to_finish(edit self, name: Name, now: MonotonicTime) -> List<News> {
+  // **Rule 5.** A vote is the voter's own, and the other ringers stay as they were.
+  claim @ringers.size == old @ringers.size
+  claim every i, ringer in old @ringers {
+    @ringers[i]
+      == if succeeds and ringer.name == name {
+        Ringer { ..ringer, wants_finish: true, last_heard: now }
+      } else {
+        ringer
+      }
+  }
+
+  // Each ringer can vote once, from the first change until the finish is called.
+  claim succeeds
+    == (old @performance.rows.size > 1
+      and not old @performance.is_finish_called
+      and any ringer in old @ringers { ringer.name == name and not ringer.wants_finish })
+
   index = @ringers.find_where(ringer => ringer.name == name) else fail Refusal.has_no_rope
   if @performance.length() == 0 { fail Refusal.not_started }
   if @performance.is_finish_called or @ringers[index].wants_finish { fail Refusal.already_called }
@@ -206,6 +260,9 @@ pub fn Tower.advance(edit self, now: MonotonicTime) -> List<News> {
 }
 
 fn Tower.free_neglected_ropes(edit self) -> List<News> {
+  // **Rule 5.** It takes three missed rows to lose a rope, and the other ringers stay as they were.
+  claim @ringers == (old @ringers).filter(ringer => ringer.rows_missed < 3)
+
   absent = @ringers.filter(ringer => ringer.rows_missed >= max_rows_missed)
   @ringers.retain(ringer => ringer.rows_missed < max_rows_missed)
   absent.map(ringer => News.lost_rope(ringer.name, ringer.bell))
