@@ -13,6 +13,9 @@ pub type Performance {
   claim every i in 0..@rows.size {
     every j in 0..i { @rows[j] != @rows[i] }
   }
+  // Only `call_finish` calls the finish, and only `ring` adds a row.
+  claim every method except [call_finish] { @is_finish_called == old @is_finish_called }
+  claim every method except [ring] { @rows == old @rows }
 
 // A performance that came home. Only `Performance.ring` makes one.
 pub type Completed { pub readonly rows: List<Row> }
@@ -83,7 +86,7 @@ pub fn Performance.ring(edit self, next: Row) -> Progress {
   proved require @allows(next)
   claim (result is :going_on) == not (old @rows).has(next)
   claim (result is :came_home(_)) == (next == rounds)
-  claim if result is :going_on { @rows == old @rows + [next] }
+  claim @rows == if result is :going_on { old @rows + [next] } else { old @rows }
   claim if result is :came_home(completed) { completed.rows == old @rows + [next] }
 
   if next == rounds { return :came_home(Completed { rows: @rows + [next] }) }

@@ -41,6 +41,25 @@ pub type Tower {
       @ringers[j].bell != @ringers[i].bell and @ringers[j].name != @ringers[i].name
     }
   }
+  // No call and no vote lasts into the next performance, since there's neither before its first
+  // change.
+  claim if @performance.rows.size == 1 {
+    not @performance.is_finish_called and every ringer in @ringers { not ringer.wants_finish }
+  }
+  // Nothing that a player does rings a row or calls the finish by itself.
+  claim every pub method except [advance] { @performance == old @performance }
+  // **Rule 3.** The finish is only ever called by counting the votes.
+  claim every method except [advance, count_votes] {
+    if @performance.is_finish_called { old @performance.is_finish_called }
+  }
+  // **Rule 5.** A ringer's vote only comes from `vote_to_finish`.
+  claim every method except [vote_to_finish] {
+    every ringer in @ringers {
+      if ringer.wants_finish {
+        any before in old @ringers { before.name == ringer.name and before.wants_finish }
+      }
+    }
+  }
 
 pub fn Tower.new() -> Tower { Tower {} }
 
@@ -215,6 +234,7 @@ fn Tower.count_votes(edit self) -> List<News> {
   claim @performance.is_finish_called
     == (old @performance.is_finish_called
       or 2 * @ringers.count(ringer => ringer.wants_finish) > @ringers.size)
+  claim @ringers == old @ringers and @performance.rows == old @performance.rows
 
   if @performance.is_finish_called or @votes() < @votes_needed() { return [] }
   @performance.call_finish()
@@ -317,6 +337,8 @@ fn Tower.settle_wishes(edit self, from: Row, to: Row) -> List<News> {
 
 // The ringers keep their ropes for the next performance.
 fn Tower.end_performance(edit self, ending: News) -> List<News> {
+  claim @performance.rows == [row.rounds]
+
   @performance = Performance()
   @band = Band()
   for edit ringer in @ringers {
