@@ -8,7 +8,7 @@ pub data Wish { bell: Bell, move: Move, times_refused: Int = 0 }
 
 pub fn Wish.is_granted(self, from: Row, to: Row) -> Bool { from.move_to(to, @bell) == @move }
 
-spec fn wishes_granted(wishes: [Wish], from: Row, to: Row) -> Int {
+pub spec fn wishes_granted(wishes: [Wish], from: Row, to: Row) -> Int {
   wishes.count(wish => from.move_to(to, wish.bell) == wish.move)
 }
 

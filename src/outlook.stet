@@ -27,6 +27,8 @@ pub data Outlook {
 }
 
 pub fn Outlook.new(performance: Performance) -> Outlook {
+  claim result.number == performance.rows.size - 1 and result.row == performance.rows[result.number]
+
   ways_home = WaysHome(performance)
   Outlook {
     number: performance.length(),

@@ -1,11 +1,13 @@
 // The rules of play: who holds each rope, what they've asked for, and when the next row is rung.
 // Nothing here waits or reads the clock.
+part tower_terms
+
 import ./band { Band }
 import ./conductor { Wish }
 import ./names { Name }
 import ./outlook { Outlook }
 import ./performance { Completed, Performance }
-import ./row { Bell, Move, Row }
+import ./row { Bell, is_within_reach, Move, rounds, Row }
 import ./ways_home { WaysHome }
 
 // A row waits this long, from its first wish, for the other ringers.
@@ -101,7 +103,7 @@ fn Ringer.is_silent(self, now: MonotonicTime) -> Bool { now - @last_heard >= max
 
 // Returns the lowest bell whose rope is free, or else one that may be taken over.
 pub fn Tower.spare_bell(self, now: MonotonicTime) -> Bell {
-  free = row.rounds.bells.first_where(bell => @ringer_of(bell) is none)
+  free = rounds.bells.first_where(bell => @ringer_of(bell) is none)
   free
     else @ringers.first_where(ringer => ringer.is_silent(now))?.bell
     else fail Refusal.all_ropes_held
@@ -235,6 +237,7 @@ fn Tower.count_votes(edit self) -> List<News> {
     == (old @performance.is_finish_called
       or 2 * @ringers.count(ringer => ringer.wants_finish) > @ringers.size)
   claim @ringers == old @ringers and @performance.rows == old @performance.rows
+  claim every item in result { not item.is_ending() and item.is_true_of(@performance.rows) }
 
   if @performance.is_finish_called or @votes() < @votes_needed() { return [] }
   @performance.call_finish()
@@ -244,6 +247,9 @@ fn Tower.count_votes(edit self) -> List<News> {
 // A band that wants to finish, but has no way home, needn't ring on until it's boxed in.
 fn Tower.give_up_if_cut_off(edit self) -> List<News> {
   claim @ringers == old @ringers or every ringer in @ringers { ringer.request is none }
+  claim tells_of(result, old @performance.rows, @performance)
+  claim every item in result { item is :gave_up | :reached(_) }
+  claim result.count(item => item.is_ending()) <= Int(old @performance.is_finish_called)
 
   if not @performance.is_finish_called { return [] }
   if WaysHome(@performance).distance_from(@performance.current()) is not none { return [] }
@@ -258,6 +264,8 @@ pub fn Tower.deadline(self) -> MonotonicTime? {
 }
 
 fn Tower.is_row_due(self, now: MonotonicTime) -> Bool {
+  claim result == is_time_to_ring(@ringers, now)
+
   deadline = @deadline() else return false
   now >= deadline or @ringers.all(ringer => ringer.request is not none)
 }
@@ -269,19 +277,46 @@ pub fn Tower.advance(edit self, now: MonotonicTime) -> List<News> {
     if ringer.request is some(request) { now < request.since + 8s }
   }
 
-  // Votes are counted before the row, so that it obeys a call, and again once ropes have been
-  // freed.
-  var news = @count_votes()
-  if @is_row_due(now) {
-    news += @ring_row() + @free_neglected_ropes() + @count_votes()
+  // A row is announced just when one is due. Otherwise none is added.
+  spec rows = old @performance.rows
+  spec is_due = is_time_to_ring(old @ringers, now)
+  claim is_due == any item in result { item.row_numbered(rows.size) is not none }
+  claim if not is_due { tells_of(result, rows, @performance) }
+
+  // **Rules 2 to 4.** The row that's announced is the right one for the wishes and the votes that
+  // the ringers had made, and it's the only row that's added.
+  spec is_called = old @performance.is_finish_called or has_majority(old @ringers)
+  claim every item in result {
+    if item.row_numbered(rows.size) is some(next) {
+      is_right_row(rows, is_called, old @ringers, next)
+        and tells_of(result, rows + [next], @performance)
+    }
   }
 
-  news + @give_up_if_cut_off()
+  // **Rule 6.** A performance ends once, so it's sent to the board once.
+  claim result.count(item => item.is_ending()) <= 1
+
+  // Votes are counted before the row, so that it obeys a call, and again once ropes have been
+  // freed.
+  before_row = @count_votes()
+  prove before_row.count(item => item.is_ending()) == 0
+  if not @is_row_due(now) { return before_row + @give_up_if_cut_off() }
+
+  rung = @ring_row()
+  after_row = @free_neglected_ropes() + @count_votes()
+  prove after_row.count(item => item.is_ending()) == 0
+  prove every item in before_row + after_row { not item.is_ending() }
+
+  // A performance that has just ended can't be given up as well.
+  prove if any item in rung { item.is_ending() } { not @performance.is_finish_called }
+  prove if @performance.is_finish_called { rung.count(item => item.is_ending()) == 0 }
+  before_row + rung + after_row + @give_up_if_cut_off()
 }
 
 fn Tower.free_neglected_ropes(edit self) -> List<News> {
   // **Rule 5.** It takes three missed rows to lose a rope, and the other ringers stay as they were.
   claim @ringers == (old @ringers).filter(ringer => ringer.rows_missed < 3)
+  claim every item in result { item is :lost_rope(_, _) }
 
   absent = @ringers.filter(ringer => ringer.rows_missed >= max_rows_missed)
   @ringers.retain(ringer => ringer.rows_missed < max_rows_missed)
@@ -292,11 +327,39 @@ fn Ringer.to_wish(self) -> Wish? {
   Wish { bell: @bell, move: try @request?.move, times_refused: @times_refused }
 }
 
+fn Tower.choose_row(self) -> Row {
+  claim @performance.allows(result)
+  claim is_right_row(@performance.rows, @performance.is_finish_called, @ringers, result)
+
+  conductor.choose_row(@performance, wishes_of(@ringers))
+}
+
+fn wishes_of(ringers: [Ringer]) -> List<Wish> {
+  claim every from: Row {
+    every to: Row {
+      conductor.wishes_granted(result, from, to) == requests_granted(ringers, from, to)
+    }
+  }
+
+  ringers.filter_map(ringer => ringer.to_wish())
+}
+
 fn Tower.ring_row(edit self) -> List<News> {
   claim every ringer in @ringers { ringer.request is none }
 
+  spec rows = old @performance.rows
+  claim any item in result { item.row_numbered(rows.size) is not none }
+  claim every item in result {
+    if item.row_numbered(rows.size) is some(next) {
+      is_right_row(rows, old @performance.is_finish_called, old @ringers, next)
+        and tells_of(result, rows + [next], @performance)
+    }
+  }
+
+  claim result.count(item => item.is_ending()) <= 1
+
   from = @performance.current()
-  to = conductor.choose_row(@performance, @ringers.filter_map(ringer => ringer.to_wish()))
+  to = @choose_row()
   for ringer in @ringers {
     if ringer.request is not none { @band.add(ringer.name) }
   }
@@ -315,6 +378,8 @@ fn Tower.ring_row(edit self) -> List<News> {
 // Clears every wish, and reports those that the change refused.
 fn Tower.settle_wishes(edit self, from: Row, to: Row) -> List<News> {
   claim @performance == old @performance
+  claim every item in result { item is :refused(_, _) }
+  claim every ringer in @ringers { ringer.request is none }
 
   var news = List<News>()
   for edit ringer in @ringers {
@@ -337,7 +402,12 @@ fn Tower.settle_wishes(edit self, from: Row, to: Row) -> List<News> {
 
 // The ringers keep their ropes for the next performance.
 fn Tower.end_performance(edit self, ending: News) -> List<News> {
-  claim @performance.rows == [row.rounds]
+  claim @performance.rows == [rounds]
+  claim every ringer in @ringers { ringer.request is none }
+  claim result is [first, :reached(outlook)]
+    and first == ending
+    and outlook.number == 0
+    and outlook.row == rounds
 
   @performance = Performance()
   @band = Band()
