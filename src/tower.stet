@@ -48,6 +48,10 @@ pub type Tower {
   claim if @performance.rows.size == 1 {
     not @performance.is_finish_called and every ringer in @ringers { not ringer.wants_finish }
   }
+  // A ringer who has asked has missed no rows.
+  claim every ringer in @ringers {
+    if ringer.request is not none { ringer.rows_missed == 0 }
+  }
   // Nothing that a player does rings a row or calls the finish by itself.
   claim every pub method except [advance] { @performance == old @performance }
   // **Rule 3.** The finish is only ever called by counting the votes.
@@ -238,6 +242,8 @@ fn Tower.count_votes(edit self) -> List<News> {
       or 2 * @ringers.count(ringer => ringer.wants_finish) > @ringers.size)
   claim @ringers == old @ringers and @performance.rows == old @performance.rows
   claim every item in result { not item.is_ending() and item.is_true_of(@performance.rows) }
+  claim result.has(:finish_called)
+    == (@performance.is_finish_called != old @performance.is_finish_called)
 
   if @performance.is_finish_called or @votes() < @votes_needed() { return [] }
   @performance.call_finish()
@@ -246,7 +252,13 @@ fn Tower.count_votes(edit self) -> List<News> {
 
 // A band that wants to finish, but has no way home, needn't ring on until it's boxed in.
 fn Tower.give_up_if_cut_off(edit self) -> List<News> {
-  claim @ringers == old @ringers or every ringer in @ringers { ringer.request is none }
+  claim if result.has(:gave_up) {
+    old @performance.is_finish_called
+      and @ringers == (old @ringers).map(ringer => ringer.starting_over())
+  } else {
+    result == [] and @ringers == old @ringers and @performance == old @performance
+  }
+
   claim tells_of(result, old @performance.rows, @performance)
   claim every item in result { item is :gave_up | :reached(_) }
   claim result.count(item => item.is_ending()) <= Int(old @performance.is_finish_called)
@@ -296,6 +308,26 @@ pub fn Tower.advance(edit self, now: MonotonicTime) -> List<News> {
   // **Rule 6.** A performance ends once, so it's sent to the board once.
   claim result.count(item => item.is_ending()) <= 1
 
+  // **Rule 5.** Everyone keeps their rope, unless this is the third row running that they've
+  // missed. They keep their vote too, until the performance ends.
+  spec has_ended = any item in result { item.is_ending() }
+  spec staying = (old @ringers).filter(ringer => not (is_due and ringer.is_about_to_lose_rope()))
+  claim are_carried_over(staying, @ringers, has_ended)
+
+  // A wish stands until its row is rung, and is used just once.
+  claim if not is_due and not has_ended { @ringers == old @ringers }
+  claim if is_due {
+    every ringer in @ringers { ringer.request is none }
+  }
+
+  // **Rule 3.** The finish is called just when most of the ringers have voted for it, and then
+  // it stands. Nobody is told of a call that wasn't made.
+  claim @performance.is_finish_called == (not has_ended and (is_called or has_majority(staying)))
+  claim if result.has(:finish_called) { has_majority(old @ringers) or has_majority(staying) }
+  claim if @performance.is_finish_called or result.has(:gave_up) {
+    old @performance.is_finish_called or result.has(:finish_called)
+  }
+
   // Votes are counted before the row, so that it obeys a call, and again once ropes have been
   // freed.
   before_row = @count_votes()
@@ -303,13 +335,19 @@ pub fn Tower.advance(edit self, now: MonotonicTime) -> List<News> {
   if not @is_row_due(now) { return before_row + @give_up_if_cut_off() }
 
   rung = @ring_row()
+  spec row_ended_it = any item in rung { item.is_ending() }
+  proof the_same_ringers_stay(old @ringers, @ringers, row_ended_it)
   after_row = @free_neglected_ropes() + @count_votes()
   prove after_row.count(item => item.is_ending()) == 0
   prove every item in before_row + after_row { not item.is_ending() }
 
   // A performance that has just ended can't be given up as well.
-  prove if any item in rung { item.is_ending() } { not @performance.is_finish_called }
+  prove if row_ended_it { not @performance.is_finish_called }
   prove if @performance.is_finish_called { rung.count(item => item.is_ending()) == 0 }
+  spec stayers = (old @ringers).filter(ringer => not ringer.is_about_to_lose_rope())
+  prove stayers == staying
+  prove are_carried_over(stayers, @ringers, row_ended_it)
+  proof the_same_votes_count(stayers, @ringers)
   before_row + rung + after_row + @give_up_if_cut_off()
 }
 
@@ -346,6 +384,14 @@ fn wishes_of(ringers: [Ringer]) -> List<Wish> {
 
 fn Tower.ring_row(edit self) -> List<News> {
   claim every ringer in @ringers { ringer.request is none }
+  spec has_ended = any item in result { item.is_ending() }
+  claim are_carried_over(old @ringers, @ringers, has_ended)
+  claim every i, before in old @ringers {
+    @ringers[i].rows_missed == before.rows_missed + Int(before.request is none)
+  }
+
+  claim @performance.is_finish_called == (old @performance.is_finish_called and not has_ended)
+  claim every item in result { item is not :finish_called | :gave_up }
 
   spec rows = old @performance.rows
   claim any item in result { item.row_numbered(rows.size) is not none }
@@ -379,7 +425,15 @@ fn Tower.ring_row(edit self) -> List<News> {
 fn Tower.settle_wishes(edit self, from: Row, to: Row) -> List<News> {
   claim @performance == old @performance
   claim every item in result { item is :refused(_, _) }
-  claim every ringer in @ringers { ringer.request is none }
+  claim @ringers.size == old @ringers.size
+  claim every i, before in old @ringers {
+    @ringers[i] == Ringer {
+      ..before,
+      request: none,
+      rows_missed: @ringers[i].rows_missed,
+      times_refused: @ringers[i].times_refused,
+    } and @ringers[i].rows_missed == before.rows_missed + Int(before.request is none)
+  }
 
   var news = List<News>()
   for edit ringer in @ringers {
@@ -403,7 +457,7 @@ fn Tower.settle_wishes(edit self, from: Row, to: Row) -> List<News> {
 // The ringers keep their ropes for the next performance.
 fn Tower.end_performance(edit self, ending: News) -> List<News> {
   claim @performance.rows == [rounds]
-  claim every ringer in @ringers { ringer.request is none }
+  claim @ringers == (old @ringers).map(ringer => ringer.starting_over())
   claim result is [first, :reached(outlook)]
     and first == ending
     and outlook.number == 0

@@ -14,6 +14,22 @@ spec fn is_time_to_ring(ringers: [Ringer], now: MonotonicTime) -> Bool {
   }
 }
 
+spec fn Ringer.is_about_to_lose_rope(self) -> Bool { @request is none and @rows_missed >= 2 }
+
+spec fn Ringer.starting_over(self) -> Ringer {
+  Ringer { ..self, request: none, wants_finish: false }
+}
+
+// The same players hold the same ropes, with the same votes unless the performance has ended.
+spec fn are_carried_over(before: [Ringer], after: [Ringer], has_ended: Bool) -> Bool {
+  after.size == before.size and every i, ringer in before {
+    after[i].name == ringer.name
+      and after[i].bell == ringer.bell
+      and after[i].last_heard == ringer.last_heard
+      and after[i].wants_finish == (ringer.wants_finish and not has_ended)
+  }
+}
+
 spec fn requests_granted(ringers: [Ringer], from: Row, to: Row) -> Int {
   ringers.count(ringer => ringer.request?.move == from.move_to(to, ringer.bell))
 }
@@ -64,4 +80,29 @@ spec fn News.is_ending(self) -> Bool { self is :came_home(_, _) | :repeated(_, _
 spec fn tells_of(news: [News], rows: [Row], after: Performance) -> Bool {
   (every item in news { item.is_true_of(rows) })
     and after.rows == if any item in news { item.is_ending() } { [rounds] } else { rows }
+}
+
+// ## Lemmas
+
+proof fn the_same_ringers_stay(before: [Ringer], after: [Ringer], has_ended: Bool) {
+  require are_carried_over(before, after, has_ended)
+  require every i, ringer in before {
+    (after[i].rows_missed >= 3) == ringer.is_about_to_lose_rope()
+  }
+
+  claim are_carried_over(
+    before.filter(ringer => not ringer.is_about_to_lose_rope()),
+    after.filter(ringer => ringer.rows_missed < 3),
+    has_ended,
+  )
+
+  if before.size > 0 {
+    the_same_ringers_stay(before[..before.size - 1], after[..after.size - 1], has_ended)
+  }
+}
+
+proof fn the_same_votes_count(before: [Ringer], after: [Ringer]) {
+  claim if are_carried_over(before, after, false) {
+    before.count(ringer => ringer.wants_finish) == after.count(ringer => ringer.wants_finish)
+  }
 }
