@@ -1,0 +1,83 @@
+// Why the search finds every way home, and the shortest.
+part of ways_home
+
+// Each row that has been found is fresh, and is next to one that's a change nearer to home.
+spec fn each_leads_home(distances: Map<Row, Int>, rung: [Row]) -> Bool {
+  distances.get(rounds) == 0 and every row, distance in distances {
+    row == rounds
+      or (distance > 0 and not rung.has(row) and any nearer: Row {
+        is_within_reach(nearer, row) and distances.get(nearer) == distance - 1
+      })
+  }
+}
+
+// Every fresh row next to this one has been found, and is at most a change further from home.
+spec fn is_explored(distances: Map<Row, Int>, rung: [Row], row: Row, distance: Int) -> Bool {
+  every next: Row {
+    if is_within_reach(row, next) and not rung.has(next) {
+      distances.get(next) is some(steps) and steps <= distance + 1
+    }
+  }
+}
+
+// The frontier has rows that have been found, nearest first.
+spec fn is_in_order(frontier: [(Row, Int)], distances: Map<Row, Int>) -> Bool {
+  every i, waiting in frontier {
+    distances.get(waiting.0) == waiting.1 and every j in 0..i { frontier[j].1 <= waiting.1 }
+  }
+}
+
+// The search has found each later row of a way home, and no further away than that way has it.
+proof fn the_way_was_found(distances: Map<Row, Int>, rung: [Row], from: Row, way: [Row], at: Int) {
+  require distances.get(rounds) == 0
+  require every row, distance in distances { is_explored(distances, rung, row, distance) }
+  require is_way_home(rung, from, way), 1 <= at < way.size
+  decreases way.size - at
+  claim distances.get(way[at]) is some(steps) and steps <= way.size - 1 - at
+
+  if at < way.size - 1 {
+    the_way_was_found(distances, rung, from, way, at + 1)
+    prove is_within_reach(way[at + 1], way[at])
+  }
+}
+
+// Goes to a row that's a change nearer to home each time.
+spec fn way_down(distances: Map<Row, Int>, from: Row, distance: Int) -> [Row] {
+  decreases distance
+
+  if distance <= 0 { return [from] }
+  nearer = distances.keys()
+      .first_where(row => is_within_reach(row, from) and distances.get(row) == distance - 1)
+    else return [from]
+  [from] + way_down(distances, nearer, distance - 1)
+}
+
+proof fn the_way_down_leads_home(distances: Map<Row, Int>, rung: [Row], from: Row, distance: Int) {
+  require each_leads_home(distances, rung), distance >= 1
+  require any nearer: Row {
+    is_within_reach(nearer, from) and distances.get(nearer) == distance - 1
+  }
+
+  decreases distance
+
+  spec way = way_down(distances, from, distance)
+  claim way.size == distance + 1 and way[0] == from and way[distance] == rounds
+  claim every i in 1..way.size {
+    is_within_reach(way[i - 1], way[i]) and distances.get(way[i]) == distance - i
+  }
+
+  if distance > 1
+      and distances.keys()
+          .first_where(row => is_within_reach(row, from) and distances.get(row) == distance - 1)
+        is some(nearer) {
+    the_way_down_leads_home(distances, rung, nearer, distance - 1)
+  }
+}
+
+// This names the way that an `any` says exists.
+proof fn it_is_a_way(rung: [Row], from: Row, way: Way) {
+  require is_way_home(rung, from, way.rows)
+  claim any other: Way {
+    is_way_home(rung, from, other.rows) and other.rows.size == way.rows.size
+  }
+}
