@@ -1,8 +1,8 @@
 // What ringers need to know about the current row in order to choose their next move.
 import ./conductor
 import ./performance { Performance }
-import ./row { Bell, Move, rounds, Row }
-import ./ways_home { WaysHome }
+import ./row { Bell, is_within_reach, Move, rounds, Row }
+import ./ways_home { has_way_home, is_distance_home, WaysHome }
 
 // The shortest way home takes `distance` rows, of which `next` is the first.
 pub data Directions { distance: Int, next: Row }
@@ -18,6 +18,37 @@ pub type Warning =
   | last_chance       // Rounds is one change away, and can't be reached by any other fresh row.
   | cut_off
 
+spec fn count_fresh_around(rung: [Row], row: Row) -> Int {
+  row.neighbors().count(next => not rung.has(next))
+}
+
+spec fn can_ring_on_and_return(performance: Performance) -> Bool {
+  any next: Row {
+    performance.is_fresh_and_near(next) and has_way_home(performance.rows, next)
+  }
+}
+
+// When each warning should be given. There's none if the next row will be the finish.
+spec fn Warning.is_warranted(self, performance: Performance) -> Bool {
+  rung = performance.rows
+  row = rung[rung.size - 1]
+  is_beside_home = row != rounds and is_within_reach(row, rounds)
+  if is_beside_home and performance.is_finish_called { return false }
+
+  fresh_count = count_fresh_around(rung, row)
+  match self {
+    :few_fresh_rows(count) => count == fresh_count and 1 <= count <= 3
+    :boxed_in => fresh_count == 0 and not is_beside_home
+    :boxed_in_beside_home => fresh_count == 0 and is_beside_home
+    :few_ways_in(count) => is_beside_home
+      and can_ring_on_and_return(performance)
+      and count == count_fresh_around(rung, rounds)
+      and count <= 3
+    :last_chance => is_beside_home and fresh_count > 0 and not can_ring_on_and_return(performance)
+    :cut_off => fresh_count > 0 and not has_way_home(rung, row)
+  }
+}
+
 pub data Outlook {
   number: Int,
   row: Row,
@@ -28,6 +59,18 @@ pub data Outlook {
 
 pub fn Outlook.new(performance: Performance) -> Outlook {
   claim result.number == performance.rows.size - 1 and result.row == performance.rows[result.number]
+  claim result.fresh_rows == result.row.neighbors().filter(next => not performance.rows.has(next))
+
+  // No warning is false, and none is left out.
+  claim every warning: Warning {
+    result.warnings.has(warning) == warning.is_warranted(performance)
+  }
+
+  claim (result.directions is not none)
+    == (performance.is_finish_called and has_way_home(performance.rows, result.row))
+  claim if result.directions is some(way) {
+    is_distance_home(performance.rows, result.row, way.distance)
+  }
 
   ways_home = WaysHome(performance)
   Outlook {
@@ -40,10 +83,14 @@ pub fn Outlook.new(performance: Performance) -> Outlook {
 }
 
 fn warnings_for(performance: Performance, ways_home: WaysHome) -> List<Warning> {
+  proved require ways_home.rung == performance.rows
+  claim every warning: Warning { result.has(warning) == warning.is_warranted(performance) }
+
   distance = ways_home.distance_from(performance.current())
   if distance == 1 and performance.is_finish_called { return [] }
 
   fresh_count = performance.fresh_rows().size
+  prove fresh_count == count_fresh_around(performance.rows, performance.current())
   if fresh_count == 0 {
     return [if distance == 1 { :boxed_in_beside_home } else { :boxed_in }]
   }
@@ -55,7 +102,10 @@ fn warnings_for(performance: Performance, ways_home: WaysHome) -> List<Warning> 
   // The ways in can only be used up from beside home, so that's the only place to mention them.
   if distance == 1 {
     ways_in = rounds.neighbors().count(row => not performance.rows.has(row))
-    if performance.fresh_rows().all(next => ways_home.distance_from(next) is none) {
+    is_last_chance = performance.fresh_rows().all(next => ways_home.distance_from(next) is none)
+    prove ways_in == count_fresh_around(performance.rows, rounds)
+    prove is_last_chance == not can_ring_on_and_return(performance)
+    if is_last_chance {
       warnings.push(:last_chance)
     } else if ways_in <= few_rows {
       warnings.push(:few_ways_in(ways_in))
@@ -72,5 +122,11 @@ fn directions_home(performance: Performance, ways_home: WaysHome) -> Directions?
 }
 
 pub fn Outlook.fresh_rows_with(self, bell: Bell, move: Move) -> Int {
+  claim result == @fresh_rows.count(next => match move {
+    :earlier => next.place_of(bell) < @row.place_of(bell)
+    :hold => next.place_of(bell) == @row.place_of(bell)
+    :later => next.place_of(bell) > @row.place_of(bell)
+  })
+
   @fresh_rows.count(next => @row.move_to(next, bell) == move)
 }

@@ -59,6 +59,9 @@ proof fn only_pairs_swap(before: Row, after: Row) {
 // Returns the twelve other rows that can follow this one.
 pub fn Row.neighbors(self) -> [Row; 12] {
   claim every next in result { is_within_reach(self, next) and next != self }
+  claim every i in 0..12 {
+    every j in 0..i { result[j] != result[i] }
+  }
 
   // None is left out.
   claim every next: Row {

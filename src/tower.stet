@@ -8,7 +8,7 @@ import ./names { Name }
 import ./outlook { Outlook }
 import ./performance { Completed, Performance }
 import ./row { Bell, is_within_reach, Move, rounds, Row }
-import ./ways_home { WaysHome }
+import ./ways_home { has_way_home, WaysHome }
 
 // A row waits this long, from its first wish, for the other ringers.
 pub const max_wait = 8s
@@ -260,6 +260,8 @@ fn Tower.give_up_if_cut_off(edit self) -> List<News> {
   }
 
   claim tells_of(result, old @performance.rows, @performance)
+  claim result.has(:gave_up)
+    == (old @performance.is_finish_called and is_cut_off(old @performance.rows))
   claim every item in result { item is :gave_up | :reached(_) }
   claim result.count(item => item.is_ending()) <= Int(old @performance.is_finish_called)
 
@@ -326,6 +328,14 @@ pub fn Tower.advance(edit self, now: MonotonicTime) -> List<News> {
   claim if result.has(:finish_called) { has_majority(old @ringers) or has_majority(staying) }
   claim if @performance.is_finish_called or result.has(:gave_up) {
     old @performance.is_finish_called or result.has(:finish_called)
+  }
+
+  // A performance is never given up while it has a way home.
+  claim if result.has(:gave_up) and not is_due { is_cut_off(rows) }
+  claim every item in result {
+    if result.has(:gave_up) and item.row_numbered(rows.size) is some(next) {
+      is_cut_off(rows + [next])
+    }
   }
 
   // Votes are counted before the row, so that it obeys a call, and again once ropes have been

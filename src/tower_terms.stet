@@ -48,6 +48,10 @@ spec fn is_right_row(rows: [Row], is_called: Bool, ringers: [Ringer], next: Row)
   }
 }
 
+spec fn is_cut_off(rows: [Row]) -> Bool {
+  rows.last() is some(last) and not has_way_home(rows, last)
+}
+
 // ## News
 
 // Returns the row that this news gives under `number`, if it gives one.

@@ -87,6 +87,7 @@ pub fn WaysHome.new(performance: Performance) -> WaysHome {
 pub fn WaysHome.distance_from(self, row: Row) -> Int? {
   claim (result is not none) == has_way_home(@rung, row)
   claim if result is some(distance) { is_distance_home(@rung, row, distance) }
+  claim (result == 1) == (row != rounds and is_within_reach(row, rounds))
 
   if row == rounds {
     proof it_is_a_way(@rung, row, Way { rows: [rounds] })
