@@ -30,11 +30,21 @@ pub Board is store.Tables
 
 pub Board is saved_state.Stored {
   fn rules(before: Board, after: Board, edit tx: saved_state.Tx) {
-    numbers_are_fixed = after.entries.all_changes(
-      before.entries,
-      (number, _, entry) => entry is none or number > before.last_number,
-    )
-    tx.guard_rule("an entry is never edited, and its number is never reused", numbers_are_fixed)
+    numbers_are_fixed = after.last_number >= before.last_number
+      and after.entries.all_changes(
+        before.entries,
+        (number, _, entry) => entry is none or before.last_number < number <= after.last_number,
+      )
+    kept_numbers_are_fixed =
+      tx.keeps_rule("an entry is never edited, and its number is never reused", numbers_are_fixed)
+    proved require kept_numbers_are_fixed
+
+    entries_stay = after.entries.size() >= before.entries.size()
+      and (before.entries.size() >= max_entries
+        or after.entries.all_changes(before.entries, (_, _, entry) => entry is not none))
+    kept_entries_stay =
+      tx.keeps_rule("an entry only leaves to make room on a full board", entries_stay)
+    proved require kept_entries_stay
   }
 }
 
@@ -43,6 +53,26 @@ pub const database = saved_state.Database<Board>.new()
 // Returns the entry's number. Adding the latest entry again changes nothing, so it's safe to retry
 // a save whose outcome is unknown. A full board makes room by dropping its lowest entry.
 pub fn Board.add(edit self, entry: Entry, capacity: Int = max_entries) -> Int {
+  // **Rule 6.** The entry is there under the number that we're told, and a retry adds no other.
+  claim @entries.row(result)?.id == entry.id and result == @last_number
+  spec is_retry = (old @entries).row(old @last_number)?.id == entry.id
+  claim if is_retry {
+    result == old @last_number and @entries.contents() == (old @entries).contents()
+  }
+
+  claim if not is_retry {
+    result == old @last_number + 1 and @entries.row(result) == entry
+  }
+
+  // No other entry is added or changed, and none is dropped while there's room.
+  claim every number: Int {
+    number == result
+      or @entries.row(number) == (old @entries).row(number)
+      or (@entries.row(number) is none and (old @entries).size() >= capacity)
+  }
+
+  claim @entries.size() >= (old @entries).size()
+
   if @entries.get(@last_number)?.id == entry.id { return @last_number }
   if @entries.size() >= capacity {
     for lowest in @entries.all_by(it => it.rank).reversed().limit(1).keys() {

@@ -41,3 +41,46 @@ test "a flood of short performances pushes just one long one off a full board" {
   for i in 0..5 { _ = board.add(entry("short {i}", short), capacity: 3) }
   expect board.numbers_on(1) == [1, 2, 8]
 }
+
+test "the board agrees with a plain list, through retries and when it's full" (
+  saves: List<(Bool, Bool)>,
+) {
+  var board = Board {}, model = List<(Int, Int)>()  // Each is minus a length, and a number.
+  for i, (is_long, is_retried) in saves {
+    completed = if is_long { long } else { short }
+    for _ in 0..=Int(is_retried) {
+      expect board.add(entry("{i}", completed), capacity: 4) == i + 1
+    }
+
+    model.truncate(3)
+    model.push((-completed.length(), i + 1))
+    model.sort()
+    expect board.numbers_on(1) == model.map(((_, number)) => number)
+  }
+}
+
+// ## The rules of every save
+// The recorder never breaks them, so nothing else would notice if one were weakened.
+
+// Returns whether this edit may be saved, to a board that has the numbers from 1 to `size`.
+fn is_allowed(size: Int, make_edit: fn(edit Board)) -> Bool {
+  var before = Board {}
+  for i in 0..size { _ = before.add(entry("{i}", short)) }
+  var after = copy before, tx = saved_state.fake_tx("", Moment.epoch())
+  make_edit(edit after)
+  saved_state.run_rules(before, after, edit tx)
+  tx.broken_rule is none
+}
+
+test "no save may edit an entry, or lead to a number being used again" {
+  expect is_allowed(2, board => { _ = board.add(entry("new", long)) })
+  expect not is_allowed(2, board => board.entries.put(2, entry("new", long)))
+  expect not is_allowed(2, board => board.entries.put(3, entry("new", long)))
+  expect not is_allowed(2, board => board.last_number = 1)
+}
+
+test "an entry may only be dropped for a new one, on a board of 10,000" {
+  expect is_allowed(10_000, board => { _ = board.add(entry("new", long)) })
+  expect not is_allowed(10_000, board => board.entries.remove(1))
+  expect not is_allowed(9_999, board => { _ = board.add(entry("new", long), capacity: 9_999) })
+}

@@ -13,6 +13,9 @@ import ./recorder
 import ./talk
 import ./timekeeper
 
+// Only the recorder tells players that a performance is on the board, and it has saved it by then.
+claim never uses chamber.Chamber.mark_saved except [recorder.save_all]
+
 data Options is cli.Cli {
   listen: net.Address,  // where players connect
   data: cli.File?,      // the folder that holds the board (data by default)

@@ -3,8 +3,9 @@
 import shared_state
 import tasks
 import server/rules
-import ./board { database, Entry }
-import ./chamber { Shared }
+import server/saved_state
+import ./board { Board, database, Entry }
+import ./chamber { Chamber, Shared }
 
 const retry_delay = 5s
 
@@ -18,6 +19,12 @@ pub fn run() {
 // Saves entries oldest first, and returns false at the first that fails. That one stays at the head
 // of the queue, which is what lets `Board.add` recognize a retry.
 pub fn save_all() -> Bool {
+  // **Rule 6.** We're only told of a performance once its save has succeeded, and under the number
+  // that it got.
+  claim before Chamber.mark_saved(_, _, told) {
+    last saved_state.Database<Board>.change<Int>(_, _, _) returned saved and told == saved
+  }
+
   while next_unsaved() is some(entry) {
     number = database.change(rules.no_caller(), (board, _) => board.add(entry)) catch e {
       Log.line("can't save a performance to the board: {e}")
