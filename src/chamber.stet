@@ -35,6 +35,8 @@ pub type Chamber {
   unsaved: Queue<Entry> = Queue(),
   is_saving_delayed: Bool = false,
 }
+  // Looking, telling and saving leave the tower alone.
+  claim every method except [act, advance, leave] { @tower == old @tower }
 
 fn Chamber.visit_tables(edit self, edit visitor: Visitor) {
   @outboxes.visit(edit visitor)
@@ -93,6 +95,30 @@ pub fn Chamber.advance(edit self, edit tx: Tx, now: MonotonicTime) {
 }
 
 fn apply(edit tower: Tower, name: Name, action: Action, now: MonotonicTime) -> List<News> {
+  // **Rule 5.** No command touches another player's rope, wish or vote, except to take over a rope
+  // after two minutes of silence.
+  claim tower.performance == old tower.performance
+  claim every ringer in tower.ringers { ringer.name == name or (old tower.ringers).has(ringer) }
+  claim every ringer in old tower.ringers {
+    ringer.name == name
+      or tower.ringers.has(ringer)
+      or (action is :take_rope(_) and now - ringer.last_heard >= 2m)
+  }
+
+  // The wish that's recorded is the one that was made, and only `finish` casts a vote.
+  claim every ringer in tower.ringers {
+    if succeeds and ringer.name == name {
+      match action {
+        :take_rope(bell) => (bell is none or bell == ringer.bell) and not ringer.wants_finish
+        :drop_rope => false
+        :ask(move) => ringer.request?.move == move and any before in old tower.ringers {
+          before.name == name and before.wants_finish == ringer.wants_finish
+        }
+        :finish => ringer.wants_finish
+      }
+    }
+  }
+
   match action {
     :take_rope(bell) => tower.take_rope(name, bell else tower.spare_bell(now), now)
     :drop_rope => tower.drop_rope(name)

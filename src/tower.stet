@@ -107,6 +107,15 @@ fn Ringer.is_silent(self, now: MonotonicTime) -> Bool { now - @last_heard >= max
 
 // Returns the lowest bell whose rope is free, or else one that may be taken over.
 pub fn Tower.spare_bell(self, now: MonotonicTime) -> Bell {
+  claim fails
+    == ((every bell in rounds.bells {
+      any ringer in @ringers { ringer.bell == bell }
+    }) and every ringer in @ringers { now - ringer.last_heard < 2m })
+
+  claim if succeeds {
+    every ringer in @ringers { ringer.bell != result or now - ringer.last_heard >= 2m }
+  }
+
   free = rounds.bells.first_where(bell => @ringer_of(bell) is none)
   free
     else @ringers.first_where(ringer => ringer.is_silent(now))?.bell
