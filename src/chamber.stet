@@ -120,7 +120,11 @@ fn apply(edit tower: Tower, name: Name, action: Action, now: MonotonicTime) -> L
   }
 
   match action {
-    :take_rope(bell) => tower.take_rope(name, bell else tower.spare_bell(now), now)
+    :take_rope(wanted) => {
+      // A ringer is refused for having a rope already, and not for the lack of a spare one.
+      bell = wanted else tower.ringer_named(name)?.bell else tower.spare_bell(now)
+      tower.take_rope(name, bell, now)
+    }
     :drop_rope => tower.drop_rope(name)
     :ask(move) => tower.ask(name, move, now)
     :finish => tower.vote_to_finish(name, now)

@@ -106,6 +106,13 @@ test "when seven players reach for a rope at once, six get one each" {
   })
 }
 
+test "a ringer who asks for a second rope is told of their own, even if all six are taken" {
+  with_server(() => {
+    take_ropes(["a", "b", "c", "d", "x", "y"][..each(1, 6)])
+    expect send("a", "take") == "You already have rope 1. Type drop to let it go.\n"
+  })
+}
+
 // ## Ringing
 
 // Each player enters and takes the next rope, and has then read all their news.
