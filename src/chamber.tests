@@ -1,0 +1,121 @@
+// These tests read what each player is sent, without the network in between.
+import ./outlook { Warning }
+import ./plain { long_walk, Style }
+import ./row { rounds, Row }
+
+fn Chamber.play(edit self, name: Name, action: Action) {
+  var tx = Tx.for_test()
+  @act(edit tx, name, action, Clock.monotonic())
+}
+
+// Returns what the player has been sent since they last read, from the first row in it.
+fn Chamber.read_from_row(edit self, name: Name) -> Text {
+  (_, rest) = @take_outbox(name).text.cut_text("Row ")
+  "Row {rest else panic("no row was sent")}"
+}
+
+// The ringers are r1 to r6, after their bells, and the watcher is w.
+fn full_chamber() -> Chamber {
+  var chamber = Chamber {}
+  for bell in rounds.bells {
+    expect chamber.enter("r{bell}")
+    chamber.play("r{bell}", :take_rope(bell))
+  }
+
+  for bell in rounds.bells { _ = chamber.take_outbox("r{bell}") }
+  expect chamber.enter("w")
+  chamber
+}
+
+fn Chamber.ask_for(edit self, from: Row, to: Row) {
+  for bell in rounds.bells { @play("r{bell}", :ask(plain.move_of(from, to, bell))) }
+}
+
+fn words_for(warning: Warning) -> Text {
+  match warning {
+    :few_fresh_rows(1) => "only 1 fresh row within reach."
+    :few_fresh_rows(count) => "only {count} fresh rows within reach."
+    :boxed_in => "no fresh row is within reach. The next will be a repeat."
+    :boxed_in_beside_home => "no fresh row is within reach, but home is. The next row will finish."
+    :few_ways_in(1) => "only 1 fresh row left next to home."
+    :few_ways_in(count) => "only {count} fresh rows left next to home."
+    :last_chance => "this is the last chance to get home. Call finish now."
+    :cut_off => "there's no way home by fresh rows. Call finish to start again."
+  }
+}
+
+// Asks for the last of these rows, and checks that everyone is sent it, with what the plain account
+// says of it and nothing else.
+fn Chamber.ring_and_check(edit self, rows: [Row]) {
+  row = rows[rows.size - 1]
+  @ask_for(rows[rows.size - 2], row)
+
+  line = "Row {"{rows.size - 1}".pad_start(3)}   {row.bells.map(bell => "{bell}").join("  ")}"
+  warnings = plain.warnings(rows, false).map(warning => "Warning: {words_for(warning)}\n").join("")
+  expect @read_from_row("w") == "{line}\n{warnings}"
+
+  fresh = plain.fresh_near(Set.of(rows), row)
+  for bell in rounds.bells {
+    moves = fresh.map(next => plain.move_of(row, next, bell))
+    counts = "earlier {moves.count(move => move is :earlier)}, hold {moves.count(move => move is :hold)}, later {moves.count(move => move is :later)}"
+    marked = line[..9] + "{line[9..]} ".replace(" {bell} ", "[{bell}]")
+    expect @read_from_row("r{bell}") == "{marked}   fresh rows: {counts}\n{warnings}"
+  }
+}
+
+fn chamber_after(rows: [Row]) -> Chamber {
+  var chamber = full_chamber()
+  for count in 2..=rows.size { chamber.ring_and_check(rows[..count]) }
+  chamber
+}
+
+test "a long performance that's boxed in beside home is told in full, and queued for the board" {
+  rows = long_walk(Style.tidy, 74)
+  var chamber = chamber_after(rows)
+  chamber.ask_for(rows[rows.size - 1], rounds)
+  expect chamber.read_from_row("w") == """
+    Row 532   1  2  3  4  5  6
+    Home! That's 532 rows, and never the same one twice.
+
+    Row   0   1  2  3  4  5  6
+
+    """
+  expect chamber.unsaved.size() == 1 and chamber.next_unsaved()?.completed.rows == rows + [rounds]
+}
+
+test "a long performance that ends in a repeat is told in full, and kept off the board" {
+  rows = long_walk(Style.homesick, 4)
+  var chamber = chamber_after(rows)
+  chamber.ask_for(rows[539], rows[538])
+  expect chamber.read_from_row("w") == """
+    Row 540   {rows[538].bells.map(bell => "{bell}").join("  ")}
+    Boxed in! That was row 538 again, so the performance is lost.
+
+    Row   0   1  2  3  4  5  6
+
+    """
+  expect chamber.next_unsaved() is none
+}
+
+test "a long performance that's called with no way home is given up, and kept off the board" {
+  var chamber = chamber_after(long_walk(Style.tidy, 2)[..300])
+  for bell in 1..=4 { chamber.play("r{bell}", :finish) }
+  expect chamber.take_outbox("w").text.ends_with("""
+    There's no way home, so the bells stand and the performance is lost.
+
+    Row   0   1  2  3  4  5  6
+
+    """)
+  expect chamber.next_unsaved() is none
+}
+
+test "a thousand performances wait for the board, and players are told of one that can't" {
+  var chamber = Chamber {}
+  expect chamber.enter("ann")
+  chamber.play("ann", :take_rope(1))
+  for count in 1..=1_001 {
+    for action in [Action.ask(:later), :finish, :ask(:earlier)] { chamber.play("ann", action) }
+    is_turned_away = chamber.take_outbox("ann").text.contains("that performance won't be on it")
+    expect is_turned_away == (count > 1_000) and chamber.unsaved.size() == min(count, 1_000)
+  }
+}
