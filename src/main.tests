@@ -3,6 +3,9 @@ import tasks
 import server/scenarios {
   checkpoint, close, power_loss, send_sigterm, set_disk_fault, start, wait, write_bytes,
 }
+import ./plain
+import ./row { Bell, Move, rounds, Row }
+import ./samples { row_of }
 
 with scenarios
 
@@ -277,4 +280,153 @@ test "a watcher who stops reading doesn't hold up the ringers" {
     wait(5s)
     expect ring_two_rows("ann").contains("On the board")
   })
+}
+
+// ## The whole server against a plain model
+
+// Three players, each of whom only ever takes the rope with their number.
+type Player = Bell where it <= 3
+type Step = grab(Player) | hang_up(Player) | wish(Player, Move) | vote(Player) | pause
+
+// This many steps take under eight seconds, so only a pause lets a deadline pass.
+type Steps = List<Step> where it.size <= 16
+
+data Rope { wish: Move? = none, has_voted: Bool = false, rows_missed: Int = 0 }
+
+// The game as NOTES.md has it. It leaves out the dead ends, which take more steps to reach.
+type Model {
+  ropes: Map<Bell, Rope> = Map(),
+  rows: List<Row> = [rounds],
+  is_called: Bool = false,
+  lengths_saved: List<Int> = [],
+}
+
+fn Model.current(self) -> Row { @rows[@rows.size - 1] }
+
+fn Model.take_step(edit self, step: Step) {
+  match step {
+    :grab(bell) => { _ = @ropes.get_or_insert(bell, Rope {}) }
+    :hang_up(bell) => { @ropes.swap_remove(bell) }
+    :wish(bell, move) => {
+      edit rope = @ropes.get(bell) else return
+      bells = @rows[@rows.size - 1].bells
+      if (move is :earlier and bells[0] == bell) or (move is :later and bells[5] == bell) { return }
+      rope = Rope { ..rope, wish: move, rows_missed: 0 }
+    }
+    :vote(bell) => if @rows.size > 1 and edit @ropes.get(bell) is some(rope) {
+      rope.has_voted = true
+    }
+    :pause => {}
+  }
+}
+
+fn Model.count_votes(edit self) {
+  if 2 * @ropes.count((_, rope) => rope.has_voted) > @ropes.size { @is_called = true }
+}
+
+fn Model.wishes_granted(self, to: Row) -> Int {
+  @ropes.count((bell, rope) => rope.wish == plain.move_of(@current(), to, bell))
+}
+
+// The server may pick any of the best rows, so the model judges its pick and then follows it.
+fn Model.ring(edit self, next: Row) {
+  if @is_called and plain.near(@current()).has(rounds) {
+    expect next == rounds
+    @lengths_saved.push(@rows.size)
+    @rows = [rounds]
+    @is_called = false
+    for _, edit rope in @ropes { rope.has_voted = false }
+  } else {
+    fresh = plain.fresh_near(Set.of(@rows), @current())
+    expect fresh.has(next) and fresh.all(other => @wishes_granted(other) <= @wishes_granted(next))
+    @rows.push(next)
+  }
+
+  for _, edit rope in @ropes {
+    if rope.wish.take() is none { rope.rows_missed += 1 }
+  }
+
+  @ropes.retain((_, rope) => rope.rows_missed < 3)
+  @count_votes()
+}
+
+// Returns the row with this number, if the watcher has been sent one.
+fn row_in(heard: Str, number: Int) -> Row? {
+  label = "Row {"{number}".pad_start(3)}"
+  line = try heard.lines().first_where(line => line.starts_with(label))
+  row_of(line[label.size..].replace(" ", ""))
+}
+
+fn act_out(step: Step) {
+  match step {
+    :grab(bell) => { _ = send("p{bell}", "take {bell}") }
+    :hang_up(bell) => {
+      close("p{bell}")
+      wait(10ms)
+      enter("p{bell}")
+    }
+    :wish(bell, move) => { _ = send("p{bell}", move.name) }
+    :vote(bell) => { _ = send("p{bell}", "finish") }
+    :pause => wait(8s)
+  }
+}
+
+fn check_against_model(steps: [Step]) -> Model {
+  var model = Model {}
+  with_server(() => {
+    for name in ["p1", "p2", "p3", "watcher"] { enter(name) }
+    for step in steps {
+      act_out(step)
+      heard = send("watcher", "look")
+      saved_before = model.lengths_saved.size
+      was_called = model.is_called
+      model.take_step(step)
+      model.count_votes()
+
+      asking = model.ropes.count((_, rope) => rope.wish is not none)
+      is_due = asking > 0 and (asking == model.ropes.size or step is :pause)
+      rung = row_in(heard, model.rows.size)
+      expect (rung is not none) == is_due
+
+      is_called_first = model.is_called
+      if rung is some(next) { model.ring(next) }
+      expect heard.count("That's all!")
+        == Int(not was_called and (is_called_first or model.is_called))
+      expect heard.count("On the board") == model.lengths_saved.size - saved_before
+
+      // The reply to look comes last.
+      ropes = rounds.bells.map(bell => if model.ropes.has(bell) {
+        "{bell} p{bell}"
+      } else {
+        "{bell} (free)"
+      })
+
+      (_, after_ropes) = heard.cut_text("Ropes: {ropes.join(", ")}\n")
+      expect row_in(after_ropes else "", model.rows.size - 1) == model.current()
+    }
+
+    for i, length in model.lengths_saved {
+      expect send("watcher", "show {i + 1}").starts_with("Number {i + 1}: {length} rows")
+    }
+  })
+
+  model
+}
+
+test "whatever players type, a watcher sees the game that the rules describe" (steps: Steps) {
+  // Generated steps seldom get a game going by themselves.
+  _ = check_against_model([Step.grab(1), :wish(1, :later), :grab(2), :pause] + steps)
+}
+
+test "a call is carried when a ringer loses their rope, and doesn't outlast its performance" {
+  alone = [Step.wish(1, :hold), :pause]
+  model = check_against_model(
+    [Step.grab(1), :grab(2)]
+      + alone
+      + [:vote(1)]
+      + alone
+      + alone
+      + List.filled(8, Step.wish(1, :hold))
+  )
+  expect model.lengths_saved.size == 1 and model.rows.size > 2 and not model.is_called
 }
