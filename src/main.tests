@@ -66,6 +66,17 @@ test "a line that's too long closes the connection" {
   })
 }
 
+test "a silent player is disconnected after an hour, or two minutes if they have no name" {
+  with_server(() => {
+    (name, patience) = each(("ann", 1h), ("nameless", 2m))
+    if name == "ann" { enter(name) } else { _ = receive(name) }
+    wait(patience - 5s)
+    expect receive(name) == ""
+    wait(10s)
+    expect receive(name) == "You've been quiet for a long time. Goodbye.\n"
+  })
+}
+
 test "a shutdown says goodbye, and doesn't wait for an idle player" {
   with_server(() => {
     enter("ann")
@@ -181,6 +192,51 @@ test "a lone ringer calls the finish, and is shown the way home" {
     expect send("ann", "earlier").ends_with("home in 2: ask for earlier\n")
     expect send("ann", "earlier").ends_with("home in 1: ask for hold\n")
     expect send("ann", "hold").contains("Row   5  [1] 2  3  4  5  6\nHome! That's 5 rows,")
+  })
+}
+
+test "a ringer is told why a command was turned down, or a wish refused" {
+  with_server(() => {
+    take_ropes(["ann"])
+    enter("bob")
+    expect send("ann", "finish") == "There's nothing to finish yet. Ring a row first.\n"
+    expect send("ann", "earlier") == "Your bell is already first. It can hold or move later.\n"
+    _ = send("bob", "take 6")
+    expect send("bob", "later") == "Your bell is already last. It can hold or move earlier.\n"
+
+    _ = send("bob", "drop\ntake 2\nhold") + receive("ann")
+    expect send("ann", "later").starts_with("bob couldn't hold their place this time.\nRow   1")
+    expect send("ann", "finish")
+      == "ann wants to finish. That's 1 of the 2 ringers needed: type finish to agree.\n"
+    expect send("ann", "finish") == "That's been called already. Keep ringing.\n"
+  })
+}
+
+test "a newcomer takes over a silent ringer's rope, who can then no longer ring it" {
+  with_server(() => {
+    take_ropes(["ann"])
+    enter("bob")
+    wait(115s)
+    expect send("bob", "take 1") == "ann has that rope.\n"
+    wait(5s)
+    expect send("bob", "take 1")
+      .starts_with("ann has gone quiet, and loses rope 1.\nbob takes rope 1.")
+    _ = receive("ann")
+    expect send("ann", "later") == "You have no rope. Type take to get one.\n"
+  })
+}
+
+test "a wish still waits only eight seconds when an earlier one has left with its ringer" {
+  with_server(() => {
+    take_ropes(["ann", "bob", "cy"])
+    _ = send("ann", "hold")
+    wait(4s)
+    _ = send("bob", "hold")
+    close("ann")
+    wait(7s)
+    expect not receive("bob").contains("Row")
+    wait(1s)
+    expect receive("bob").starts_with("Row   1")
   })
 }
 

@@ -63,6 +63,14 @@ fn wish_for(bell: Str, from: Str, to: Str) -> Text {
   if after < before { "earlier" } else if after > before { "later" } else { "hold" }
 }
 
+fn check_that_it_is_full(port: net.Port) {
+  socket = net.connect("127.0.0.1", port)
+  var connection = listener.wrap_outgoing(socket.id(), 30s)
+  if not connection.read_line(1000).starts_with("The tower is full.") {
+    panic("a 501st player got in")
+  }
+}
+
 // Nobody calls the finish, since by then home is the only place left to go.
 fn ring(port: net.Port, rows: [Text]) {
   var ringers = List<Client>()
@@ -73,6 +81,7 @@ fn ring(port: net.Port, rows: [Text]) {
     ringers.push(ringer)
   }
 
+  check_that_it_is_full(port)
   for number in 1..rows.size {
     for i in 0..6 {
       ringers[i].say(wish_for("{i + 1}", rows[number - 1], rows[number]))
