@@ -91,6 +91,11 @@ pub fn Chamber.act(edit self, edit tx: Tx, name: Name, action: Action, now: Mono
 pub fn Chamber.deadline(self) -> MonotonicTime? { @tower.deadline() }
 
 pub fn Chamber.advance(edit self, edit tx: Tx, now: MonotonicTime) {
+  // Whatever the tower does is announced.
+  claim Tower.advance.calls.size == 1 and Chamber.announce.calls.size == 1
+  claim before Tower.advance(_, time) { time == now }
+  claim before Chamber.announce(_, _, told) { last Tower.advance returned news and told == news }
+
   @announce(edit tx, @tower.advance(now))
 }
 
@@ -132,6 +137,12 @@ fn apply(edit tower: Tower, name: Name, action: Action, now: MonotonicTime) -> L
 }
 
 fn Chamber.announce(edit self, edit tx: Tx, news: [News]) {
+  // **Rule 6.** Each performance that comes home is offered to the board, once.
+  claim Chamber.queue_for_board.calls.size == news.count(item => item is :came_home(_, _))
+  claim before Chamber.queue_for_board(_, _, completed, band) {
+    news.has(:came_home(completed, band))
+  }
+
   for item in news {
     for name in @outboxes.keys() { @tell(edit tx, name, wording.of_news(item, @bell_of(name))) }
     if item is :came_home(completed, band) { @queue_for_board(edit tx, completed, band) }

@@ -1,7 +1,8 @@
 // These tests read what each player is sent, without the network in between.
 import ./outlook { Warning }
 import ./plain { long_walk, Style }
-import ./row { rounds, Row }
+import ./row { Move, rounds, Row }
+import ./samples { rows_of }
 
 fn Chamber.play(edit self, name: Name, action: Action) {
   var tx = Tx.for_test()
@@ -118,4 +119,42 @@ test "a thousand performances wait for the board, and players are told of one th
     is_turned_away = chamber.take_outbox("ann").text.contains("that performance won't be on it")
     expect is_turned_away == (count > 1_000) and chamber.unsaved.size() == min(count, 1_000)
   }
+}
+
+test "everyone hears each refused wish, and then the finish that overruled it" {
+  var chamber = chamber_after(rows_of("123456 214365"))
+  for bell in 1..=4 { chamber.play("r{bell}", :finish) }
+  for bell in 1..=5 { chamber.play("r{bell}", :ask(:hold)) }
+  _ = chamber.take_outbox("w")
+  chamber.play("r6", :ask(:earlier))
+  expect chamber.take_outbox("w").text == """
+    r1 couldn't hold their place this time.
+    r2 couldn't hold their place this time.
+    r3 couldn't hold their place this time.
+    r4 couldn't hold their place this time.
+    r5 couldn't hold their place this time.
+    r6 couldn't move earlier this time.
+    Row   2   1  2  3  4  5  6
+    Home! That's 2 rows, and never the same one twice.
+
+    Row   0   1  2  3  4  5  6
+
+    """
+}
+
+test "ringers who each do as they're told come home from a long performance by the shortest way" {
+  rows = long_walk(Style.wandering, 2)[..each(200, 400)].map(row => row)
+  promised = plain.distance_home(Set.of(rows), rows[rows.size - 1]) else panic("it's cut off")
+  var chamber = chamber_after(rows)
+  for bell in 1..=4 { chamber.play("r{bell}", :finish) }
+  for left in reverse 1..=promised {
+    told = rounds.bells.map(bell => chamber.take_outbox("r{bell}").text)
+    for i, text in told {
+      expect not text.contains("couldn't")
+      advice = text.cut_text("home in {left}: ask for ").1?.words().first() else panic("no advice")
+      chamber.play("r{i + 1}", :ask(Move.from_name(advice) else panic("that isn't a move")))
+    }
+  }
+
+  expect chamber.next_unsaved()?.completed.length() == rows.size - 1 + promised
 }

@@ -1,3 +1,4 @@
+import ./plain
 import ./samples { all_rows, performance_of, random_walk, row_of }
 
 fn wish(bell: Bell, move: Move, times_refused: Int = 0) -> Wish {
@@ -81,4 +82,18 @@ fn score(wishes: [Wish], from: Row, to: Row) -> Int {
       :later => 1
     }
   })
+}
+
+test "left alone, the conductor keeps a way home and then heads for open ground" (
+  seed: u16,
+  length: u8,
+) {
+  performance = random_walk(seed, max_length: 2 * Int(length))
+  rung = Set.of(performance.rows)
+  chosen = merit(rung, choose_row(performance, []))
+  for other in plain.fresh_near(rung, performance.current()) { expect merit(rung, other) <= chosen }
+}
+
+fn merit(rung: Set<Row>, next: Row) -> (Bool, Int) {
+  (plain.distance_home(rung, next) is not none, plain.fresh_near(rung, next).size)
 }
