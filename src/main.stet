@@ -12,9 +12,11 @@ import ./chamber
 import ./recorder
 import ./talk
 import ./timekeeper
+import ./wording
 
 // Only the recorder tells players that a performance is on the board, and it has saved it by then.
 claim never uses chamber.Chamber.mark_saved except [recorder.save_all]
+claim never uses wording.of_saved except [chamber.Chamber.mark_saved]
 
 data Options is cli.Cli {
   listen: net.Address,  // where players connect

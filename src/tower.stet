@@ -136,8 +136,9 @@ pub fn Tower.take_rope(edit self, name: Name, bell: Bell, now: MonotonicTime) ->
   claim if fails { @ringers == old @ringers }
   claim if succeeds {
     @ringers
-      == (old @ringers).filter(ringer => ringer.bell != bell)
-        + [Ringer { name, bell, last_heard: now, request: none, wants_finish: false }]
+      == (old @ringers).filter(ringer => ringer.bell != bell) + [
+        Ringer { name, bell, last_heard: now, request: none, rows_missed: 0, wants_finish: false },
+      ]
   }
 
   if @ringer_named(name) is some(ringer) { fail Refusal.has_rope(ringer.bell) }
@@ -324,6 +325,12 @@ pub fn Tower.advance(edit self, now: MonotonicTime) -> List<News> {
   spec has_ended = any item in result { item.is_ending() }
   spec staying = (old @ringers).filter(ringer => not (is_due and ringer.is_about_to_lose_rope()))
   claim are_carried_over(staying, @ringers, has_ended)
+  claim every ringer in @ringers {
+    any before in old @ringers {
+      before.name == ringer.name
+        and ringer.rows_missed == before.rows_missed + Int(is_due and before.request is none)
+    }
+  }
 
   // A wish stands until its row is rung, and is used just once.
   claim if not is_due and not has_ended { @ringers == old @ringers }
