@@ -3,6 +3,7 @@
 ## Open questions
 - **What happens when no fresh row is available?** The spec lets the server repeat a row then, but doesn't say what follows. Here it rings the opening order if that's one change away, which completes the performance. Otherwise it rings a repeat, and the performance is lost.
 - **How many ringers does it take to call the finish?** Here it takes more than half of those who hold a rope, and the call stands until the performance ends.
+- **Should ringers be warned before they cut themselves off?** Here "last chance" is only given beside home. Elsewhere the tower steers so as to keep a way home, but wishes come first, so ringers can go into a dead end and only hear "no way home" once they're in it.
 - **Should the board outlive the server?** Here it does. A performance that's still being rung doesn't.
 
 ## Rules that must always hold
@@ -18,9 +19,9 @@
 - A ringer may change their wish until the row is rung. A wish to move off either end of the row is turned down at once.
 - Among rows that grant equally many wishes, the tower favors the ringers who have been refused most since they last got their way. After that it keeps a way home open, takes the shortest one if the finish is called, and prefers rows with the most fresh rows around them.
 - Once the finish is called, the opening order is rung as soon as it's one change away, whatever is wished. Until then wishes still come first, so ringers can stray.
-- The finish can't be called before the first change. If it's been called and no way home is left, the performance ends at once and is lost.
+- The finish can't be called before the first change. If it's been called and no way home is left, the performance ends at once, after any row that was due, and is lost.
 - When a performance ends, the bells go back to the opening order, and the ringers keep their ropes.
-- Ringers are warned when three fresh rows or fewer are within reach, and when there's no way home. Beside home, they're also warned when three or fewer of the rows around it are fresh, and at their last chance to finish.
+- Ringers are warned when three fresh rows or fewer are within reach, and when there's no way home. Beside home, they're also warned when three or fewer of the rows around it are fresh, and at their last chance to finish. There are no warnings when the next row will be the finish that was called.
 - A ringer loses their rope after three rows running without a wish. A newcomer can take it after two minutes without a wish or a vote.
 - A performance's length is its number of changes, so the opening order counts once.
 - The board credits the first 50 players whose wishes went into a row, and gives the date in UTC. Of two equal lengths, the earlier ranks higher.

@@ -47,18 +47,40 @@ A row is rung once every ringer has asked, or eight seconds after the first of t
       5  123456  |.....  .|....  ../...  ...\..  ..../.  .....\
 
 ## What's proved
-- Every row has each bell exactly once.
-- No bell moves more than one place between the rows of a performance.
-- A row is repeated only if no fresh row is within reach, or it's the opening order and the finish has been called. Counting the votes calls the finish just when more than half of the ringers want it.
-- No fresh row would grant more of the wishes that the conductor is given than the row that it picks, unless that's the finish that was called. Passing it the ringers' wishes is only tested.
-- A performance on the board starts and ends on the opening order, and repeats nothing in between.
-- No rope has two ringers, and no ringer has two ropes. Asking changes nobody else's wish or bell, and taking a rope pushes off nobody who was last heard from under two minutes ago. Keeping track of that time is only tested.
-- Whenever the tower looks at the time, it leaves no wish waiting that's eight seconds old. The timer that makes it look is only tested.
+These hold for every call that returns. They don't rule out a panic, or a call that never ends.
 
-## What's only tested or checked
-- That an entry on the board is never edited, and that its number is never reused, is checked on every save.
-- The rest is tested: the steering and the tie-breaks, the warnings and directions, all of the wording and the diagram, the board's order, players who act at once, and that a performance is on the board just once after a crash or a disk fault.
+**Rows**
+- Every row has each bell exactly once, and no bell moves more than one place between the rows of a performance.
+- Whenever the tower looks at the time, it rings one row if all the ringers have asked or one has waited eight seconds, and otherwise none. No wish is left waiting that's eight seconds old. Making it look, after each command and by a timer, is only tested.
+- If the finish has been called and home is one change away, that row is the opening order. Otherwise it's fresh if any row within reach is, and no fresh row would grant more of the wishes that the ringers made.
+- The tower's news has that row under its number, and has no row that wasn't rung. Putting the news in order and in words, and sending it to everyone, is only tested.
+
+**The finish**
+- It's called just when the votes are counted and more than half of the ringers have voted for it, and then it stands until the performance ends. Taking, dropping, asking and voting never call it or ring a row by themselves.
+- A vote is only the voter's own. Neither a vote nor the call lasts into the next performance.
+- A performance is only given up if the finish was called and there's no way home.
+
+**Ropes**
+- No rope has two ringers, and no ringer has two ropes.
+- No command by itself changes another ringer's rope, wish or vote, except that a rope can be taken over two minutes after its ringer last took it, asked or voted. Ringing a row only frees the rope of a ringer who has missed three running.
+- The tower only turns down a request to take, drop, ask or vote for the reasons that the rules give. Reading a command, and bringing it to the tower under the right name, is only tested.
+
+**Warnings and the diagram**
+- For any performance, each warning is worked out just when it's true. "No way home" means that no path of fresh rows gets there, and "last chance" means that none does from any fresh row within reach. The counts of fresh rows are exact, and "home in 5" is the length of the shortest way. That players are shown these for the current row, and which move they're told to ask for, is only tested.
+- Each line of a bell's lane has one mark, which is in the bell's place and joins up with the mark above it. Setting the lanes out under their headings is only tested.
+
+**The board**
+
+The proofs about saving take the store's word for what it does.
+- A performance on the board starts and ends on the opening order, and repeats nothing in between.
+- Each one that comes home is offered to the board once, and players are only told that it's there after a save has succeeded, with the number that the save gave.
+- Saving the latest entry again changes nothing. No save edits an entry, reuses a number, or drops an entry except to make room on a full board. The queue of performances that are waiting to be saved, and which entry is dropped, are only tested.
+
+## What's only tested
+- The steering and the tie-breaks, all of the wording, the board's order and its credits, the limits on connections, players who act at once, and that a performance is on the board just once after a crash or a disk fault.
+- src/plain.tests is a slow, obvious search. The warnings, counts and directions are compared with it at every row of several performances of 400 to 720 rows. So are the lines that each player is sent, through some of over 500.
+- src/main.tests plays generated games through the whole server, and compares what a watcher sees with a plain model.
 - test/run.stet has six ringers ring all 720 rows through the built server, with 494 watchers.
 
 ## The code
-In src/, the rules are in row, performance, conductor and tower, each built on the one before. None of them waits or touches the network. chamber holds the state that the connections share, talk runs one connection, and timekeeper and recorder work in the background. NOTES.md has the open questions and the smaller rules.
+In src/, the rules are in row, performance, conductor and tower, each built on the one before. None of them waits or touches the network. chamber holds the state that the connections share, talk runs one connection, and timekeeper and recorder work in the background. tower_terms and ways_home_proof are only for proofs. NOTES.md has the open questions and the smaller rules.
