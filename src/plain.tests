@@ -1,6 +1,5 @@
 // A slow, obvious account of the ground around a row, for tests to compare with. It goes by the
 // bells' places alone, and takes only the list of all 720 rows from the code that it checks.
-import arrays
 import random
 import ./outlook { Warning }
 import ./row { Bell, Move, rounds, Row }
@@ -25,14 +24,11 @@ const rows_near = table_of_near_rows()
 // A row that's next to rounds reads as a change: it says which place each bell comes from.
 fn table_of_near_rows() -> Map<Row, List<Row>> {
   rows = all_rows()
-  by_bells = Map.of(rows, row => (row.bells, row))
+  by_bells = Map.of(rows, row => (copy row.bells[..], row))
   changes =
     rows.filter(to => to != rounds and to.bells.all(bell => shift(rounds, to, bell).abs() <= 1))
   Map.of(rows, from => {
-    (
-      from,
-      changes.map(change => by_bells[arrays.map(change.bells, place => from.bells[place - 1])]),
-    )
+    (from, changes.map(change => by_bells[change.bells.map(place => from.bells[place - 1])]))
   })
 }
 
