@@ -2,6 +2,7 @@
 import tasks
 import server/scenarios {
   checkpoint, close, power_loss, send_sigterm, set_disk_fault, start, wait, write_bytes,
+  write_bytes_until,
 }
 import ./plain
 import ./row { Bell, Move, rounds, Row }
@@ -335,6 +336,26 @@ test "a watcher who stops reading doesn't hold up the ringers" {
     _ = send("stuck", "help\n".repeat(200))  // The replies are more than its socket holds.
     wait(5s)
     expect ring_two_rows("ann").contains("On the board")
+  })
+}
+
+// Between them, these watchers are owed more than one connection's memory limit.
+test "a ringer plays on, and can leave, when 300 watchers have stopped reading" {
+  set_time_limit(240s)
+  with_server(() => {
+    for i in 0..300 { enter("stuck{i}") }
+    take_ropes(["ann"])
+    for i in 0..300 { _ = write_bytes("stuck{i}", "help\n".repeat(100), 0ms) }
+
+    // That's more news than an outbox holds.
+    for number in 1..=250 { expect ring_two_rows("ann").contains("Type show {number} ") }
+
+    close("ann")
+    wait(1s)
+    expect send("ann", "ann").contains("Ropes: 1 (free),")
+    expect write_bytes_until("stuck0", "", 5s, reply => reply.is_closed())
+      .bytes()
+      .ends_with("You fell too far behind. Goodbye.\n")
   })
 }
 
