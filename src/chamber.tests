@@ -3,6 +3,7 @@ import ./outlook { Warning }
 import ./plain { long_walk, Style }
 import ./row { Move, rounds, Row }
 import ./samples { rows_of }
+import ./talk
 
 fn Chamber.play(edit self, name: Name, action: Action) {
   var tx = Tx.for_test()
@@ -157,4 +158,50 @@ test "ringers who each do as they're told come home from a long performance by t
   }
 
   expect chamber.next_unsaved()?.completed.length() == rows.size - 1 + promised
+}
+
+// ## Players who have fallen behind
+
+// Everything that a connection does to the chamber, once its player is in.
+type Errand = play(Action) | look | read_news | leave_and_return
+
+fn Chamber.run_errand(edit self, edit tx: Tx, name: Name, errand: Errand) {
+  match errand {
+    :play(action) => @act(edit tx, name, action, Clock.monotonic())
+    :look => @look(edit tx, name)
+    :read_news => { _ = @take_outbox(name) }
+    :leave_and_return => {
+      @leave(edit tx, name, Clock.monotonic())
+      expect @enter(name)
+    }
+  }
+}
+
+// A change is charged to the connection that makes it, which is ended if that's over its limit. To
+// be quick, this has a tenth of the players and a tenth of the limit.
+test "however far behind the others are, what a player does fits in their own memory limit" (
+  room_left: u16,
+  errands: List<Errand>,
+) {
+  watcher_count = (talk.options.max_connections else panic("the tower has a limit")) / 10
+  limits = tasks.Limits { memory: talk.options.limits.memory / 10 }
+
+  var start = Chamber {}, for_start = Tx.for_test()
+  for i in 0..watcher_count { expect start.enter("w{i}") }
+  for _ in 0..(max_outbox_size - Int(room_left)) / 1000 {
+    start.tell_everyone(edit for_start, "x".repeat(999))
+  }
+
+  expect start.enter("ann")
+  with Shared = shared_state.new(start, Chamber.visit_tables) {
+    for errand in [Errand.play(:take_rope(none))] + errands {
+      tasks.isolated(
+        limits: limits,
+        () => shared_state.change(
+          Shared,
+          (chamber, tx) => chamber.run_errand(edit tx, "ann", errand),
+        ),
+      )
+    }
+  }
 }
