@@ -26,8 +26,14 @@ pub const performance_completed = tasks.Notify.new()
 
 pub shared port Shared = SharedState<Chamber>
 
-// What a player has yet to be sent. If `is_last` is set, their connection ends after that.
-pub data Outbox { text: Text = "", is_last: Bool = false }
+// What a player has yet to be sent, and its size in bytes. A change copies each outbox that it adds
+// to, at the cost of the player who acted, so the messages are in a Queue, whose copies share them.
+type Outbox { messages: Queue<Text> = Queue(), size: Int = 0, is_last: Bool = false }
+
+fn Outbox.visit_tables(edit self, edit visitor: Visitor) { @messages.visit(edit visitor) }
+
+// All that was in an outbox. If `is_last` is set, the player's connection ends after it's sent.
+pub data Delivery { text: Text, is_last: Bool }
 
 pub type Chamber {
   tower: Tower = Tower(),
@@ -39,7 +45,7 @@ pub type Chamber {
   claim every method except [act, advance, leave] { @tower == old @tower }
 
 fn Chamber.visit_tables(edit self, edit visitor: Visitor) {
-  @outboxes.visit(edit visitor)
+  @outboxes.visit_with_rows(edit visitor, Outbox.visit_tables)
   @unsaved.visit(edit visitor)
 }
 
@@ -183,10 +189,13 @@ pub fn Chamber.mark_save_failed(edit self, edit tx: Tx) {
 // This is woken whenever the player's outbox gets more text.
 pub fn output_signal(name: Name) -> tasks.Notify { output_added.derive_from_text(name) }
 
-pub fn Chamber.has_output(self, name: Name) -> Bool { @outboxes.at(name).text != "" }
+pub fn Chamber.has_output(self, name: Name) -> Bool { @outboxes.at(name).size > 0 }
 
-pub fn Chamber.take_outbox(edit self, name: Name) -> Outbox {
-  replace(edit @outboxes.at_to_edit(name), Outbox {})
+pub fn Chamber.take_outbox(edit self, name: Name) -> Delivery {
+  outbox = replace(edit @outboxes.at_to_edit(name), Outbox {})
+  var text = ""
+  outbox.messages.each(message => text.add(message))
+  Delivery { text, is_last: outbox.is_last }
 }
 
 fn Chamber.tell_everyone(edit self, edit tx: Tx, message: Str) {
@@ -197,10 +206,10 @@ fn Chamber.tell_everyone(edit self, edit tx: Tx, message: Str) {
 fn Chamber.tell(edit self, edit tx: Tx, name: Name, message: Str) {
   edit outbox = @outboxes.at_to_edit(name)
   if outbox.is_last { return }
-  outbox.is_last = outbox.text.size + message.size >= max_outbox_size
-  outbox.text.add(
-    if outbox.is_last { "You fell too far behind. Goodbye.\n" } else { "{message}\n" }
-  )
+  outbox.is_last = outbox.size + message.size >= max_outbox_size
+  text: Text = if outbox.is_last { "You fell too far behind. Goodbye.\n" } else { "{message}\n" }
+  outbox.size += text.size
+  outbox.messages.push_back(text)
   tx.wake_all(output_signal(name))
 }
 

@@ -19,7 +19,7 @@ const pace = rate_limit.BucketLimit { n: 50, per: 1s, burst: 100 }
 pub const options: listener.Options = listener.Options {
   max_connections: 500,
   files_per_connection: 0,
-  memory_per_connection: 4 * chamber.max_outbox_size,
+  memory_per_connection: 8 * chamber.max_outbox_size,  // with an outbox full of short messages
   limits: tasks.Limits { cpu: :per_slice(10s), memory: 16 << 20 },
   idle_timeout: 2m,
   shutdown_timeout: 4s,
@@ -47,9 +47,9 @@ pub fn handle_connection(edit connection: listener.Connection) {
   connection.idle_timeout = max_silence
   var allowance = rate_limit.Bucket.full(pace, Clock.monotonic())
   loop {
-    outbox = shared_state.change(Shared, (chamber, _) => chamber.take_outbox(player.name))
-    connection.send(outbox.text)
-    if outbox.is_last { return }
+    delivery = shared_state.change(Shared, (chamber, _) => chamber.take_outbox(player.name))
+    connection.send(delivery.text)
+    if delivery.is_last { return }
 
     connection.mark_idle()
     bytes = connection.read_line_or(
