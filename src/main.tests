@@ -209,6 +209,17 @@ test "a ringer is told why a command was turned down, or a wish refused" {
     expect send("ann", "later").starts_with("bob couldn't hold their place this time.\nRow   1")
     expect send("ann", "finish")
       == "ann wants to finish. That's 1 of the 2 ringers needed: type finish to agree.\n"
+  })
+}
+
+test "a ringer who votes again is only told that the finish is called if it is" {
+  with_server(() => {
+    take_ropes(["ann", "bob"])
+    _ = send("ann", "later") + send("bob", "earlier") + send("ann", "finish")
+    expect send("ann", "finish")
+      == "You've already voted to finish. That's 1 of the 2 ringers needed.\n"
+
+    _ = send("bob", "finish") + receive("ann")
     expect send("ann", "finish") == "That's been called already. Keep ringing.\n"
   })
 }
