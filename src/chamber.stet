@@ -11,7 +11,7 @@ import ./names { Name }
 import ./outlook { Outlook }
 import ./performance { Completed }
 import ./row { Bell }
-import ./tower { News, Tower }
+import ./tower { News, Refusal, Tower }
 import ./wording
 
 // A player who falls further behind than this many bytes is disconnected.
@@ -129,6 +129,9 @@ fn apply(edit tower: Tower, name: Name, action: Action, now: MonotonicTime) -> L
       }
     }
   }
+
+  // A player who is turned down is given a reason that's true.
+  claim if fails Refusal(refusal) { refusal.is_true_of(old tower, name) }
 
   match action {
     :take_rope(wanted) => {

@@ -112,6 +112,7 @@ pub fn Tower.spare_bell(self, now: MonotonicTime) -> Bell {
       any ringer in @ringers { ringer.bell == bell }
     }) and every ringer in @ringers { now - ringer.last_heard < 2m })
 
+  claim if fails { fails Refusal.all_ropes_held }
   claim if succeeds {
     every ringer in @ringers { ringer.bell != result or now - ringer.last_heard >= 2m }
   }
@@ -133,6 +134,7 @@ pub fn Tower.take_rope(edit self, name: Name, bell: Bell, now: MonotonicTime) ->
     ringer.name == name or (ringer.bell == bell and now - ringer.last_heard < 2m)
   }
 
+  claim if fails Refusal(refusal) { refusal.is_true_of(old self, name) }
   claim if fails { @ringers == old @ringers }
   claim if succeeds {
     @ringers
@@ -156,6 +158,7 @@ pub fn Tower.take_rope(edit self, name: Name, bell: Bell, now: MonotonicTime) ->
 pub fn Tower.drop_rope(edit self, name: Name) -> List<News> {
   // **Rule 5.** A player lets go of their own rope, and the other ringers stay as they were.
   claim fails == every ringer in old @ringers { ringer.name != name }
+  claim if fails Refusal(refusal) { refusal.is_true_of(old self, name) }
   claim @ringers == (old @ringers).filter(ringer => ringer.name != name)
 
   bell = @ringer_named(name)?.bell else fail Refusal.has_no_rope
@@ -198,6 +201,8 @@ pub fn Tower.ask(edit self, name: Name, move: Move, now: MonotonicTime) -> List<
       and not (move is :later and bells[5] == ringer.bell)
   }
 
+  claim if fails Refusal(refusal) { refusal.is_true_of(old self, name) }
+
   index = @ringers.find_where(ringer => ringer.name == name) else fail Refusal.has_no_rope
   bell = @ringers[index].bell
   place = @performance.current().place_of(bell)
@@ -231,6 +236,7 @@ pub fn Tower.vote_to_finish(edit self, name: Name, now: MonotonicTime) -> List<N
     == (old @performance.rows.size > 1
       and not old @performance.is_finish_called
       and any ringer in old @ringers { ringer.name == name and not ringer.wants_finish })
+  claim if fails Refusal(refusal) { refusal.is_true_of(old self, name) }
 
   index = @ringers.find_where(ringer => ringer.name == name) else fail Refusal.has_no_rope
   if @performance.length() == 0 { fail Refusal.not_started }

@@ -52,6 +52,29 @@ spec fn is_cut_off(rows: [Row]) -> Bool {
   rows.last() is some(last) and not has_way_home(rows, last)
 }
 
+// ## Refusals
+
+// The reason that this gives to the player is true of the tower.
+pub spec fn Refusal.is_true_of(self, tower: Tower, name: Name) -> Bool {
+  bells = tower.performance.current().bells
+  match self {
+    :has_no_rope => every ringer in tower.ringers { ringer.name != name }
+    :has_rope(bell) => any ringer in tower.ringers { ringer.name == name and ringer.bell == bell }
+    :rope_is_held(holder) => holder != name
+      and any ringer in tower.ringers { ringer.name == holder }
+    :all_ropes_held => (every ringer in tower.ringers { ringer.name != name })
+      and every bell in rounds.bells {
+        any ringer in tower.ringers { ringer.bell == bell }
+      }
+    :already_first => any ringer in tower.ringers {
+      ringer.name == name and ringer.bell == bells[0]
+    }
+    :already_last => any ringer in tower.ringers { ringer.name == name and ringer.bell == bells[5] }
+    :not_started => tower.performance.rows.size == 1
+    :already_called => tower.performance.is_finish_called
+  }
+}
+
 // ## News
 
 // Returns the row that this news gives under `number`, if it gives one.
