@@ -91,6 +91,7 @@ pub type Refusal =
   | already_first
   | already_last
   | not_started
+  | already_voted(votes: Int, needed: Int)
   | already_called
 
 pub fn Tower.ringer_named(self, name: Name) -> read Ringer? {
@@ -240,7 +241,8 @@ pub fn Tower.vote_to_finish(edit self, name: Name, now: MonotonicTime) -> List<N
 
   index = @ringers.find_where(ringer => ringer.name == name) else fail Refusal.has_no_rope
   if @performance.length() == 0 { fail Refusal.not_started }
-  if @performance.is_finish_called or @ringers[index].wants_finish { fail Refusal.already_called }
+  if @performance.is_finish_called { fail Refusal.already_called }
+  if @ringers[index].wants_finish { fail Refusal.already_voted(@votes(), @votes_needed()) }
 
   @ringers[index].wants_finish = true
   @ringers[index].last_heard = now

@@ -151,8 +151,9 @@ test "it takes more than half of the ringers to call the finish" {
   _ = tower.play_rows("214365")
   expect tower.vote("cy") fails :has_no_rope
   expect tower.vote("ann") == [:wants_finish("ann", 1, 2)]
-  expect tower.vote("ann") fails :already_called
+  expect tower.vote("ann") fails :already_voted(1, 2)
   expect tower.vote("bob") is [:finish_called, :reached(_)]
+  expect tower.vote("ann") fails :already_called
 
   // The call stands when newcomers arrive.
   for name in full_band[..2] { _ = tower.take_rope(name, tower.spare_bell(now()), now()) }

@@ -71,6 +71,10 @@ pub spec fn Refusal.is_true_of(self, tower: Tower, name: Name) -> Bool {
     }
     :already_last => any ringer in tower.ringers { ringer.name == name and ringer.bell == bells[5] }
     :not_started => tower.performance.rows.size == 1
+    :already_voted(votes, needed) => not tower.performance.is_finish_called
+      and (any ringer in tower.ringers { ringer.name == name and ringer.wants_finish })
+      and votes == tower.ringers.count(ringer => ringer.wants_finish)
+      and 2 * (needed - 1) <= tower.ringers.size < 2 * needed
     :already_called => tower.performance.is_finish_called
   }
 }

@@ -81,6 +81,8 @@ pub fn of_refusal(refusal: Refusal) -> Text {
     :already_first => "Your bell is already first. It can hold or move later."
     :already_last => "Your bell is already last. It can hold or move earlier."
     :not_started => "There's nothing to finish yet. Ring a row first."
+    :already_voted(votes, needed) =>
+      "You've already voted to finish. That's {votes} of the {needed} ringers needed."
     :already_called => "That's been called already. Keep ringing."
   }
 }
