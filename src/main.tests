@@ -300,6 +300,15 @@ test "ringing goes on while the disk is full, and the board catches up" {
   })
 }
 
+test "a player who arrives while the board can't be written is told so" {
+  with_server(() => {
+    take_ropes(["ann"])
+    set_disk_fault(:full)
+    _ = ring_two_rows("ann")
+    expect send("bob", "bob").contains("The board can't be written just now.")
+  })
+}
+
 test "a shutdown saves the performances that were waiting" {
   with_server(() => {
     take_ropes(["ann"])
