@@ -309,6 +309,44 @@ test "a player who arrives while the board can't be written is told so" {
   })
 }
 
+type Event = arrival | performance | disk_fills | disk_clears
+type Events = List<Event> where it.size <= 8
+
+// The latest that a player has heard about saving is that it's failing.
+fn is_warned(heard: Str) -> Bool {
+  latest = heard.lines()
+    .last_where(line => line.starts_with("On the board") or line.contains("can't be written"))
+  latest is some(line) and line.contains("can't be written")
+}
+
+test "whenever they came, players are warned just while a performance can't be saved" (
+  events: Events,
+) {
+  with_server(() => {
+    take_ropes(["p0"])
+    var heard: List<Text> = [""], is_disk_full = false, is_one_waiting = false
+
+    // Generated events seldom get a save to fail by themselves.
+    for event in [Event.disk_fills, :performance] + events {
+      match event {
+        :arrival => heard.push(send("p{heard.size}", "p{heard.size}"))
+        :performance => heard[0].add(ring_two_rows("p0"))
+        :disk_fills | :disk_clears => {
+          is_disk_full = event is :disk_fills
+          set_disk_fault(if is_disk_full { :full } else { :ok })
+        }
+      }
+
+      is_one_waiting = is_disk_full and (is_one_waiting or event is :performance)
+      wait(10s)
+      for i in 0..heard.size {
+        heard[i].add(receive("p{i}"))
+        expect is_warned(heard[i]) == is_one_waiting
+      }
+    }
+  })
+}
+
 test "a shutdown saves the performances that were waiting" {
   with_server(() => {
     take_ropes(["ann"])
