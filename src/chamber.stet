@@ -67,7 +67,9 @@ pub fn Chamber.leave(edit self, edit tx: Tx, name: Name, now: MonotonicTime) {
 
 // ## Playing
 
+// This is also what a player is shown as they come in.
 pub fn Chamber.look(edit self, edit tx: Tx, name: Name) {
+  if @is_saving_delayed { @tell(edit tx, name, wording.saving_is_delayed) }
   @tell(edit tx, name, wording.of_ropes(@tower))
   @show_row(edit tx, name)
 }
@@ -184,7 +186,7 @@ pub fn Chamber.mark_saved(edit self, edit tx: Tx, number: Int) {
 pub fn Chamber.mark_save_failed(edit self, edit tx: Tx) {
   if @is_saving_delayed { return }
   @is_saving_delayed = true
-  @tell_everyone(edit tx, "The board can't be written just now. The tower will keep trying.")
+  @tell_everyone(edit tx, wording.saving_is_delayed)
 }
 
 // ## Outboxes

@@ -117,6 +117,9 @@ pub fn of_entry(board: Board, number: Int) -> Text {
   "Number {number}: {summary(entry)}, on {entry.date}\n{diagram.draw(entry.completed)}"
 }
 
+pub const saving_is_delayed: Text =
+  "The board can't be written just now. The tower will keep trying."
+
 pub fn of_saved(entry: Entry, number: Int) -> Text {
   "On the board: {summary(entry)}. Type show {number} for the diagram."
 }
