@@ -285,6 +285,15 @@ test "a completed performance goes on the board with its diagram, and survives a
   })
 }
 
+test "a player who comes back with other capitals is credited once" {
+  with_server(() => {
+    take_ropes(["ann"])
+    _ = send("ann", "later\nquit")
+    take_ropes(["Ann"])
+    expect send("Ann", "finish\nearlier").contains("On the board: 2 rows by ann. ")
+  })
+}
+
 test "ringing goes on while the disk is full, and the board catches up" {
   with_server(() => {
     take_ropes(["ann"])
