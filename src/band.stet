@@ -12,7 +12,7 @@ pub Band is store.Row
 pub fn Band.new() -> Band { Band {} }
 
 pub fn Band.add(edit self, name: Name) {
-  if @names.has(name) { return }
+  if @names.any(other => other.equals_no_case_ascii(name)) { return }
   if @names.size < max_names { @names.push(name) } else { @has_others = true }
 }
 
