@@ -396,6 +396,15 @@ test "a flood of commands is slowed down, and none is lost" {
   })
 }
 
+test "a flood of bad names is slowed down, and none is lost" {
+  with_server(() => {
+    early = write_bytes("new", "a b\n".repeat(300), 1ms).bytes().utf8_lossy().count("A name is")
+    expect 100 <= early < 150
+    wait(5s)
+    expect early + receive("new").count("A name is") == 300
+  })
+}
+
 test "a watcher who stops reading doesn't hold up the ringers" {
   with_server(() => {
     take_ropes(["ann"])
