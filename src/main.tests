@@ -405,6 +405,35 @@ test "a flood of bad names is slowed down, and none is lost" {
   })
 }
 
+table Filler | line: Str {
+  blank      | ""
+  nonsense   | "a b"
+  taken_name | "ann"
+  question   | "look"
+  action     | "take"
+}
+
+type Fillers = List<Filler> where it.size <= 3
+
+fn flood_of(fillers: Fillers) -> Text {
+  fillers.map(filler => "{filler.line}\n".repeat(60)).join("")
+}
+
+test "any lines are read at fifty a second after the first hundred, with a name or without" (
+  nameless: Fillers,
+  named: Fillers,
+) {
+  with_server(() => {
+    enter("ann")
+    flood = "{flood_of(nameless)}bob\n{flood_of(named)}quit\n"
+    since = checkpoint()
+    expect write_bytes_until("bob", flood, 1m, reply => reply.is_closed()).is_closed()
+
+    due_ms = max(flood.count("\n") - 100, 0) * 20
+    expect due_ms <= checkpoint().at - since.at <= due_ms + 200
+  })
+}
+
 test "a watcher who stops reading doesn't hold up the ringers" {
   with_server(() => {
     take_ropes(["ann"])
