@@ -41,11 +41,11 @@ fn leave(name: Name) {
 
 pub fn handle_connection(edit connection: listener.Connection) {
   connection.send("{greeting}\n")
-  player = admit(edit connection) else return connection.send("Goodbye.\n")
+  var allowance = rate_limit.Bucket.full(pace, Clock.monotonic())
+  player = admit(edit connection, edit allowance) else return connection.send("Goodbye.\n")
   connection.send("Welcome, {player.name}. Type take for a rope, or help for the commands.\n")
   look(player.name)
   connection.idle_timeout = max_silence
-  var allowance = rate_limit.Bucket.full(pace, Clock.monotonic())
   loop {
     delivery = shared_state.change(Shared, (chamber, _) => chamber.take_outbox(player.name))
     connection.send(delivery.text)
@@ -93,10 +93,11 @@ fn look(name: Name) {
 }
 
 // Asks until it gets a name that's free. Returns none if the player quits.
-fn admit(edit connection: listener.Connection) -> Player? {
+fn admit(edit connection: listener.Connection, edit allowance: rate_limit.Bucket) -> Player? {
   loop {
     connection.mark_idle()
     line = connection.read_line(max_line_size).utf8_lossy()
+    keep_pace(edit connection, edit allowance)
     problem: Text = match (commands.parse(line), Name.of(line.trim())) {
       (some(:quit), _) => return none
       (some(_), _) => "Commands can wait until you're in."
