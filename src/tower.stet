@@ -136,6 +136,10 @@ pub fn Tower.take_rope(edit self, name: Name, bell: Bell, now: MonotonicTime) ->
   }
 
   claim if fails Refusal(refusal) { refusal.is_true_of(old self, name) }
+  claim if fails :rope_is_held(holder) {
+    any ringer in old @ringers { ringer.name == holder and ringer.bell == bell }
+  }
+
   claim if fails { @ringers == old @ringers }
   claim if succeeds {
     @ringers
