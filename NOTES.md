@@ -2,8 +2,10 @@
 
 ## Open questions
 - **What happens when no fresh row is available?** The spec lets the server repeat a row then, but doesn't say what follows. Here it rings the opening order if that's one change away, which completes the performance. Otherwise it rings a repeat, and the performance is lost.
-- **How many ringers does it take to call the finish?** Here it takes more than half of those who hold a rope, and the call stands until the performance ends.
+- **How many ringers does it take to call the finish?** Here it takes more than half of those who hold a rope, and the call stands until the performance ends. Silent ringers count too, so at the last chance one of them can keep a lone ringer from finishing. Only those who asked for the last row could be counted instead.
 - **Should ringers be warned before they cut themselves off?** Here "last chance" is only given beside home. Elsewhere the tower steers so as to keep a way home, but wishes come first, so ringers can go into a dead end and only hear "no way home" once they're in it.
+- **Should a way home come before taking turns?** Here a clash goes to the ringer who has been refused more, even if their row is a dead end and the other's isn't.
+- **Should a short performance push a longer one off a full board?** Here it does, so that every performance can be shown. It could be left off instead.
 - **Should the board outlive the server?** Here it does. A performance that's still being rung doesn't.
 
 ## Rules that must always hold
@@ -26,7 +28,7 @@
 - A performance's length is its number of changes, so the opening order counts once.
 - The board credits the first 50 players whose wishes went into a row, and gives the date in UTC. Of two equal lengths, the earlier ranks higher.
 - The board holds 10,000 performances. After that, each new one pushes off the lowest of the others, which is the one exception to rule 6.
-- If the board can't be written, everyone is told, ringing goes on, and up to 1,000 performances wait in memory to be saved.
-- A name is 1 to 16 ASCII letters, digits, `-` or `_`, and can't be a command. It's only reserved while its player is connected, and capitals make no difference.
-- The tower admits 500 players, and slows each to 50 lines a second after a burst of 100.
-- A mistyped command is forgiven. A player is disconnected for a line of over 256 bytes, for falling 64 KB behind with the news, or for sending nothing for an hour (two minutes before they have a name).
+- If the board can't be written, everyone is told, including those who come in later. Ringing goes on, and up to 1,000 performances wait in memory to be saved. They're lost if the server stops first.
+- A name is 1 to 16 ASCII letters, digits, `-` or `_`, and can't be a command. It's only reserved while its player is connected, and capitals make no difference, there or in the board's credits.
+- The tower admits 500 players, and slows each connection to 50 lines a second after a burst of 100, whether or not it has a name.
+- A mistyped command is forgiven. A player is disconnected for a line of over 256 bytes, for falling 64 KB behind with the news, for reading nothing for a minute once their connection is backed up, or for sending nothing for an hour (two minutes before they have a name).

@@ -21,7 +21,7 @@ Connect with any line-by-line client, such as `nc 127.0.0.1 9000`, and give a na
 | `show 1` | draw every bell's path through one of them |
 | `help`, `quit` | |
 
-A row is rung once every ringer has asked, or eight seconds after the first of them did. The tower picks the fresh row that grants the most wishes, steers the unattended bells, and warns you when fresh rows or ways home are running out. Once more than half of the ringers type `finish`, each is shown the way home. You can ring alone. The lines after `>` are typed, and some replies are left out:
+A row is rung once every ringer has asked, or eight seconds after the first of them did. The tower picks the fresh row that grants the most wishes, steers the unattended bells, and warns you when fresh rows are running out. It only warns of a last chance beside home, so further out you may not hear of a dead end until you're in it. Once more than half of the ringers type `finish`, each is shown the way home. You can ring alone. The lines after `>` are typed, and some replies are left out:
 
     > take
     Row   0  [1] 2  3  4  5  6    fresh rows: earlier 0, hold 7, later 5
@@ -63,7 +63,7 @@ These hold for every call that returns. They don't rule out a panic, or a call t
 **Ropes**
 - No rope has two ringers, and no ringer has two ropes.
 - No command by itself changes another ringer's rope, wish or vote, except that a rope can be taken over two minutes after its ringer last took it, asked or voted. Ringing a row only frees the rope of a ringer who has missed three running.
-- The tower only turns down a request to take, drop, ask or vote for the reasons that the rules give. Reading a command, and bringing it to the tower under the right name, is only tested.
+- The tower only turns down a request to take, drop, ask or vote for the reasons that the rules give, and the reason that it picks is true. Reading a command, and bringing it to the tower under the right name, is only tested.
 
 **Warnings and the diagram**
 - For any performance, each warning is worked out just when it's true. "No way home" means that no path of fresh rows gets there, and "last chance" means that none does from any fresh row within reach. The counts of fresh rows are exact, and "home in 5" is the length of the shortest way. That players are shown these for the current row, and which move they're told to ask for, is only tested.
@@ -77,10 +77,10 @@ The proofs about saving take the store's word for what it does.
 - Saving the latest entry again changes nothing. No save edits an entry, reuses a number, or drops an entry except to make room on a full board. The queue of performances that are waiting to be saved, and which entry is dropped, are only tested.
 
 ## What's only tested
-- The steering and the tie-breaks, all of the wording, the board's order and its credits, the limits on connections, players who act at once, and that a performance is on the board just once after a crash or a disk fault.
+- The steering and the tie-breaks, all of the wording, the board's order and its credits, the limits on connections, that slow readers hold nobody up, players who act at once, and that a performance is on the board just once after a crash or a disk fault.
 - src/plain.tests is a slow, obvious search. The warnings, counts and directions are compared with it at every row of several performances of 400 to 720 rows. So are the lines that each player is sent, through some of over 500.
 - src/main.tests plays generated games through the whole server, and compares what a watcher sees with a plain model.
-- test/run.stet has six ringers ring all 720 rows through the built server, with 494 watchers.
+- test/run.stet has six ringers ring all 720 rows through the built server, with 494 watchers. In src/main.tests, a ringer plays on while 300 watchers fall 64 KB behind.
 
 ## The code
 In src/, the rules are in row, performance, conductor and tower, each built on the one before. None of them waits or touches the network. chamber holds the state that the connections share, talk runs one connection, and timekeeper and recorder work in the background. tower_terms and ways_home_proof are only for proofs. NOTES.md has the open questions and the smaller rules.
