@@ -6,7 +6,7 @@ import server/scenarios {
 }
 import ./plain
 import ./row { Bell, Move, rounds, Row }
-import ./samples { row_of }
+import ./samples { at_last_chance, row_of, rows_of }
 
 with scenarios
 
@@ -249,6 +249,68 @@ test "a wish still waits only eight seconds when an earlier one has left with it
     expect not receive("bob").contains("Row")
     wait(1s)
     expect receive("bob").starts_with("Row   1")
+  })
+}
+
+// ## Silent ringers and the finish
+
+const full_band: [Str; 6] = ["ann", "bob", "cy", "di", "ed", "flo"]
+
+// The full band takes its ropes, and asks for each of these rows.
+fn ring_rows(rows: Str) {
+  take_ropes(full_band)
+  var from = rounds
+  for to in rows_of(rows) {
+    for bell in rounds.bells {
+      _ = send(full_band[bell - 1], plain.move_of(from, to, bell).name)
+    }
+
+    from = to
+  }
+}
+
+// The rest of the band drop their ropes, and these ringers have then read all their news.
+fn drop_all_but(names: [Str]) {
+  for name in full_band {
+    if not names.has(name) { _ = send(name, "drop") }
+  }
+
+  for name in names { _ = receive(name) }
+}
+
+// Waits until this long after `start_ms`, which is a checkpoint's time.
+fn wait_until(start_ms: Int, elapsed: Duration) {
+  wait(elapsed - Duration.from_ms(checkpoint().at - start_ms))
+}
+
+// The player hears nothing until the finish is called, which is this long after `start_ms`.
+fn expect_call(name: Str, start_ms: Int, elapsed: Duration) {
+  heard = write_bytes_until(name, "", 1m, reply => reply.bytes().contains("home in"))
+  expect heard.bytes().starts_with("\"That's all!\"")
+  expect elapsed.ms() <= checkpoint().at - start_ms <= elapsed.ms() + 100
+}
+
+test "a ringer who has walked away can't block the finish at the last chance" {
+  with_server(() => {
+    enter("watcher")
+    ring_rows(at_last_chance)
+    expect receive("watcher").ends_with("""
+      Row  12   1  3  2  4  6  5
+      Warning: this is the last chance to get home. Call finish now.
+
+      """)
+
+    drop_all_but(["ann", "bob"])
+    voted = checkpoint().at
+    expect send("ann", "finish").starts_with("ann wants to finish. That's 1 of the 2 ringers")
+    expect_call("ann", voted, 30s)
+    expect send("ann", "look").starts_with("Ropes: 1 ann, 2 bob,")
+
+    _ = send("ann", "hold")
+    wait(7s)
+    expect receive("ann") == ""
+    wait(1s)
+    expect receive("ann").contains("Home! That's 13 rows,")
   })
 }
 

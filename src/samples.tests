@@ -47,6 +47,10 @@ pub const boxed_in_away_from_home =
 pub const cut_off_from_home =
   "124365 124356 213456 213465 214365 214356 123465 132465 132456 132546 123546 213546 231456"
 
+// This one ends at the last chance to get home.
+pub const at_last_chance =
+  "123465 124356 124365 213465 214356 214365 213456 213546 123546 132546 132456 132465"
+
 // Rings fresh rows at random, and stops early if it's boxed in.
 pub fn random_walk(seed: Int, max_length: Int) -> Performance {
   var performance = Performance(), rng = random.new(seed)
