@@ -532,10 +532,16 @@ test "a ringer plays on, and can leave, when 300 watchers have stopped reading" 
 type Player = Bell where it <= 3
 type Step = grab(Player) | hang_up(Player) | wish(Player, Move) | vote(Player) | pause
 
-// This many steps take under eight seconds, so only a pause lets a deadline pass.
+// This many steps take under six seconds, so the model only counts the time in pauses. It takes one
+// to pass eight seconds, and four to pass thirty.
 type Steps = List<Step> where it.size <= 16
 
-data Rope { wish: Move? = none, has_voted: Bool = false, rows_missed: Int = 0 }
+data Rope {
+  wish: Move? = none,
+  rows_missed: Int = 0,
+  silent_for: Duration = 0s,  // since it was taken, or a wish was accepted
+  vote_age: Duration? = none,
+}
 
 // The game as NOTES.md has it. It leaves out the dead ends, which take more steps to reach.
 type Model {
@@ -555,17 +561,24 @@ fn Model.take_step(edit self, step: Step) {
       edit rope = @ropes.get(bell) else return
       bells = @rows[@rows.size - 1].bells
       if (move is :earlier and bells[0] == bell) or (move is :later and bells[5] == bell) { return }
-      rope = Rope { ..rope, wish: move, rows_missed: 0 }
+      rope = Rope { ..rope, wish: move, rows_missed: 0, silent_for: 0s }
     }
     :vote(bell) => if @rows.size > 1 and edit @ropes.get(bell) is some(rope) {
-      rope.has_voted = true
+      rope.vote_age = rope.vote_age else 0s
     }
-    :pause => {}
+    :pause => for _, edit rope in @ropes {
+      rope.silent_for += 8s
+      rope.vote_age = rope.vote_age.map(age => age + 8s)
+    }
   }
 }
 
 fn Model.count_votes(edit self) {
-  if 2 * @ropes.count((_, rope) => rope.has_voted) > @ropes.size { @is_called = true }
+  has_old_vote = @ropes.any((_, rope) => rope.vote_age is some(age) and age >= 30s)
+  left_out =
+    @ropes.count((_, rope) => has_old_vote and rope.vote_age is none and rope.silent_for >= 30s)
+  votes = @ropes.count((_, rope) => rope.vote_age is not none)
+  if 2 * votes > @ropes.size - left_out { @is_called = true }
 }
 
 fn Model.wishes_granted(self, to: Row) -> Int {
@@ -579,7 +592,7 @@ fn Model.ring(edit self, next: Row) {
     @lengths_saved.push(@rows.size)
     @rows = [rounds]
     @is_called = false
-    for _, edit rope in @ropes { rope.has_voted = false }
+    for _, edit rope in @ropes { rope.vote_age = none }
   } else {
     fresh = plain.fresh_near(Set.of(@rows), @current())
     expect fresh.has(next) and fresh.all(other => @wishes_granted(other) <= @wishes_granted(next))
@@ -660,6 +673,17 @@ fn check_against_model(steps: [Step]) -> Model {
 test "whatever players type, a watcher sees the game that the rules describe" (steps: Steps) {
   // Generated steps seldom get a game going by themselves.
   _ = check_against_model([Step.grab(1), :wish(1, :later), :grab(2), :pause] + steps)
+}
+
+test "whatever is typed as time passes, a vote is carried just when the rules say" (
+  interruptions: [Step?; 8],
+) {
+  vote = [Step.grab(1), :wish(1, :later), :grab(2), :grab(3), :pause, :vote(1)]
+  waiting = interruptions.flat_map(step => [step else :pause, :pause])
+  model = check_against_model(vote + waiting + List.filled(4, Step.pause))
+
+  // By now everyone has long been silent, so no vote can still be waiting.
+  expect model.is_called or model.ropes.all((_, rope) => rope.vote_age is none)
 }
 
 test "a call is carried when a ringer loses their rope, and doesn't outlast its performance" {
