@@ -12,12 +12,15 @@ None.
 6. Only a true performance goes on the board: it starts and ends on the opening order, and repeats nothing in between. Once we're told that it's there, it's there just once, even after a crash.
 7. If each of us who asks takes the safe move whenever one is shown, and the finish is called when we're told it's the last chance, we never lose our way home.
 8. The tower never picks a dead end when a fresh row that grants as many wishes has a way home. A dead end is a fresh row from which no path of fresh rows gets home.
+9. Silence can't block the finish, and nobody is left out of the count before they've had thirty seconds to answer a vote, or while they keep ringing.
 
 ## Other rules
 - Nothing is rung until somebody asks. If everyone leaves, the performance waits for the next ringer.
 - A ringer may change their wish until the row is rung. A wish to move off either end of the row is turned down at once.
 - Among rows that grant equally many wishes, the tower keeps a way home first. After that it favors the ringers who have been refused most since they last got their way, takes the shortest way home if the finish is called, and prefers rows with the most fresh rows around them.
 - With no fresh row, the tower finishes if home is one change away. Otherwise it repeats a row, and the performance is lost.
+- The finish is called as soon as the voters are more than half of the ringers who count, and the call stands until the performance ends. The number "needed" that players are told follows the count at that moment.
+- Every ringer counts until a standing vote is thirty seconds old. Then a ringer is left out if they haven't voted, and their last accepted wish or taking of a rope is thirty seconds old or more. They keep their rope, and count again on asking or voting. A vote leaves with its voter.
 - Once the finish is called, the opening order is rung as soon as it's one change away, whatever is wished. Until then wishes still come first, so ringers can stray.
 - The finish can't be called before the first change. If it's been called and no way home is left, the performance ends at once, after any row that was due, and is lost.
 - When a performance ends, the bells go back to the opening order, and the ringers keep their ropes.

@@ -122,18 +122,18 @@ fn apply(edit tower: Tower, name: Name, action: Action, now: MonotonicTime) -> L
   claim every ringer in tower.ringers {
     if succeeds and ringer.name == name {
       match action {
-        :take_rope(bell) => (bell is none or bell == ringer.bell) and not ringer.wants_finish
+        :take_rope(bell) => (bell is none or bell == ringer.bell) and ringer.voted_at is none
         :drop_rope => false
         :ask(move) => ringer.request?.move == move and any before in old tower.ringers {
-          before.name == name and before.wants_finish == ringer.wants_finish
+          before.name == name and before.voted_at == ringer.voted_at
         }
-        :finish => ringer.wants_finish
+        :finish => ringer.voted_at == now
       }
     }
   }
 
   // A player who is turned down is given a reason that's true.
-  claim if fails Refusal(refusal) { refusal.is_true_of(old tower, name) }
+  claim if fails Refusal(refusal) { refusal.is_true_of(old tower, name, now) }
 
   match action {
     :take_rope(wanted) => {

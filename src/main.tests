@@ -196,6 +196,8 @@ test "a lone ringer calls the finish, and is shown the way home" {
   })
 }
 
+const who_counts = "Ringers who stay silent for 30s aren't counted."
+
 test "a ringer is told why a command was turned down, or a wish refused" {
   with_server(() => {
     take_ropes(["ann"])
@@ -208,7 +210,7 @@ test "a ringer is told why a command was turned down, or a wish refused" {
     _ = send("bob", "drop\ntake 2\nhold") + receive("ann")
     expect send("ann", "later").starts_with("bob couldn't hold their place this time.\nRow   1")
     expect send("ann", "finish")
-      == "ann wants to finish. That's 1 of the 2 ringers needed: type finish to agree.\n"
+      == "ann wants to finish. That's 1 of the 2 ringers needed: type finish to agree. {who_counts}\n"
   })
 }
 
@@ -217,7 +219,7 @@ test "a ringer who votes again is only told that the finish is called if it is" 
     take_ropes(["ann", "bob"])
     _ = send("ann", "later") + send("bob", "earlier") + send("ann", "finish")
     expect send("ann", "finish")
-      == "You've already voted to finish. That's 1 of the 2 ringers needed.\n"
+      == "You've already voted to finish. That's 1 of the 2 ringers needed. {who_counts}\n"
 
     _ = send("bob", "finish") + receive("ann")
     expect send("ann", "finish") == "That's been called already. Keep ringing.\n"
@@ -287,7 +289,9 @@ fn wait_until(start_ms: Int, elapsed: Duration) {
 fn expect_call(name: Str, start_ms: Int, elapsed: Duration) {
   heard = write_bytes_until(name, "", 1m, reply => reply.bytes().contains("home in"))
   expect heard.bytes().starts_with("\"That's all!\"")
-  expect elapsed.ms() <= checkpoint().at - start_ms <= elapsed.ms() + 100
+
+  // A scene takes just over 150 ms to read anything, even a reply that's sent at once.
+  expect 150 <= checkpoint().at - start_ms - elapsed.ms() < 250
 }
 
 test "a ringer who has walked away can't block the finish at the last chance" {
@@ -302,7 +306,10 @@ test "a ringer who has walked away can't block the finish at the last chance" {
 
     drop_all_but(["ann", "bob"])
     voted = checkpoint().at
-    expect send("ann", "finish").starts_with("ann wants to finish. That's 1 of the 2 ringers")
+    told =
+      "ann wants to finish. That's 1 of the 2 ringers needed: type finish to agree. {who_counts}\n"
+    expect send("ann", "finish") == told
+    for name in ["bob", "watcher"] { expect receive(name).ends_with(told) }
     expect_call("ann", voted, 30s)
     expect send("ann", "look").starts_with("Ropes: 1 ann, 2 bob,")
 
@@ -311,6 +318,75 @@ test "a ringer who has walked away can't block the finish at the last chance" {
     expect receive("ann") == ""
     wait(1s)
     expect receive("ann").contains("Home! That's 13 rows,")
+  })
+}
+
+const three_rows = "123465 124356 124365"
+
+test "a ringer who rings on is counted until thirty seconds after their last wish" {
+  with_server(() => {
+    ring_rows(three_rows)
+    drop_all_but(["ann", "bob"])
+    voted = checkpoint().at
+    _ = send("ann", "finish")
+    wait_until(voted, 20s)
+    _ = send("bob", "hold")
+    expect send("ann", "hold").contains("Row   4")
+    expect_call("ann", voted, 50s)
+  })
+}
+
+test "the number needed leaves out the silent ringers, and a waiting vote holds up no row" {
+  with_server(() => {
+    ring_rows(three_rows)
+    voted = checkpoint().at
+    expect send("ann", "finish").contains("That's 1 of the 4 ringers needed")
+    wait_until(voted, 20s)
+    _ = send("bob", "hold") + send("cy", "hold")
+    wait_until(voted, 27.5s)
+    expect not receive("ann").contains("Row")
+    wait_until(voted, 28s)
+    expect receive("ann").starts_with("cy couldn't hold their place this time.\nRow   4")
+
+    wait_until(voted, 35s)
+    expect send("ann", "finish")
+      == "You've already voted to finish. That's 1 of the 2 ringers needed. {who_counts}\n"
+    expect send("bob", "finish").contains("That's all!")
+  })
+}
+
+test "a ringer isn't counted for looking, or for a command that's turned down" {
+  with_server(() => {
+    ring_rows(three_rows)
+    drop_all_but(["ann", "bob"])
+    voted = checkpoint().at
+    _ = send("bob", "finish")
+    wait(20s)
+    _ = send("ann", "look\ntake\nearlier") + send("bob", "finish")
+    expect_call("bob", voted, 30s)
+  })
+}
+
+test "when ringers vote, ask and leave as a vote comes due, the finish is called once" {
+  with_server(() => {
+    ring_rows(three_rows)
+    drop_all_but(["ann", "bob", "cy", "di"])
+    voted = checkpoint().at
+    _ = send("ann", "finish")
+    wait_until(voted, 30s)
+    lines = [("bob", "finish"), ("cy", "hold"), ("di", "drop")]
+    _ = simulate(only: [], () => tasks.map(lines, ((name, line)) => send(name, line)))
+    expect receive("ann").count("That's all!") == 1
+  })
+}
+
+test "a shutdown doesn't wait for a vote" {
+  with_server(() => {
+    ring_rows(three_rows)
+    _ = send("ann", "finish")
+    since = checkpoint()
+    send_sigterm()
+    expect since.exit_codes() == [0] and checkpoint().at - since.at < 1000
   })
 }
 

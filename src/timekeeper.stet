@@ -1,4 +1,5 @@
-// Rings each row whose deadline passes before all of the ringers have asked.
+// Rings each row whose deadline passes before all of the ringers have asked, and calls each
+// finish that was only waiting for silent ringers.
 import shared_state
 import tasks
 import ./chamber { Shared }
@@ -6,9 +7,11 @@ import ./chamber { Shared }
 // Runs until it's canceled.
 pub fn run() {
   while chamber.player_acted.wait_until(forever, () => deadline() is not none) {
-    // A deadline is never brought forward, so it's safe to sleep until this one.
+    // A player can bring the deadline forward, as by making a wish while a vote is waiting.
     due = deadline() else continue
-    if tasks.sleep(due - Clock.monotonic()) is not :woke { return }
+    has_moved = chamber.player_acted.wait_until(due - Clock.monotonic(), () => deadline() != due)
+    if tasks.is_canceled() { return }
+    if has_moved { continue }
     shared_state.change(Shared, (chamber, tx) => chamber.advance(edit tx, Clock.monotonic()))
   }
 }

@@ -19,6 +19,10 @@ const max_rows_missed = 3
 // A newcomer may take over the rope of a ringer who has been silent for this long.
 const max_silence = 2m
 
+// A ringer has this long to answer a vote, and as long again from each wish, before they're left
+// out of the count.
+pub const time_to_answer = 30s
+
 // `since` is when the ringer first asked, even if they've changed their mind.
 pub data Request { move: Move, since: MonotonicTime }
 
@@ -26,10 +30,10 @@ pub data Ringer {
   name: Name,
   bell: Bell,
   last_heard: MonotonicTime,
-  request: Request? = none,  // for the next row
-  rows_missed: Int = 0,      // since they last asked
-  wants_finish: Bool = false,
-  times_refused: Int = 0,  // since a wish was last granted
+  request: Request? = none,         // for the next row
+  rows_missed: Int = 0,             // since they last asked
+  voted_at: MonotonicTime? = none,  // to finish this performance
+  times_refused: Int = 0,           // since a wish was last granted
 }
 
 pub type Tower {
@@ -46,7 +50,7 @@ pub type Tower {
   // No call and no vote lasts into the next performance, since there's neither before its first
   // change.
   claim if @performance.rows.size == 1 {
-    not @performance.is_finish_called and every ringer in @ringers { not ringer.wants_finish }
+    not @performance.is_finish_called and every ringer in @ringers { ringer.voted_at is none }
   }
   // A ringer who has asked has missed no rows.
   claim every ringer in @ringers {
@@ -61,8 +65,10 @@ pub type Tower {
   // **Rule 5.** A ringer's vote only comes from `vote_to_finish`.
   claim every method except [vote_to_finish] {
     every ringer in @ringers {
-      if ringer.wants_finish {
-        any before in old @ringers { before.name == ringer.name and before.wants_finish }
+      if ringer.voted_at is not none {
+        any before in old @ringers {
+          before.name == ringer.name and before.voted_at == ringer.voted_at
+        }
       }
     }
   }
@@ -135,7 +141,7 @@ pub fn Tower.take_rope(edit self, name: Name, bell: Bell, now: MonotonicTime) ->
     ringer.name == name or (ringer.bell == bell and now - ringer.last_heard < 2m)
   }
 
-  claim if fails Refusal(refusal) { refusal.is_true_of(old self, name) }
+  claim if fails Refusal(refusal) { refusal.is_true_of(old self, name, now) }
   claim if fails :rope_is_held(holder) {
     any ringer in old @ringers { ringer.name == holder and ringer.bell == bell }
   }
@@ -143,9 +149,8 @@ pub fn Tower.take_rope(edit self, name: Name, bell: Bell, now: MonotonicTime) ->
   claim if fails { @ringers == old @ringers }
   claim if succeeds {
     @ringers
-      == (old @ringers).filter(ringer => ringer.bell != bell) + [
-        Ringer { name, bell, last_heard: now, request: none, rows_missed: 0, wants_finish: false },
-      ]
+      == (old @ringers).filter(ringer => ringer.bell != bell)
+        + [Ringer { name, bell, last_heard: now, request: none, rows_missed: 0, voted_at: none }]
   }
 
   if @ringer_named(name) is some(ringer) { fail Refusal.has_rope(ringer.bell) }
@@ -163,7 +168,7 @@ pub fn Tower.take_rope(edit self, name: Name, bell: Bell, now: MonotonicTime) ->
 pub fn Tower.drop_rope(edit self, name: Name) -> List<News> {
   // **Rule 5.** A player lets go of their own rope, and the other ringers stay as they were.
   claim fails == every ringer in old @ringers { ringer.name != name }
-  claim if fails Refusal(refusal) { refusal.is_true_of(old self, name) }
+  claim if fails { fails Refusal.has_no_rope }
   claim @ringers == (old @ringers).filter(ringer => ringer.name != name)
 
   bell = @ringer_named(name)?.bell else fail Refusal.has_no_rope
@@ -206,7 +211,7 @@ pub fn Tower.ask(edit self, name: Name, move: Move, now: MonotonicTime) -> List<
       and not (move is :later and bells[5] == ringer.bell)
   }
 
-  claim if fails Refusal(refusal) { refusal.is_true_of(old self, name) }
+  claim if fails Refusal(refusal) { refusal.is_true_of(old self, name, now) }
 
   index = @ringers.find_where(ringer => ringer.name == name) else fail Refusal.has_no_rope
   bell = @ringers[index].bell
@@ -230,7 +235,7 @@ pub fn Tower.vote_to_finish(edit self, name: Name, now: MonotonicTime) -> List<N
   claim every i, ringer in old @ringers {
     @ringers[i]
       == if succeeds and ringer.name == name {
-        Ringer { ..ringer, wants_finish: true, last_heard: now }
+        Ringer { ..ringer, voted_at: now, last_heard: now }
       } else {
         ringer
       }
@@ -240,34 +245,69 @@ pub fn Tower.vote_to_finish(edit self, name: Name, now: MonotonicTime) -> List<N
   claim succeeds
     == (old @performance.rows.size > 1
       and not old @performance.is_finish_called
-      and any ringer in old @ringers { ringer.name == name and not ringer.wants_finish })
-  claim if fails Refusal(refusal) { refusal.is_true_of(old self, name) }
+      and any ringer in old @ringers { ringer.name == name and ringer.voted_at is none })
+  claim if fails Refusal(refusal) { refusal.is_true_of(old self, name, now) }
+
+  // Unless the vote carries, everyone hears of it, and of how the count stands.
+  claim if succeeds and not has_majority(@ringers, now) {
+    result is [:wants_finish(voter, votes, needed)]
+      and voter == name
+      and is_true_count(@ringers, now, votes, needed)
+  }
 
   index = @ringers.find_where(ringer => ringer.name == name) else fail Refusal.has_no_rope
   if @performance.length() == 0 { fail Refusal.not_started }
   if @performance.is_finish_called { fail Refusal.already_called }
-  if @ringers[index].wants_finish { fail Refusal.already_voted(@votes(), @votes_needed()) }
+  if @ringers[index].voted_at is not none {
+    fail Refusal.already_voted(@votes(), @votes_needed(now))
+  }
 
-  @ringers[index].wants_finish = true
+  @ringers[index].voted_at = now
   @ringers[index].last_heard = now
-  if @votes() >= @votes_needed() { [] } else { [:wants_finish(name, @votes(), @votes_needed())] }
+  needed = @votes_needed(now)
+  if @votes() >= needed { [] } else { [:wants_finish(name, @votes(), needed)] }
 }
 
-fn Tower.votes(self) -> Int { @ringers.count(ringer => ringer.wants_finish) }
+fn Tower.votes(self) -> Int { @ringers.count(ringer => ringer.voted_at is not none) }
 
-fn Tower.votes_needed(self) -> Int { @ringers.size / 2 + 1 }
+fn Tower.votes_needed(self, now: MonotonicTime) -> Int {
+  claim 2 * (result - 1) <= ringers_counted(@ringers, now) < 2 * result
 
-// A vote can also be carried by the departure of a ringer who hadn't joined it.
-fn Tower.count_votes(edit self) -> List<News> {
+  left_out = @ringers.count(ringer => @left_out_from(ringer) is some(time) and now >= time)
+  (@ringers.size - left_out) / 2 + 1
+}
+
+// Returns when this ringer stops being counted if they stay silent. If they were last heard voting
+// in an earlier performance, that makes no difference, since every standing vote came after it.
+fn Tower.left_out_from(self, ringer: Ringer) -> MonotonicTime? {
+  claim every now: MonotonicTime {
+    (result is some(time) and now >= time) == ringer.is_left_out(@ringers, now)
+  }
+
+  if ringer.voted_at is not none { return none }
+  first_vote = try @ringers.filter_map(voter => voter.voted_at).min()
+  max(first_vote, ringer.last_heard) + time_to_answer
+}
+
+// Returns when silence alone will carry the vote, or none if no vote is waiting.
+fn Tower.vote_deadline(self) -> MonotonicTime? {
+  if @performance.is_finish_called { return none }
+  @ringers
+    .filter_map(ringer => @left_out_from(ringer))
+    .filter(time => @votes() >= @votes_needed(time))
+    .min()
+}
+
+// A vote can also be carried by the departure or the silence of a ringer who hadn't joined it.
+fn Tower.count_votes(edit self, now: MonotonicTime) -> List<News> {
   claim @performance.is_finish_called
-    == (old @performance.is_finish_called
-      or 2 * @ringers.count(ringer => ringer.wants_finish) > @ringers.size)
+    == (old @performance.is_finish_called or has_majority(@ringers, now))
   claim @ringers == old @ringers and @performance.rows == old @performance.rows
   claim every item in result { not item.is_ending() and item.is_true_of(@performance.rows) }
   claim result.has(:finish_called)
     == (@performance.is_finish_called != old @performance.is_finish_called)
 
-  if @performance.is_finish_called or @votes() < @votes_needed() { return [] }
+  if @performance.is_finish_called or @votes() < @votes_needed(now) { return [] }
   @performance.call_finish()
   [:finish_called, :reached(Outlook(@performance))]
 }
@@ -295,15 +335,20 @@ fn Tower.give_up_if_cut_off(edit self) -> List<News> {
 // ## Ringing
 
 // Returns when the next row will be rung at the latest, or none if nobody has asked for one.
-pub fn Tower.deadline(self) -> MonotonicTime? {
+fn Tower.row_deadline(self) -> MonotonicTime? {
   @ringers.filter_map(ringer => ringer.request?.since).min().map(first => first + max_wait)
 }
 
 fn Tower.is_row_due(self, now: MonotonicTime) -> Bool {
   claim result == is_time_to_ring(@ringers, now)
 
-  deadline = @deadline() else return false
+  deadline = @row_deadline() else return false
   now >= deadline or @ringers.all(ringer => ringer.request is not none)
+}
+
+// Returns when something will next become due, if no player acts before then.
+pub fn Tower.deadline(self) -> MonotonicTime? {
+  [@row_deadline(), @vote_deadline()].filter_map(time => time).min()
 }
 
 // Does whatever has become due. Call it after each action, and at the deadline.
@@ -321,7 +366,7 @@ pub fn Tower.advance(edit self, now: MonotonicTime) -> List<News> {
 
   // **Rules 2 to 4.** The row that's announced is the right one for the wishes and the votes that
   // the ringers had made, and it's the only row that's added.
-  spec is_called = old @performance.is_finish_called or has_majority(old @ringers)
+  spec is_called = old @performance.is_finish_called or has_majority(old @ringers, now)
   claim every item in result {
     if item.row_numbered(rows.size) is some(next) {
       is_right_row(rows, is_called, old @ringers, next)
@@ -350,12 +395,24 @@ pub fn Tower.advance(edit self, now: MonotonicTime) -> List<News> {
     every ringer in @ringers { ringer.request is none }
   }
 
-  // **Rule 3.** The finish is called just when most of the ringers have voted for it, and then
-  // it stands. Nobody is told of a call that wasn't made.
-  claim @performance.is_finish_called == (not has_ended and (is_called or has_majority(staying)))
-  claim if result.has(:finish_called) { has_majority(old @ringers) or has_majority(staying) }
+  // **Rule 3.** The finish is called just when most of the ringers who count have voted for it,
+  // and then it stands. Nobody is told of a call that wasn't made.
+  claim @performance.is_finish_called
+    == (not has_ended and (is_called or has_majority(staying, now)))
+  claim if result.has(:finish_called) {
+    has_majority(old @ringers, now) or has_majority(staying, now)
+  }
+
   claim if @performance.is_finish_called or result.has(:gave_up) {
     old @performance.is_finish_called or result.has(:finish_called)
+  }
+
+  // **Rule 9.** Silence can't block the finish. A vote that's thirty seconds old is only left
+  // waiting if a ringer who hasn't voted has been heard from in that time.
+  claim every voter in @ringers {
+    if voter.voted_at is some(time) and now >= time + 30s and not @performance.is_finish_called {
+      any other in @ringers { other.voted_at is none and now < other.last_heard + 30s }
+    }
   }
 
   // A performance is never given up while it has a way home.
@@ -368,14 +425,14 @@ pub fn Tower.advance(edit self, now: MonotonicTime) -> List<News> {
 
   // Votes are counted before the row, so that it obeys a call, and again once ropes have been
   // freed.
-  before_row = @count_votes()
+  before_row = @count_votes(now)
   prove before_row.count(item => item.is_ending()) == 0
   if not @is_row_due(now) { return before_row + @give_up_if_cut_off() }
 
   rung = @ring_row()
   spec row_ended_it = any item in rung { item.is_ending() }
   proof the_same_ringers_stay(old @ringers, @ringers, row_ended_it)
-  after_row = @free_neglected_ropes() + @count_votes()
+  after_row = @free_neglected_ropes() + @count_votes(now)
   prove after_row.count(item => item.is_ending()) == 0
   prove every item in before_row + after_row { not item.is_ending() }
 
@@ -385,7 +442,7 @@ pub fn Tower.advance(edit self, now: MonotonicTime) -> List<News> {
   spec stayers = (old @ringers).filter(ringer => not ringer.is_about_to_lose_rope())
   prove stayers == staying
   prove are_carried_over(stayers, @ringers, row_ended_it)
-  proof the_same_votes_count(stayers, @ringers)
+  proof the_same_votes_count(stayers, @ringers, now)
   before_row + rung + after_row + @give_up_if_cut_off()
 }
 
@@ -505,7 +562,7 @@ fn Tower.end_performance(edit self, ending: News) -> List<News> {
   @band = Band()
   for edit ringer in @ringers {
     ringer.request = none
-    ringer.wants_finish = false
+    ringer.voted_at = none
   }
 
   [ending, :reached(Outlook(@performance))]

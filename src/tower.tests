@@ -168,6 +168,48 @@ test "a vote is carried when the ringer who was against it leaves" {
   expect tower.advance(now()) is [:finish_called, _, :refused("ann", :hold), :came_home(_, _), _]
 }
 
+// A full band has rung a row, and its first ringer has just voted.
+fn tower_with_a_vote() -> Tower {
+  var tower = tower_with(full_band)
+  _ = tower.play_rows("214365") + tower.vote("a")
+  tower
+}
+
+test "ringers who have long been silent still get thirty seconds to answer a vote" {
+  var tower = tower_with(["ann", "bob"])
+  _ = tower.play_rows("214365")
+  voted = now() + 1h
+  expect tower.vote_to_finish("ann", voted) == [:wants_finish("ann", 1, 2)]
+  expect tower.deadline() == voted + 30s
+  expect tower.advance(voted + 29_999ms) == []
+  expect tower.advance(voted + 30s) is [:finish_called, :reached(_)]
+  expect tower.deadline() is none and tower.ringers.size == 2
+}
+
+test "a ringer who was left out counts again on asking, voting or taking a rope" {
+  var tower = tower_with_a_vote()
+  for name in full_band[1..3] { _ = tower.ask(name, :hold, now() + 29s) }
+  later = now() + 31s
+  expect tower.advance(later) == [] and tower.votes_needed(later) == 2
+  _ = match each(0..3) {
+    0 => tower.ask("d", :hold, later)
+    1 => tower.vote_to_finish("d", later)
+    else => tower.drop_rope("d") + tower.take_rope("d", 4, later)
+  }
+
+  expect tower.advance(later) == [] and tower.votes_needed(later) == 3
+}
+
+test "the thirty seconds run from the oldest vote that still stands" {
+  var tower = tower_with_a_vote()
+  _ = tower.vote_to_finish("b", now() + 10s)
+  expect tower.deadline() == now() + 30s
+  _ = tower.drop_rope("a")
+  expect tower.deadline() == now() + 40s
+  _ = tower.drop_rope("b")
+  expect tower.deadline() is none and tower.advance(now() + 1h) == []
+}
+
 test "calling the finish with no way home ends the performance" {
   var tower = tower_with(full_band)
   _ = tower.play_rows(cut_off_from_home) + tower.play("f", :hold)
@@ -187,7 +229,7 @@ test "ringers who follow the directions are home when they were told" (
     }
   }
 
-  for name in full_band[..tower.votes_needed()] { _ = tower.vote(name) }
+  for name in full_band[..tower.votes_needed(now())] { _ = tower.vote(name) }
   promised = Outlook(tower.performance).directions?.distance else panic("it's cut off")
   for left in reverse 0..promised {
     way = Outlook(tower.performance).directions else panic("it's cut off")

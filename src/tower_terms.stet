@@ -2,8 +2,26 @@
 // apart from the code that they judge, so that one slip can't change both.
 part of tower
 
-spec fn has_majority(ringers: [Ringer]) -> Bool {
-  2 * ringers.count(ringer => ringer.wants_finish) > ringers.size
+// **Rule 9.** This ringer has had thirty seconds to answer a vote, and has been silent for as long.
+spec fn Ringer.is_left_out(self, ringers: [Ringer], now: MonotonicTime) -> Bool {
+  has_old_vote(ringers, now) and @voted_at is none and now >= @last_heard + 30s
+}
+
+spec fn has_old_vote(ringers: [Ringer], now: MonotonicTime) -> Bool {
+  any voter in ringers { voter.voted_at is some(time) and now >= time + 30s }
+}
+
+spec fn ringers_counted(ringers: [Ringer], now: MonotonicTime) -> Int {
+  ringers.size - ringers.count(ringer => ringer.is_left_out(ringers, now))
+}
+
+spec fn has_majority(ringers: [Ringer], now: MonotonicTime) -> Bool {
+  2 * ringers.count(ringer => ringer.voted_at is not none) > ringers_counted(ringers, now)
+}
+
+spec fn is_true_count(ringers: [Ringer], now: MonotonicTime, votes: Int, needed: Int) -> Bool {
+  votes == ringers.count(ringer => ringer.voted_at is not none)
+    and 2 * (needed - 1) <= ringers_counted(ringers, now) < 2 * needed
 }
 
 // Somebody has asked, and either everyone has or they've waited eight seconds.
@@ -16,9 +34,7 @@ spec fn is_time_to_ring(ringers: [Ringer], now: MonotonicTime) -> Bool {
 
 spec fn Ringer.is_about_to_lose_rope(self) -> Bool { @request is none and @rows_missed >= 2 }
 
-spec fn Ringer.starting_over(self) -> Ringer {
-  Ringer { ..self, request: none, wants_finish: false }
-}
+spec fn Ringer.starting_over(self) -> Ringer { Ringer { ..self, request: none, voted_at: none } }
 
 // The same players hold the same ropes, with the same votes unless the performance has ended.
 spec fn are_carried_over(before: [Ringer], after: [Ringer], has_ended: Bool) -> Bool {
@@ -26,7 +42,7 @@ spec fn are_carried_over(before: [Ringer], after: [Ringer], has_ended: Bool) -> 
     after[i].name == ringer.name
       and after[i].bell == ringer.bell
       and after[i].last_heard == ringer.last_heard
-      and after[i].wants_finish == (ringer.wants_finish and not has_ended)
+      and after[i].voted_at == if has_ended { none } else { ringer.voted_at }
   }
 }
 
@@ -55,7 +71,7 @@ spec fn is_cut_off(rows: [Row]) -> Bool {
 // ## Refusals
 
 // The reason that this gives to the player is true of the tower.
-pub spec fn Refusal.is_true_of(self, tower: Tower, name: Name) -> Bool {
+pub spec fn Refusal.is_true_of(self, tower: Tower, name: Name, now: MonotonicTime) -> Bool {
   bells = tower.performance.current().bells
   match self {
     :has_no_rope => every ringer in tower.ringers { ringer.name != name }
@@ -72,9 +88,8 @@ pub spec fn Refusal.is_true_of(self, tower: Tower, name: Name) -> Bool {
     :already_last => any ringer in tower.ringers { ringer.name == name and ringer.bell == bells[5] }
     :not_started => tower.performance.rows.size == 1
     :already_voted(votes, needed) => not tower.performance.is_finish_called
-      and (any ringer in tower.ringers { ringer.name == name and ringer.wants_finish })
-      and votes == tower.ringers.count(ringer => ringer.wants_finish)
-      and 2 * (needed - 1) <= tower.ringers.size < 2 * needed
+      and (any ringer in tower.ringers { ringer.name == name and ringer.voted_at is not none })
+      and is_true_count(tower.ringers, now, votes, needed)
     :already_called => tower.performance.is_finish_called
   }
 }
@@ -132,8 +147,8 @@ proof fn the_same_ringers_stay(before: [Ringer], after: [Ringer], has_ended: Boo
   }
 }
 
-proof fn the_same_votes_count(before: [Ringer], after: [Ringer]) {
+proof fn the_same_votes_count(before: [Ringer], after: [Ringer], now: MonotonicTime) {
   claim if are_carried_over(before, after, false) {
-    before.count(ringer => ringer.wants_finish) == after.count(ringer => ringer.wants_finish)
+    has_majority(before, now) == has_majority(after, now)
   }
 }

@@ -10,6 +10,8 @@ pub const how_to_ring: Text = """
   A row is rung once every ringer has asked, or {tower.max_wait} after the first of them did.
   """
 
+const who_counts: Text = "Ringers who stay silent for {tower.time_to_answer} aren't counted."
+
 // `own_bell` is the reader's, if they hold a rope.
 pub fn of_news(news: News, own_bell: Bell?) -> Text {
   match news {
@@ -19,8 +21,7 @@ pub fn of_news(news: News, own_bell: Bell?) -> Text {
     :asked(name, bell, move) => "{name} ({bell}) asks to {of_move(move)}."
     :refused(name, move) => "{name} couldn't {of_move(move)} this time."
     :reached(outlook) => of_outlook(outlook, own_bell)
-    :wants_finish(name, votes, needed) =>
-      "{name} wants to finish. That's {votes} of the {needed} ringers needed: type finish to agree."
+    :wants_finish(name, votes, needed) => "{name} wants to finish. That's {votes} of the {needed} ringers needed: type finish to agree. {who_counts}"
     :finish_called => "\"That's all!\" The finish is called, and the bells head for {row.rounds}."
     :gave_up => "There's no way home, so the bells stand and the performance is lost.\n"
     :came_home(completed, _) => {
@@ -82,7 +83,7 @@ pub fn of_refusal(refusal: Refusal) -> Text {
     :already_last => "Your bell is already last. It can hold or move earlier."
     :not_started => "There's nothing to finish yet. Ring a row first."
     :already_voted(votes, needed) =>
-      "You've already voted to finish. That's {votes} of the {needed} ringers needed."
+      "You've already voted to finish. That's {votes} of the {needed} ringers needed. {who_counts}"
     :already_called => "That's been called already. Keep ringing."
   }
 }
