@@ -1,7 +1,7 @@
 // The conductor picks each row. It reconciles the ringers' wishes, and steers the other bells.
 import ./performance { Performance }
 import ./row { Bell, Move, Row }
-import ./ways_home { WaysHome }
+import ./ways_home { has_way_home, WaysHome }
 
 // `times_refused` is how many of this ringer's wishes have been refused since one was granted.
 pub data Wish { bell: Bell, move: Move, times_refused: Int = 0 }
@@ -21,6 +21,16 @@ pub fn choose_row(performance: Performance, wishes: [Wish]) -> Row {
     if performance.is_fresh_and_near(other) and not is_called_finish {
       wishes_granted(wishes, performance.current(), other)
         <= wishes_granted(wishes, performance.current(), result)
+    }
+  }
+
+  // **Rule 8.** It has a way home if any fresh row that grants as many wishes has one.
+  claim every other: Row {
+    if performance.is_fresh_and_near(other)
+        and has_way_home(performance.rows, other)
+        and wishes_granted(wishes, performance.current(), other)
+          >= wishes_granted(wishes, performance.current(), result) {
+      has_way_home(performance.rows, result)
     }
   }
 
@@ -50,14 +60,22 @@ fn count_granted(wishes: [Wish], from: Row, to: Row) -> Int {
   wishes.count(wish => wish.is_granted(from, to))
 }
 
+// A way home comes before taking turns.
 fn break_tie(performance: Performance, wishes: [Wish], tied: [Row]) -> Row {
   proved require tied.size > 0
   claim tied.has(result)
+  claim every other in tied {
+    if has_way_home(performance.rows, other) and not performance.rows.has(result) {
+      has_way_home(performance.rows, result)
+    }
+  }
 
   from = performance.current()
   ways_home = WaysHome(performance)
-  tied.min_by(to => (-amends(wishes, from, to), steering_cost(performance, ways_home, to)))
-    else panic("there's always a choice")
+  tied.min_by(to => {
+    is_dead_end = ways_home.distance_from(to) is none and not performance.rows.has(to)
+    (is_dead_end, -amends(wishes, from, to), steering_cost(performance, ways_home, to))
+  }) else panic("there's always a choice")
 }
 
 // How much a row makes up for earlier refusals. Ringers who keep clashing take turns to win.

@@ -1,5 +1,7 @@
-import ./plain
-import ./samples { all_rows, performance_of, random_walk, row_of }
+import ./plain { Style }
+import ./samples {
+  all_rows, beside_a_dead_end, boxed_in_away_from_home, performance_of, random_walk, row_of,
+}
 
 fn wish(bell: Bell, move: Move, times_refused: Int = 0) -> Wish {
   Wish { bell, move, times_refused }
@@ -41,6 +43,24 @@ test "left alone, the conductor doesn't ring the last row that leads home" {
 
   // The ringers can insist.
   expect choose_row(performance, [wish(1, :later), wish(3, :hold), wish(4, :hold)]) == last_way_in
+}
+
+test "a way home comes before taking turns, but after the number of wishes" {
+  performance = performance_of(beside_a_dead_end)
+  wishes: List<Wish> = [wish(1, :earlier), wish(6, :later, times_refused: 9)]
+  expect choose_row(performance, wishes) == row_of("125346")
+  expect choose_row(performance, wishes + [wish(3, :later)]) == row_of("125634")
+}
+
+test "a repeat keeps no way home, so ringers who are boxed in still take turns" {
+  performance = performance_of(boxed_in_away_from_home)
+  from = performance.current()
+  place = each(0..5)
+  (first, second) = (from.bells[place], from.bells[place + 1])
+  expect choose_row(performance, [wish(first, :later, 1), wish(second, :hold)]).bells[place + 1]
+    == first
+  expect choose_row(performance, [wish(first, :later), wish(second, :hold, 1)]).bells[place + 1]
+    == second
 }
 
 test "once the finish is called, the conductor takes the shortest way home" {
@@ -96,4 +116,53 @@ test "left alone, the conductor keeps a way home and then heads for open ground"
 
 fn merit(rung: Set<Row>, next: Row) -> (Bool, Int) {
   (plain.distance_home(rung, next) is not none, plain.fresh_near(rung, next).size)
+}
+
+test "beside a dead end, wishes come first, then a way home, then turns, then steering" (
+  style: Style,
+  seed: u16,
+  asked: [(Move, u8)?; 6],
+  is_called: Bool,
+) {
+  wishes = row.rounds.bells.filter_map(bell => {
+    asked[bell - 1].map(((move, times_refused)) => wish(bell, move, times_refused))
+  })
+
+  var performance = until_a_dead_end(style, seed)
+  if is_called { performance.call_finish() }
+  (from, rung) = (performance.current(), Set.of(performance.rows))
+  chosen = choose_row(performance, wishes)
+  fresh = plain.fresh_near(rung, from)
+  if (is_called or fresh.is_empty()) and plain.near(from).has(row.rounds) {
+    expect chosen == row.rounds
+    return
+  }
+
+  best = fresh.map(to => rank(performance, wishes, to)).max()
+  expect not rung.has(chosen) and rank(performance, wishes, chosen) == best
+}
+
+// Rings a long walk, and stops early once a dead end is within reach.
+fn until_a_dead_end(style: Style, seed: Int) -> Performance {
+  var performance = Performance()
+  for next in plain.long_walk(style, seed)[1..] {
+    _ = performance.ring(next)
+    if not plain.dead_ends_near(Set.of(performance.rows), next).is_empty() { break }
+  }
+
+  performance
+}
+
+// Higher is better, in the order that NOTES.md gives.
+fn rank(performance: Performance, wishes: [Wish], to: Row) -> (Int, Bool, Int, Int, Int) {
+  rung = Set.of(performance.rows)
+  granted = wishes.filter(each => plain.move_of(performance.current(), to, each.bell) == each.move)
+  distance = plain.distance_home(rung, to)
+  (
+    granted.size,
+    distance is not none,
+    granted.sum(each => each.times_refused),
+    if performance.is_finish_called and distance is some(steps) { -steps } else { 0 },
+    plain.fresh_near(rung, to).size,
+  )
 }

@@ -6,7 +6,7 @@ import server/scenarios {
 }
 import ./plain
 import ./row { Bell, Move, rounds, Row }
-import ./samples { at_last_chance, row_of, rows_of }
+import ./samples { at_last_chance, beside_a_dead_end, row_of, rows_of }
 
 with scenarios
 
@@ -387,6 +387,33 @@ test "a shutdown doesn't wait for a vote" {
     since = checkpoint()
     send_sigterm()
     expect since.exit_codes() == [0] and checkpoint().at - since.at < 1000
+  })
+}
+
+// ## Dead ends
+
+test "ringers can wish their way into a dead end" {
+  with_server(() => {
+    ring_rows(beside_a_dead_end)
+    drop_all_but(["ann", "flo"])
+    _ = send("ann", "earlier") + send("flo", "later")
+    expect row_in(receive("bob"), 13) == row_of("125346")
+  })
+}
+
+test "a ringer is refused twice running sooner than lose the way home" {
+  with_server(() => {
+    ring_rows(beside_a_dead_end.trim_suffix(" 215364"))
+    for i, wish in "hold hold later hold earlier later".words().list() {
+      _ = send(full_band[i], wish)
+    }
+
+    expect receive("ann").contains("flo couldn't move later this time.\nRow  12   2 [1] 5  3  6  4")
+
+    drop_all_but(["ann", "cy", "flo"])
+    _ = send("ann", "earlier") + send("cy", "later") + receive("bob") + send("flo", "later")
+    expect receive("bob")
+      .starts_with("flo couldn't move later this time.\nRow  13   1  2  5  6  3  4\n")
   })
 }
 

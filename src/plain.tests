@@ -56,6 +56,10 @@ pub fn distance_home(rung: Set<Row>, from: Row) -> Int? {
   none
 }
 
+pub fn dead_ends_near(rung: Set<Row>, row: Row) -> List<Row> {
+  fresh_near(rung, row).filter(next => distance_home(rung, next) is none)
+}
+
 // Returns the warnings that NOTES.md promises after these rows.
 pub fn warnings(rows: [Row], is_called: Bool) -> List<Warning> {
   rung = Set.of(rows)

@@ -51,6 +51,10 @@ pub const cut_off_from_home =
 pub const at_last_chance =
   "123465 124356 124365 213465 214356 214365 213456 213546 123546 132546 132456 132465"
 
+// Of the six fresh rows that can follow this one, 125346 is a dead end.
+pub const beside_a_dead_end =
+  "123546 123564 125364 152364 152346 152436 125436 215436 215346 213546 213564 215364"
+
 // Rings fresh rows at random, and stops early if it's boxed in.
 pub fn random_walk(seed: Int, max_length: Int) -> Performance {
   var performance = Performance(), rng = random.new(seed)

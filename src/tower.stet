@@ -364,8 +364,8 @@ pub fn Tower.advance(edit self, now: MonotonicTime) -> List<News> {
   claim is_due == any item in result { item.row_numbered(rows.size) is not none }
   claim if not is_due { tells_of(result, rows, @performance) }
 
-  // **Rules 2 to 4.** The row that's announced is the right one for the wishes and the votes that
-  // the ringers had made, and it's the only row that's added.
+  // **Rules 2 to 4, and 8.** The row that's announced is the right one for the wishes and the votes
+  // that the ringers had made, and it's the only row that's added.
   spec is_called = old @performance.is_finish_called or has_majority(old @ringers, now)
   claim every item in result {
     if item.row_numbered(rows.size) is some(next) {

@@ -50,8 +50,9 @@ spec fn requests_granted(ringers: [Ringer], from: Row, to: Row) -> Int {
   ringers.count(ringer => ringer.request?.move == from.move_to(to, ringer.bell))
 }
 
-// **Rules 2 to 4.** `next` is the finish, if that's been called and is within reach. Otherwise it's
-// fresh if any row is, and no fresh row grants more of what these ringers asked for.
+// **Rules 2 to 4, and 8.** `next` is the finish, if that's been called and is within reach.
+// Otherwise it's fresh if any row is, and no fresh row grants more of what these ringers asked for.
+// It's only a dead end if every fresh row that grants as much is one too.
 spec fn is_right_row(rows: [Row], is_called: Bool, ringers: [Ringer], next: Row) -> Bool {
   from = rows.last() else return false
   if next == from or not is_within_reach(from, next) { return false }
@@ -60,6 +61,9 @@ spec fn is_right_row(rows: [Row], is_called: Bool, ringers: [Ringer], next: Row)
     if is_within_reach(from, other) and not rows.has(other) {
       not rows.has(next)
         and requests_granted(ringers, from, other) <= requests_granted(ringers, from, next)
+        and (has_way_home(rows, next)
+          or not has_way_home(rows, other)
+          or requests_granted(ringers, from, other) < requests_granted(ringers, from, next))
     }
   }
 }
