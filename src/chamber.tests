@@ -1,4 +1,5 @@
 // These tests read what each player is sent, without the network in between.
+import ./conductor
 import ./outlook { Warning }
 import ./plain { long_walk, Style }
 import ./row { Move, rounds, Row }
@@ -43,6 +44,8 @@ fn words_for(warning: Warning) -> Text {
     :few_ways_in(count) => "only {count} fresh rows left next to home."
     :last_chance => "this is the last chance to get home. Call finish now."
     :cut_off => "there's no way home by fresh rows. Call finish to start again."
+    :dead_ends(1, out_of) => "1 of the {out_of} fresh rows is a dead end."
+    :dead_ends(count, out_of) => "{count} of the {out_of} fresh rows are dead ends."
   }
 }
 
@@ -57,11 +60,18 @@ fn Chamber.ring_and_check(edit self, rows: [Row]) {
   expect @read_from_row("w") == "{line}\n{warnings}"
 
   fresh = plain.fresh_near(Set.of(rows), row)
+  unwished = conductor.choose_row(@tower.performance, [])
   for bell in rounds.bells {
     moves = fresh.map(next => plain.move_of(row, next, bell))
     counts = "earlier {moves.count(move => move is :earlier)}, hold {moves.count(move => move is :hold)}, later {moves.count(move => move is :later)}"
     marked = line[..9] + "{line[9..]} ".replace(" {bell} ", "[{bell}]")
-    expect @read_from_row("r{bell}") == "{marked}   fresh rows: {counts}\n{warnings}"
+    own_warnings = if warnings.contains("dead end") {
+      "{warnings.trim_end()} To be safe, ask for {plain.move_of(row, unwished, bell).name}.\n"
+    } else {
+      warnings
+    }
+
+    expect @read_from_row("r{bell}") == "{marked}   fresh rows: {counts}\n{own_warnings}"
   }
 }
 

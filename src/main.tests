@@ -392,6 +392,29 @@ test "a shutdown doesn't wait for a vote" {
 
 // ## Dead ends
 
+test "everyone is warned of a dead end, and the ringers' safe moves fit together" {
+  with_server(() => {
+    enter("watcher")
+    ring_rows(beside_a_dead_end)
+    warning = "Warning: 1 of the 6 fresh rows is a dead end."
+    for heard in [receive("watcher"), send("watcher", "look")] {
+      expect heard.ends_with("Row  12   2  1  5  3  6  4\n{warning}\n")
+    }
+
+    moves = "later hold later hold earlier earlier".words().list()
+    for i, name in full_band {
+      // Flo has read the row already, as the reply to her wish.
+      told = "\n{warning} To be safe, ask for {moves[i]}.\n"
+      expect name == "flo" or receive(name).ends_with(told)
+      expect send(name, "look").ends_with(told)
+    }
+
+    for i, name in full_band { _ = send(name, moves[i]) }
+    heard = receive("watcher")
+    expect row_in(heard, 13) == row_of("251634") and not heard.contains("couldn't")
+  })
+}
+
 test "ringers can wish their way into a dead end" {
   with_server(() => {
     ring_rows(beside_a_dead_end)

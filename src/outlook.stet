@@ -17,9 +17,15 @@ pub type Warning =
   | few_ways_in(Int)  // Few of the rows around rounds are still fresh.
   | last_chance       // Rounds is one change away, and can't be reached by any other fresh row.
   | cut_off
+  // Some of the fresh rows have no way home, but not all.
+  | dead_ends(count: Int, fresh_count: Int)
 
 spec fn count_fresh_around(rung: [Row], row: Row) -> Int {
   row.neighbors().count(next => not rung.has(next))
+}
+
+spec fn count_dead_ends_around(rung: [Row], row: Row) -> Int {
+  row.neighbors().filter(next => not rung.has(next)).count(next => not has_way_home(rung, next))
 }
 
 spec fn can_ring_on_and_return(performance: Performance) -> Bool {
@@ -46,6 +52,9 @@ spec fn Warning.is_warranted(self, performance: Performance) -> Bool {
       and count <= 3
     :last_chance => is_beside_home and fresh_count > 0 and not can_ring_on_and_return(performance)
     :cut_off => fresh_count > 0 and not has_way_home(rung, row)
+    :dead_ends(count, out_of) => count == count_dead_ends_around(rung, row)
+      and out_of == fresh_count
+      and 0 < count < fresh_count
   }
 }
 
@@ -55,6 +64,7 @@ pub data Outlook {
   fresh_rows: List<Row>,
   warnings: List<Warning>,
   directions: Directions?,  // once the finish has been called, if there's a way home
+  safe_row: Row?,           // if there's a warning of dead ends
 }
 
 pub fn Outlook.new(performance: Performance) -> Outlook {
@@ -72,13 +82,23 @@ pub fn Outlook.new(performance: Performance) -> Outlook {
     is_distance_home(performance.rows, result.row, way.distance)
   }
 
+  // **Rule 7.** A warning of dead ends comes with a row that really is safe.
+  claim (result.safe_row is not none)
+    == any warning in result.warnings { warning is :dead_ends(_, _) }
+  claim if result.safe_row is some(safe) {
+    performance.is_fresh_and_near(safe) and has_way_home(performance.rows, safe)
+  }
+
   ways_home = WaysHome(performance)
+  warnings = warnings_for(performance, ways_home)
+  has_dead_ends = warnings.any(warning => warning is :dead_ends(_, _))
   Outlook {
     number: performance.length(),
     row: performance.current(),
     fresh_rows: performance.fresh_rows(),
-    warnings: warnings_for(performance, ways_home),
+    warnings,
     directions: directions_home(performance, ways_home),
+    safe_row: if has_dead_ends { conductor.choose_row(performance, []) } else { none },
   }
 }
 
@@ -95,6 +115,7 @@ fn warnings_for(performance: Performance, ways_home: WaysHome) -> List<Warning> 
     return [if distance == 1 { :boxed_in_beside_home } else { :boxed_in }]
   }
 
+  dead_ends = performance.fresh_rows().count(next => ways_home.distance_from(next) is none)
   var warnings = List<Warning>()
   if fresh_count <= few_rows { warnings.push(:few_fresh_rows(fresh_count)) }
   if distance is none { warnings.push(:cut_off) }
@@ -102,7 +123,7 @@ fn warnings_for(performance: Performance, ways_home: WaysHome) -> List<Warning> 
   // The ways in can only be used up from beside home, so that's the only place to mention them.
   if distance == 1 {
     ways_in = rounds.neighbors().count(row => not performance.rows.has(row))
-    is_last_chance = performance.fresh_rows().all(next => ways_home.distance_from(next) is none)
+    is_last_chance = dead_ends == fresh_count
     prove ways_in == count_fresh_around(performance.rows, rounds)
     prove is_last_chance == not can_ring_on_and_return(performance)
     if is_last_chance {
@@ -112,6 +133,7 @@ fn warnings_for(performance: Performance, ways_home: WaysHome) -> List<Warning> 
     }
   }
 
+  if 0 < dead_ends < fresh_count { warnings.push(:dead_ends(dead_ends, fresh_count)) }
   warnings
 }
 

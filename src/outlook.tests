@@ -63,6 +63,12 @@ fn check_outlook(performance: Performance) -> List<Warning> {
     expect plain.distance_home(rung, way.next) == way.distance - 1
   }
 
+  expect (outlook.safe_row is not none) == (outlook.warnings.last() is some(:dead_ends(_, _)))
+  if outlook.safe_row is some(safe) {
+    expect fresh.has(safe) and not plain.dead_ends_near(rung, row).has(safe)
+    expect outlook.directions is none or outlook.directions?.next == safe
+  }
+
   outlook.warnings
 }
 

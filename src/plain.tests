@@ -77,7 +77,11 @@ pub fn warnings(rows: [Row], is_called: Bool) -> List<Warning> {
   }
 
   ways_in = fresh_near(rung, rounds).size
-  if is_beside_home and ways_in <= 3 { shortage + [:few_ways_in(ways_in)] } else { shortage }
+  dead_ends = dead_ends_near(rung, row).size
+  var given = shortage
+  if is_beside_home and ways_in <= 3 { given.push(:few_ways_in(ways_in)) }
+  if dead_ends > 0 { given.push(:dead_ends(dead_ends, fresh.size)) }
+  given
 }
 
 // A band that wanders is soon boxed in. One that's tidy rings the rows with the least room first,

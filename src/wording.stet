@@ -49,7 +49,13 @@ fn of_row(number: Int, row: Row, own_bell: Bell?) -> Text {
 pub fn of_outlook(outlook: Outlook, own_bell: Bell?) -> Text {
   var text = of_row(outlook.number, outlook.row, own_bell)
   if own_bell is some(bell) { text = text.pad_end(30) + advice(outlook, bell) }
-  for warning in outlook.warnings { text.add("\nWarning: {of_warning(warning)}") }
+  for warning in outlook.warnings {
+    text.add("\nWarning: {of_warning(warning)}")
+    if warning is :dead_ends(_, _) and own_bell is some(bell) and outlook.safe_row is some(safe) {
+      text.add(" To be safe, ask for {outlook.row.move_to(safe, bell).name}.")
+    }
+  }
+
   text
 }
 
@@ -61,6 +67,8 @@ fn of_warning(warning: Warning) -> Text {
     :few_ways_in(count) => "only {count.with_noun("fresh row", "fresh rows")} left next to home."
     :last_chance => "this is the last chance to get home. Call finish now."
     :cut_off => "there's no way home by fresh rows. Call finish to start again."
+    :dead_ends(1, fresh_count) => "1 of the {fresh_count} fresh rows is a dead end."
+    :dead_ends(count, fresh_count) => "{count} of the {fresh_count} fresh rows are dead ends."
   }
 }
 
