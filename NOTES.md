@@ -1,7 +1,7 @@
 # Notes
 
 ## Open questions
-None.
+- **Should a call hand back a wish that was the safe move until then?** Calling the finish can change the safe moves, since they have to agree with the directions. Everyone is shown the new ones, but a wish that's already made stands. Rarely, an old safe move and another ringer's new one are only granted together by a dead end, and rule 4 then makes the tower ring it. So rule 7 only holds if a ringer who's shown a new safe move asks again before the row is rung. src/chamber.tests has a case, in "a call can change the safe move".
 
 ## Rules that must always hold
 1. Every row has each of the six bells exactly once.

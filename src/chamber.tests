@@ -1,9 +1,10 @@
 // These tests read what each player is sent, without the network in between.
+import random
 import ./conductor
 import ./outlook { Warning }
 import ./plain { long_walk, Style }
 import ./row { Move, rounds, Row }
-import ./samples { rows_of }
+import ./samples { at_last_chance, beside_a_dead_end, rows_of }
 import ./talk
 
 fn Chamber.play(edit self, name: Name, action: Action) {
@@ -168,6 +169,77 @@ test "ringers who each do as they're told come home from a long performance by t
   }
 
   expect chamber.next_unsaved()?.completed.length() == rows.size - 1 + promised
+}
+
+// ## Heeding the warnings
+
+fn Chamber.shown_to(edit self, name: Name) -> Text {
+  var tx = Tx.for_test()
+  _ = @take_outbox(name)
+  @look(edit tx, name)
+  @read_from_row(name)
+}
+
+fn safe_move_in(shown: Str) -> Move? {
+  Move.from_name((try shown.cut_text("To be safe, ask for ").1).trim_suffix(".\n"))
+}
+
+// Random play is slow to get into danger by itself.
+type Danger = near_last_chance | near_dead_end
+
+fn chamber_in(danger: Danger) -> Chamber {
+  chamber_after(match danger {
+    :near_last_chance => rows_of("123456 {at_last_chance}")[..12]
+    :near_dead_end => rows_of("123456 {beside_a_dead_end}")[..]
+  })
+}
+
+test "whoever asks, ringers who heed the warnings never lose their way home" (
+  danger: Danger,
+  seed: u16,
+) {
+  var chamber = chamber_in(danger), rng = random.new(seed), tx = Tx.for_test()
+  for _ in 0..20 {
+    for bell in rounds.bells { chamber.play("r{bell}", :take_rope(bell)) }  // if they've lost it
+    if chamber.shown_to("w").contains("last chance") or rng.below(10) == 0 {
+      chamber.play("r1", :finish)
+      _ = tasks.sleep(30s)
+      chamber.advance(edit tx, Clock.monotonic())
+      expect chamber.tower.performance.is_finish_called
+    }
+
+    for bell in rounds.bells {
+      if rng.below(3) == 0 { continue }
+      move = safe_move_in(chamber.shown_to("r{bell}")) else Move.all[rng.below(3)]
+      chamber.play("r{bell}", :ask(move))
+    }
+
+    _ = tasks.sleep(8s)
+    chamber.advance(edit tx, Clock.monotonic())
+    expect not chamber.take_outbox("w").text.contains("is lost")
+    if chamber.next_unsaved() is not none { return }
+
+    performance = chamber.tower.performance
+    expect plain.distance_home(Set.of(performance.rows), performance.current()) is not none
+  }
+}
+
+// This is the open question in NOTES.md.
+test "a call can change the safe move, and a wish from before it stands unless it's made again" {
+  rows = "123456 132465 134256 143256 412356 142365 142356 412365 413256 413265 413625 143625 134625 134265"
+  var chamber = chamber_after(rows_of(rows))
+  for bell in [2, 3, 4, 6] { chamber.play("r{bell}", :drop_rope) }
+  expect safe_move_in(chamber.shown_to("r5")) == :hold
+  chamber.play("r5", :ask(:hold))
+  for bell in [1, 5] { chamber.play("r{bell}", :finish) }
+  expect safe_move_in(chamber.read_from_row("r5")) == :earlier
+  expect safe_move_in(chamber.read_from_row("r1")) == :hold
+
+  asks_again = each(true, false)
+  if asks_again { chamber.play("r5", :ask(:earlier)) }
+  chamber.play("r1", :ask(:hold))
+  heard = chamber.take_outbox("w").text
+  expect not heard.contains("couldn't") and heard.contains("is lost") == not asks_again
 }
 
 // ## Players who have fallen behind
