@@ -440,6 +440,19 @@ test "a ringer is refused twice running sooner than lose the way home" {
   })
 }
 
+test "ringers with no way home aren't told to call the finish once they have" {
+  with_server(() => {
+    ring_rows(at_last_chance)
+    drop_all_but(["ann"])
+    warning = "Warning: there's no way home by fresh rows."
+    rung = send("ann", "hold")
+    expect rung.starts_with("Row  13")
+      and rung.ends_with("\n{warning} Call finish to start again.\n")
+    expect send("ann", "finish").lines()[2..4]
+      == [warning, "There's no way home, so the bells stand and the performance is lost."]
+  })
+}
+
 // ## The board
 
 // A lone ringer on bell 1 rings the shortest performance there is.
