@@ -4,7 +4,10 @@ import ./conductor
 import ./outlook { Warning }
 import ./plain { long_walk, Style }
 import ./row { Move, rounds, Row }
-import ./samples { at_last_chance, beside_a_dead_end, rows_of }
+import ./samples {
+  at_last_chance, beside_a_dead_end, boxed_in_away_from_home, boxed_in_beside_home,
+  cut_off_from_home, rows_of,
+}
 import ./talk
 
 fn Chamber.play(edit self, name: Name, action: Action) {
@@ -221,6 +224,28 @@ test "whoever asks, ringers who heed the warnings never lose their way home" (
 
     performance = chamber.tower.performance
     expect plain.distance_home(Set.of(performance.rows), performance.current()) is not none
+  }
+}
+
+test "players are told to call the finish just when that's needed and hasn't been done" {
+  sample = each(cut_off_from_home, boxed_in_beside_home, boxed_in_away_from_home, beside_a_dead_end)
+  rows = rows_of("123456 {sample}").first_items(each(10..=14)).map(row => row)
+  (rung, row) = (Set.of(rows), rows[rows.size - 1])
+  fresh = plain.fresh_near(rung, row)
+  is_needed = not fresh.is_empty() and plain.dead_ends_near(rung, row) == fresh
+
+  var chamber = chamber_after(rows)
+  for bell in 1..=4 {
+    for name in ["r6", "w"] {
+      expect chamber.shown_to(name).contains("Call finish") == is_needed
+    }
+
+    chamber.play("r{bell}", :finish)
+  }
+
+  for name in ["r6", "w"] {
+    heard = chamber.take_outbox(name).text
+    expect heard.contains("That's all!") and not heard.contains("Call finish")
   }
 }
 
