@@ -24,7 +24,7 @@
 - Once the finish is called, the opening order is rung as soon as it's one change away, whatever is wished. Until then wishes still come first, so ringers can stray.
 - The finish can't be called before the first change. If it's been called and no way home is left, the performance ends at once, after any row that was due, and is lost.
 - When a performance ends, the bells go back to the opening order, and the ringers keep their ropes.
-- Ringers are warned when three fresh rows or fewer are within reach, and when there's no way home. Beside home, they're also warned when three or fewer of the rows around it are fresh, and at their last chance to finish. There are no warnings when the next row will be the finish that was called.
+- Ringers are warned when three fresh rows or fewer are within reach, and when there's no way home. Beside home, they're also warned when three or fewer of the rows around it are fresh, and at their last chance to finish. There are no warnings when the next row will be the finish that was called, and none says to call the finish once it has been.
 - When some, but not all, of the fresh rows within reach are dead ends, everyone is told how many, after any other warnings. Each ringer is also shown a safe move, which is their bell's move in the row that the tower would pick if nobody wished. They may ignore it.
 - A ringer loses their rope after three rows running without a wish. A newcomer can take it after two minutes without a wish or a vote.
 - A performance's length is its number of changes, so the opening order counts once.

@@ -47,7 +47,8 @@ fn words_for(warning: Warning) -> Text {
     :few_ways_in(1) => "only 1 fresh row left next to home."
     :few_ways_in(count) => "only {count} fresh rows left next to home."
     :last_chance => "this is the last chance to get home. Call finish now."
-    :cut_off => "there's no way home by fresh rows. Call finish to start again."
+    :cut_off(false) => "there's no way home by fresh rows. Call finish to start again."
+    :cut_off(true) => "there's no way home by fresh rows."
     :dead_ends(1, out_of) => "1 of the {out_of} fresh rows is a dead end."
     :dead_ends(count, out_of) => "{count} of the {out_of} fresh rows are dead ends."
   }

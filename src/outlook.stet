@@ -16,7 +16,7 @@ pub type Warning =
   | boxed_in_beside_home
   | few_ways_in(Int)  // Few of the rows around rounds are still fresh.
   | last_chance       // Rounds is one change away, and can't be reached by any other fresh row.
-  | cut_off
+  | cut_off(is_finish_called: Bool)
   // Some of the fresh rows have no way home, but not all.
   | dead_ends(count: Int, fresh_count: Int)
 
@@ -51,7 +51,8 @@ spec fn Warning.is_warranted(self, performance: Performance) -> Bool {
       and count == count_fresh_around(rung, rounds)
       and count <= 3
     :last_chance => is_beside_home and fresh_count > 0 and not can_ring_on_and_return(performance)
-    :cut_off => fresh_count > 0 and not has_way_home(rung, row)
+    :cut_off(is_called) =>
+      is_called == performance.is_finish_called and fresh_count > 0 and not has_way_home(rung, row)
     :dead_ends(count, out_of) => count == count_dead_ends_around(rung, row)
       and out_of == fresh_count
       and 0 < count < fresh_count
@@ -118,7 +119,7 @@ fn warnings_for(performance: Performance, ways_home: WaysHome) -> List<Warning> 
   dead_ends = performance.fresh_rows().count(next => ways_home.distance_from(next) is none)
   var warnings = List<Warning>()
   if fresh_count <= few_rows { warnings.push(:few_fresh_rows(fresh_count)) }
-  if distance is none { warnings.push(:cut_off) }
+  if distance is none { warnings.push(:cut_off(performance.is_finish_called)) }
 
   // The ways in can only be used up from beside home, so that's the only place to mention them.
   if distance == 1 {

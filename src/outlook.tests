@@ -17,7 +17,7 @@ test "ringers are warned as they use up the rows around home" {
   expect warnings_after(cut_off_from_home, 9) == [:few_ways_in(3)]
   expect warnings_after(cut_off_from_home, 11) == [:few_ways_in(1)]
   expect warnings_after(cut_off_from_home, 12) == [:last_chance]
-  expect warnings_after(cut_off_from_home, 13) == [:cut_off]
+  expect warnings_after(cut_off_from_home, 13) == [:cut_off(false)]
 }
 
 test "ringers are warned when three fresh rows or fewer are within reach" {
@@ -93,7 +93,7 @@ test "the outlook agrees with a plain search at every row of a long performance"
   (style, seed, min_rows, expected) = each(
     (Style.wandering, 5, 400, Warning.few_ways_in(3)),
     (Style.tidy, 2, 600, Warning.last_chance),
-    (Style.tidy, 11, 720, Warning.cut_off),
+    (Style.tidy, 11, 720, Warning.cut_off(false)),
     (Style.tidy, 74, 500, Warning.boxed_in_beside_home),
     (Style.homesick, 4, 500, Warning.few_ways_in(1)),
   )

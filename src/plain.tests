@@ -73,7 +73,7 @@ pub fn warnings(rows: [Row], is_called: Bool) -> List<Warning> {
 
   shortage: List<Warning> = if fresh.size <= 3 { [:few_fresh_rows(fresh.size)] } else { [] }
   if fresh.all(next => distance_home(rung, next) is none) {
-    return shortage + [if is_beside_home { :last_chance } else { :cut_off }]
+    return shortage + [if is_beside_home { :last_chance } else { :cut_off(is_called) }]
   }
 
   ways_in = fresh_near(rung, rounds).size

@@ -66,7 +66,8 @@ fn of_warning(warning: Warning) -> Text {
     :boxed_in_beside_home => "no fresh row is within reach, but home is. The next row will finish."
     :few_ways_in(count) => "only {count.with_noun("fresh row", "fresh rows")} left next to home."
     :last_chance => "this is the last chance to get home. Call finish now."
-    :cut_off => "there's no way home by fresh rows. Call finish to start again."
+    :cut_off(false) => "there's no way home by fresh rows. Call finish to start again."
+    :cut_off(true) => "there's no way home by fresh rows."
     :dead_ends(1, fresh_count) => "1 of the {fresh_count} fresh rows is a dead end."
     :dead_ends(count, fresh_count) => "{count} of the {fresh_count} fresh rows are dead ends."
   }
