@@ -41,6 +41,14 @@ test "a player is asked for a name until they give one that's free" {
   })
 }
 
+test "show can't be a name, but a name can begin with it" {
+  with_server(() => {
+    _ = receive("new")
+    expect send("new", "SHOW") == "Commands can wait until you're in. What's your name?\n"
+    expect send("new", "shower").starts_with("Welcome, shower.")
+  })
+}
+
 test "when several players ask for one name at once, only one gets it" {
   with_server(() => {
     replies = simulate(only: [], () => tasks.map_index(3, i => send("client-{i}", "ann")))
