@@ -4,6 +4,7 @@ import server/scenarios {
   checkpoint, close, power_loss, send_sigterm, set_disk_fault, start, wait, write_bytes,
   write_bytes_until,
 }
+import ./commands
 import ./plain
 import ./row { Bell, Move, rounds, Row }
 import ./samples { at_last_chance, beside_a_dead_end, row_of, rows_of }
@@ -46,6 +47,36 @@ test "show can't be a name, but a name can begin with it" {
     _ = receive("new")
     expect send("new", "SHOW") == "Commands can wait until you're in. What's your name?\n"
     expect send("new", "shower").starts_with("Welcome, shower.")
+  })
+}
+
+// Returns the words in the first column of the help, apart from what stands for a number.
+fn words_in_help() -> List<Text> {
+  column =
+    commands.help.lines().filter(line => line.starts_with("  ")).map(line => line[..17]).join("")
+  words = column.replace(",", "").words().map(word => copy word)
+  words.filter(word => word.bytes.all(byte => byte is 'a'..='z'))
+}
+
+test "no command that help lists can be a name, in any capitals" (capitals: [Bool; 8]) {
+  expect words_in_help().has("e") and words_in_help().has("show")
+  with_server(() => {
+    for word in words_in_help() {
+      typed = List
+        .filled_by(word.size, i => if capitals[i] {
+          word[i..i + 1].upper_ascii()
+        } else {
+          copy word[i..i + 1]
+        })
+        .join("")
+      _ = receive(word)
+      expect send(word, " {typed}\r")
+        == if word == "quit" {
+          "Goodbye.\n"
+        } else {
+          "Commands can wait until you're in. What's your name?\n"
+        }
+    }
   })
 }
 
