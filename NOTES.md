@@ -32,6 +32,6 @@
 - The board holds 10,000 performances. After that, each new one pushes off the lowest of the others, even a longer one, which is the one exception to rule 6.
 - The board outlives the server. A performance in progress doesn't.
 - If the board can't be written, everyone is told, including those who come in later. Ringing goes on, and up to 1,000 performances wait in memory to be saved. They're lost if the server stops first.
-- A name is 1 to 16 ASCII letters, digits, `-` or `_`, and can't be a command. It's only reserved while its player is connected, and capitals make no difference, there or in the board's credits.
+- A name is 1 to 16 ASCII letters, digits, `-` or `_`, and can't be a command, though an older entry on the board may credit `show`. It's only reserved while its player is connected, and capitals make no difference, there or in the board's credits.
 - The tower admits 500 players, and slows each connection to 50 lines a second after a burst of 100, whether or not it has a name.
 - A mistyped command is forgiven. A player is disconnected for a line of over 256 bytes, for falling 64 KB behind with the news, for reading nothing for a minute once their connection is backed up, or for sending nothing for an hour (two minutes before they have a name).

@@ -44,6 +44,9 @@ pub fn parse(line: Str) -> Command? {
   }
 }
 
+// This includes a command that only lacks its number, such as show.
+pub fn is_command(line: Str) -> Bool { parse(line) is not none or parse("{line} 1") is not none }
+
 expect parse("  HELP ") == :help
 expect parse("take 6") == :act(:take_rope(6))
 expect parse(each("", "dance", "quit now", "take 0", "take 7", "take 257", "take -1")) is none

@@ -100,9 +100,9 @@ fn admit(edit connection: listener.Connection, edit allowance: rate_limit.Bucket
     keep_pace(edit connection, edit allowance)
     problem: Text = match (commands.parse(line), Name.of(line.trim())) {
       (some(:quit), _) => return none
-      (some(_), _) => "Commands can wait until you're in."
-      (none, none) => "A name is 1 to {max_name_size} letters, digits, - or _."
-      (none, some(name)) => {
+      _ if commands.is_command(line) => "Commands can wait until you're in."
+      (_, none) => "A name is 1 to {max_name_size} letters, digits, - or _."
+      (_, some(name)) => {
         if shared_state.change(Shared, (chamber, _) => chamber.enter(name)) {
           return Player { name }
         }
