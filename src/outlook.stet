@@ -106,6 +106,9 @@ pub fn Outlook.new(performance: Performance) -> Outlook {
 fn warnings_for(performance: Performance, ways_home: WaysHome) -> List<Warning> {
   proved require ways_home.rung == performance.rows
   claim every warning: Warning { result.has(warning) == warning.is_warranted(performance) }
+  claim every warning in result {
+    if warning is :dead_ends(_, _) { can_ring_on_and_return(performance) }
+  }
 
   distance = ways_home.distance_from(performance.current())
   if distance == 1 and performance.is_finish_called { return [] }
@@ -116,7 +119,8 @@ fn warnings_for(performance: Performance, ways_home: WaysHome) -> List<Warning> 
     return [if distance == 1 { :boxed_in_beside_home } else { :boxed_in }]
   }
 
-  dead_ends = performance.fresh_rows().count(next => ways_home.distance_from(next) is none)
+  dead_ends = count_dead_ends(performance.fresh_rows(), ways_home)
+  prove dead_ends == count_dead_ends_around(performance.rows, performance.current())
   var warnings = List<Warning>()
   if fresh_count <= few_rows { warnings.push(:few_fresh_rows(fresh_count)) }
   if distance is none { warnings.push(:cut_off(performance.is_finish_called)) }
@@ -136,6 +140,18 @@ fn warnings_for(performance: Performance, ways_home: WaysHome) -> List<Warning> 
 
   if 0 < dead_ends < fresh_count { warnings.push(:dead_ends(dead_ends, fresh_count)) }
   warnings
+}
+
+fn count_dead_ends(fresh_rows: [Row], ways_home: WaysHome) -> Int {
+  claim result == fresh_rows.count(next => not has_way_home(ways_home.rung, next))
+  claim (result < fresh_rows.size) == any next in fresh_rows { has_way_home(ways_home.rung, next) }
+
+  var count = 0
+  for next in fresh_rows {
+    if ways_home.distance_from(next) is none { count += 1 }
+  }
+
+  count
 }
 
 fn directions_home(performance: Performance, ways_home: WaysHome) -> Directions? {

@@ -291,11 +291,22 @@ fn Tower.left_out_from(self, ringer: Ringer) -> MonotonicTime? {
 
 // Returns when silence alone will carry the vote, or none if no vote is waiting.
 fn Tower.vote_deadline(self) -> MonotonicTime? {
+  claim if result is some(time) {
+    not @performance.is_finish_called and has_majority(@ringers, time)
+  }
+
+  claim every now: MonotonicTime {
+    if not @performance.is_finish_called
+        and has_majority(@ringers, now)
+        and ringers_counted(@ringers, now) < @ringers.size {
+      result is some(time) and time <= now
+    }
+  }
+
   if @performance.is_finish_called { return none }
-  @ringers
-    .filter_map(ringer => @left_out_from(ringer))
-    .filter(time => @votes() >= @votes_needed(time))
-    .min()
+  times = @ringers.filter_map(ringer => @left_out_from(ringer))
+  proof the_count_only_falls_at(times, self)
+  times.filter(time => @votes() >= @votes_needed(time)).min()
 }
 
 // A vote can also be carried by the departure or the silence of a ringer who hadn't joined it.
@@ -405,14 +416,6 @@ pub fn Tower.advance(edit self, now: MonotonicTime) -> List<News> {
 
   claim if @performance.is_finish_called or result.has(:gave_up) {
     old @performance.is_finish_called or result.has(:finish_called)
-  }
-
-  // **Rule 9.** Silence can't block the finish. A vote that's thirty seconds old is only left
-  // waiting if a ringer who hasn't voted has been heard from in that time.
-  claim every voter in @ringers {
-    if voter.voted_at is some(time) and now >= time + 30s and not @performance.is_finish_called {
-      any other in @ringers { other.voted_at is none and now < other.last_heard + 30s }
-    }
   }
 
   // A performance is never given up while it has a way home.

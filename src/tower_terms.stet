@@ -132,6 +132,26 @@ spec fn tells_of(news: [News], rows: [Row], after: Performance) -> Bool {
     and after.rows == if any item in news { item.is_ending() } { [rounds] } else { rows }
 }
 
+// ## What the rules add up to
+
+// **Rule 9.** `advance` calls the finish just when there's a majority, and this is what that means.
+pub proof fn silence_cannot_block_the_finish(ringers: [Ringer], now: MonotonicTime) {
+  spec votes = ringers.count(ringer => ringer.voted_at is not none)
+  spec ringing_on =
+    ringers.count(ringer => ringer.voted_at is none and now < ringer.last_heard + 30s)
+  spec has_waited = any voter in ringers { voter.voted_at is some(time) and now >= time + 30s }
+  claim has_majority(ringers, now)
+    == (votes > if has_waited { ringing_on } else { ringers.size - votes })
+
+  each_ringer_is_one_of_three(ringers, now)
+  prove ringers.count(ringer => ringer.is_left_out(ringers, now))
+    == if has_waited {
+      ringers.count(ringer => ringer.voted_at is none and now >= ringer.last_heard + 30s)
+    } else {
+      0
+    }
+}
+
 // ## Lemmas
 
 proof fn the_same_ringers_stay(before: [Ringer], after: [Ringer], has_ended: Bool) {
@@ -154,5 +174,40 @@ proof fn the_same_ringers_stay(before: [Ringer], after: [Ringer], has_ended: Boo
 proof fn the_same_votes_count(before: [Ringer], after: [Ringer], now: MonotonicTime) {
   claim if are_carried_over(before, after, false) {
     has_majority(before, now) == has_majority(after, now)
+  }
+}
+
+proof fn each_ringer_is_one_of_three(ringers: [Ringer], now: MonotonicTime) {
+  claim ringers.size
+    == ringers.count(ringer => ringer.voted_at is not none)
+      + ringers.count(ringer => ringer.voted_at is none and now < ringer.last_heard + 30s)
+      + ringers.count(ringer => ringer.voted_at is none and now >= ringer.last_heard + 30s)
+}
+
+proof fn the_count_only_falls_at(times: [MonotonicTime], tower: Tower) {
+  require every ringer in tower.ringers {
+    if tower.left_out_from(ringer) is some(time) { times.has(time) }
+  }
+
+  spec ringers = tower.ringers
+  claim every now: MonotonicTime {
+    if ringers_counted(ringers, now) < ringers.size {
+      any time in times {
+        time <= now and ringers_counted(ringers, time) == ringers_counted(ringers, now)
+      }
+    }
+  } by {
+    spec passed = times.filter(time => time <= now)
+    spec latest = passed.max() else now
+    prove every ringer in ringers {
+      if ringer.is_left_out(ringers, now) {
+        tower.left_out_from(ringer) is some(time) and passed.has(time)
+      }
+    }
+
+    prove times.has(latest) and latest <= now
+    prove every ringer in ringers {
+      ringer.is_left_out(ringers, latest) == ringer.is_left_out(ringers, now)
+    }
   }
 }
