@@ -15,6 +15,14 @@ pub spec fn wishes_granted(wishes: [Wish], from: Row, to: Row) -> Int {
 pub fn choose_row(performance: Performance, wishes: [Wish]) -> Row {
   claim performance.allows(result)
 
+  // Beside home, it finishes if that's been called or there's no fresh row.
+  spec is_beside_home =
+    performance.rows.size > 1 and row.is_within_reach(performance.current(), row.rounds)
+  claim if (is_beside_home and performance.is_finish_called)
+      or performance.is_boxed_in_beside_home() {
+    result == row.rounds
+  }
+
   // **Rule 4.** No fresh row would grant more wishes, unless this is the finish that was called.
   spec is_called_finish = performance.is_finish_called and result == row.rounds
   claim every other: Row {

@@ -1,5 +1,7 @@
 // What ringers need to know about the current row in order to choose their next move.
-import ./conductor
+part outlook_proof
+
+import ./conductor { Wish }
 import ./performance { Performance }
 import ./row { Bell, is_within_reach, Move, rounds, Row }
 import ./ways_home { has_way_home, is_distance_home, WaysHome }

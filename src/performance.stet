@@ -51,6 +51,12 @@ pub spec fn Performance.is_fresh_and_near(self, next: Row) -> Bool {
   is_within_reach(@rows[@rows.size - 1], next) and not @rows.has(next)
 }
 
+pub spec fn Performance.is_boxed_in_beside_home(self) -> Bool {
+  @rows.size > 1
+    and is_within_reach(@rows[@rows.size - 1], rounds)
+    and every next: Row { not @is_fresh_and_near(next) }
+}
+
 // **Rule 3.** A row is repeated only if it's the finish that was called, or no fresh row is near.
 pub spec fn Performance.allows(self, next: Row) -> Bool {
   is_within_reach(@rows[@rows.size - 1], next)
@@ -64,6 +70,8 @@ pub spec fn Performance.allows(self, next: Row) -> Bool {
 pub fn Performance.choices(self) -> List<Row> {
   claim result.size > 0
   claim every next in result { @allows(next) }
+
+  claim if @is_boxed_in_beside_home() { result == [rounds] }
 
   // A finish that's been called is rung as soon as it can be. Until then, every fresh row is on
   // offer.

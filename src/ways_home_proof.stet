@@ -81,3 +81,34 @@ proof fn it_is_a_way(rung: [Row], from: Row, way: Way) {
     is_way_home(rung, from, other.rows) and other.rows.size == way.rows.size
   }
 }
+
+// ## From one row to the next
+
+pub proof fn beside_home_has_a_way(rung: [Row], from: Row) {
+  require from != rounds and is_within_reach(from, rounds)
+  claim has_way_home(rung, from)
+
+  it_is_a_way(rung, from, Way { rows: [from, rounds] })
+}
+
+pub proof fn a_way_home_has_a_first_step(rung: [Row], from: Row) {
+  require has_way_home(rung, from)
+  claim is_within_reach(from, rounds) or any next: Row {
+    is_within_reach(from, next) and not rung.has(next) and has_way_home(rung, next)
+  }
+
+  prove every way: Way {
+    if is_way_home(rung, from, way.rows) and way.rows.size > 2 { has_way_home(rung, way.rows[1]) }
+  } by {
+    it_is_a_way(rung, way.rows[1], Way { rows: way.rows[1..] })
+  }
+}
+
+pub proof fn ringing_a_row_keeps_its_way(rung: [Row], next: Row) {
+  require has_way_home(rung, next)
+  claim has_way_home(rung + [next], next)
+
+  prove every way: Way {
+    if is_way_home(rung, next, way.rows) { is_way_home(rung + [next], next, way.rows) }
+  }
+}
