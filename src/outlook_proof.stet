@@ -50,10 +50,4 @@ proof fn no_dead_end_is_unannounced(performance: Performance, next: Row) {
 
   spec fresh = from.neighbors().filter(row => not rung.has(row))
   prove fresh.size == count_fresh_around(rung, from)
-  prove every row: Row {
-    if performance.is_fresh_and_near(row) { fresh.has(row) }
-  }
-
-  prove any row in fresh { has_way_home(rung, row) }
-  prove fresh.count(row => not has_way_home(rung, row)) < fresh.size
 }

@@ -144,12 +144,6 @@ pub proof fn silence_cannot_block_the_finish(ringers: [Ringer], now: MonotonicTi
     == (votes > if has_waited { ringing_on } else { ringers.size - votes })
 
   each_ringer_is_one_of_three(ringers, now)
-  prove ringers.count(ringer => ringer.is_left_out(ringers, now))
-    == if has_waited {
-      ringers.count(ringer => ringer.voted_at is none and now >= ringer.last_heard + 30s)
-    } else {
-      0
-    }
 }
 
 // ## Lemmas
@@ -197,15 +191,7 @@ proof fn the_count_only_falls_at(times: [MonotonicTime], tower: Tower) {
       }
     }
   } by {
-    spec passed = times.filter(time => time <= now)
-    spec latest = passed.max() else now
-    prove every ringer in ringers {
-      if ringer.is_left_out(ringers, now) {
-        tower.left_out_from(ringer) is some(time) and passed.has(time)
-      }
-    }
-
-    prove times.has(latest) and latest <= now
+    spec latest = times.filter(time => time <= now).max() else now
     prove every ringer in ringers {
       ringer.is_left_out(ringers, latest) == ringer.is_left_out(ringers, now)
     }

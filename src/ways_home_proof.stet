@@ -107,8 +107,4 @@ pub proof fn a_way_home_has_a_first_step(rung: [Row], from: Row) {
 pub proof fn ringing_a_row_keeps_its_way(rung: [Row], next: Row) {
   require has_way_home(rung, next)
   claim has_way_home(rung + [next], next)
-
-  prove every way: Way {
-    if is_way_home(rung, next, way.rows) { is_way_home(rung + [next], next, way.rows) }
-  }
 }
