@@ -21,7 +21,11 @@ Connect with any line-by-line client, such as `nc 127.0.0.1 9000`, and give a na
 | `show 1` | draw every bell's path through one of them |
 | `help`, `quit` | |
 
-A row is rung once every ringer has asked, or eight seconds after the first of them did. The tower picks the fresh row that grants the most wishes, steers the unattended bells, and warns you when fresh rows are running out. It only warns of a last chance beside home, so further out you may not hear of a dead end until you're in it. Once more than half of the ringers type `finish`, each is shown the way home. You can ring alone. The lines after `>` are typed, and some replies are left out:
+A row is rung once every ringer has asked, or eight seconds after the first of them did. The tower picks the fresh row that grants the most wishes, and steers the unattended bells so as to keep a way home. It warns you when fresh rows are running out, and at your last chance to get home. When some of the fresh rows are *dead ends*, from which no path of fresh rows gets home, it says so and shows each ringer a safe move. You may ignore it.
+
+Once more than half of the ringers type `finish`, each is shown the way home. When a vote is thirty seconds old, ringers who haven't voted and have been silent that long aren't counted, though they keep their ropes. At the last chance, wait for the call before you ask for a move. The call can also change your safe move, so if you've already asked, ask again.
+
+You can ring alone. The lines after `>` are typed, and some replies are left out:
 
     > take
     Row   0  [1] 2  3  4  5  6    fresh rows: earlier 0, hold 7, later 5
@@ -52,11 +56,13 @@ These hold for every call that returns. They don't rule out a panic, or a call t
 **Rows**
 - Every row has each bell exactly once, and no bell moves more than one place between the rows of a performance.
 - Whenever the tower looks at the time, it rings one row if all the ringers have asked or one has waited eight seconds, and otherwise none. No wish is left waiting that's eight seconds old. Making it look, after each command and by a timer, is only tested.
-- If the finish has been called and home is one change away, that row is the opening order. Otherwise it's fresh if any row within reach is, and no fresh row would grant more of the wishes that the ringers made.
+- If the finish has been called and home is one change away, that row is the opening order. Otherwise it's fresh if any row within reach is, and no fresh row would grant more of the wishes that the ringers made. It's only a dead end if every fresh row that grants as many is one too.
 - The tower's news has that row under its number, and has no row that wasn't rung. Putting the news in order and in words, and sending it to everyone, is only tested.
 
 **The finish**
-- It's called just when the votes are counted and more than half of the ringers have voted for it, and then it stands until the performance ends. Taking, dropping, asking and voting never call it or ring a row by themselves.
+- It's called just when the votes are counted and more than half of the ringers who count have voted for it, and then it stands until the performance ends. Taking, dropping, asking and voting never call it or ring a row by themselves.
+- Everyone counts until a standing vote is thirty seconds old. After that, the voters need only outnumber the other ringers who have been heard from in the last thirty seconds. The number that's said to be needed is right for the count at that moment.
+- The time at which silence will carry a vote is worked out exactly. Counting the votes then, by a timer, is only tested.
 - A vote is only the voter's own. Neither a vote nor the call lasts into the next performance.
 - A performance is only given up if the finish was called and there's no way home.
 
@@ -66,7 +72,9 @@ These hold for every call that returns. They don't rule out a panic, or a call t
 - The tower only turns down a request to take, drop, ask or vote for the reasons that the rules give, and the reason that it picks is true. Reading a command, and bringing it to the tower under the right name, is only tested.
 
 **Warnings and the diagram**
-- For any performance, each warning is worked out just when it's true. "No way home" means that no path of fresh rows gets there, and "last chance" means that none does from any fresh row within reach. The counts of fresh rows are exact, and "home in 5" is the length of the shortest way. That players are shown these for the current row, and which move they're told to ask for, is only tested.
+- For any performance, each warning is worked out just when it's true. "No way home" means that no path of fresh rows gets there, and "last chance" means that none does from any fresh row within reach. The counts of fresh rows and of dead ends are exact, and "home in 5" is the length of the shortest way. That players are shown these for the current row, and which move they're told to ask for, is only tested.
+- A warning of dead ends comes with a safe row, which is fresh and has a way home.
+- Say that there's a way home, that every standing wish is its bell's move in the safe row if there is one, and that the finish has been called if it's the last chance. Then the row that the tower picks is home, or is fresh and still has a way there. This doesn't cover a wish that was the safe move before a call changed it (see NOTES.md).
 - Each line of a bell's lane has one mark, which is in the bell's place and joins up with the mark above it. Setting the lanes out under their headings is only tested.
 
 **The board**
@@ -77,10 +85,10 @@ The proofs about saving take the store's word for what it does.
 - Saving the latest entry again changes nothing. No save edits an entry, reuses a number, or drops an entry except to make room on a full board. The queue of performances that are waiting to be saved, and which entry is dropped, are only tested.
 
 ## What's only tested
-- The steering and the tie-breaks, all of the wording, the board's order and its credits, the limits on connections, that slow readers hold nobody up, players who act at once, and that a performance is on the board just once after a crash or a disk fault.
-- src/plain.tests is a slow, obvious search. The warnings, counts and directions are compared with it at every row of several performances of 400 to 720 rows. So are the lines that each player is sent, through some of over 500.
-- src/main.tests plays generated games through the whole server, and compares what a watcher sees with a plain model.
+- The rest of the steering and the tie-breaks, all of the wording, the order of the warnings, which names are turned down, the board's order and its credits, the limits on connections, that slow readers hold nobody up, players who act at once, and that a performance is on the board just once after a crash or a disk fault.
+- src/plain.tests is a slow, obvious search. The warnings, counts, safe rows and directions are compared with it at every row of several performances of 400 to 720 rows. So are the lines that each player is sent, through some of over 500.
+- src/main.tests plays generated games through the whole server, and compares what a watcher sees with a plain model. In some of them, a vote waits on silent ringers.
 - test/run.stet has six ringers ring all 720 rows through the built server, with 494 watchers. In src/main.tests, a ringer plays on while 300 watchers fall 64 KB behind.
 
 ## The code
-In src/, the rules are in row, performance, conductor and tower, each built on the one before. None of them waits or touches the network. chamber holds the state that the connections share, talk runs one connection, and timekeeper and recorder work in the background. tower_terms and ways_home_proof are only for proofs. NOTES.md has the open questions and the smaller rules.
+In src/, the rules are in row, performance, conductor and tower, each built on the one before. None of them waits or touches the network. chamber holds the state that the connections share, talk runs one connection, and timekeeper and recorder work in the background. tower_terms, outlook_proof and ways_home_proof are only for proofs. NOTES.md has the open question and the smaller rules.
