@@ -1,7 +1,7 @@
 # Notes
 
 ## Open questions
-- **Should a call hand back a wish that was the safe move until then?** Calling the finish can change the safe moves, since they have to agree with the directions. Everyone is shown the new ones, but a wish that's already made stands. Rarely, an old safe move and another ringer's new one are only granted together by a dead end, and rule 4 then makes the tower ring it. So rule 7 only holds if a ringer who's shown a new safe move asks again before the row is rung. src/chamber.tests has a case, in "a call can change the safe move".
+None.
 
 ## Rules that must always hold
 1. Every row has each of the six bells exactly once.
@@ -13,11 +13,14 @@
 7. If each of us who asks takes the safe move whenever one is shown, and the finish is called when we're told it's the last chance, we never lose our way home.
 8. The tower never picks a dead end when a fresh row that grants as many wishes has a way home. A dead end is a fresh row from which no path of fresh rows gets home.
 9. Silence can't block the finish, and nobody is left out of the count before they've had thirty seconds to answer a vote, or while they keep ringing.
+10. If we keep the aim and follow the directions, "queens in 3" rings queens in exactly three rows, unless we're told it's out of reach. Directions never lead into a dead end.
+11. No aim or call, whenever it comes, costs the way home of ringers who took the safe moves that they were shown.
+12. The board's count of named rows is true of each entry.
 
 ## Other rules
 - Nothing is rung until somebody asks. If everyone leaves, the performance waits for the next ringer.
 - A ringer may change their wish until the row is rung. A wish to move off either end of the row is turned down at once.
-- Among rows that grant equally many wishes, the tower keeps a way home first. After that it favors the ringers who have been refused most since they last got their way, takes the shortest way home if the finish is called, and prefers rows with the most fresh rows around them.
+- Among rows that grant equally many wishes, the tower keeps a way home first. After that it favors the ringers who have been refused most since they last got their way, takes the shortest path of fresh rows to the aim, or home if the finish is called, and prefers rows with the most fresh rows around them.
 - With no fresh row, the tower finishes if home is one change away. Otherwise it repeats a row, and the performance is lost.
 - The finish is called as soon as the voters are more than half of the ringers who count, and the call stands until the performance ends. The number "needed" that players are told follows the count at that moment.
 - Every ringer counts until a standing vote is thirty seconds old. Then a ringer is left out if they haven't voted, and their last accepted wish or taking of a rope is thirty seconds old or more. They keep their rope, and count again on asking or voting. A vote leaves with its voter.
@@ -26,12 +29,18 @@
 - When a performance ends, the bells go back to the opening order, and the ringers keep their ropes.
 - Ringers are warned when three fresh rows or fewer are within reach, and when there's no way home. Beside home, they're also warned when three or fewer of the rows around it are fresh, and at their last chance to finish. There are no warnings when the next row will be the finish that was called, and none says to call the finish once it has been.
 - When some, but not all, of the fresh rows within reach are dead ends, everyone is told how many, after any other warnings. Each ringer is also shown a safe move, which is their bell's move in the row that the tower would pick if nobody wished. They may ignore it.
+- Safe moves are fixed when their row is reached, until the next is rung, and no wish is handed back. If a call or an aim comes under a warning of dead ends, the tower steers by it at once, but ringers see the counts in place of directions until the next row. That goes for an aim that's only repeated, too. A call beside home shows "home in 1" and no warning.
+- A named row is announced once, when it's rung fresh, after the row and its warnings. It's *in reach* if it's fresh, isn't a dead end, and a path of fresh rows leads to it. No such path goes through the opening order.
+- An aim replaces any earlier one, and outlasts its ringer's leaving. It ends when its row is rung, the finish is called, the performance ends, or a row puts it out of reach. Only the last of those is announced, as the last of that row's lines, before the news of any rope that's lost.
+- An aim is neither a wish nor a vote. It rings nothing, changes no wish and no deadline, and doesn't break its ringer's silence.
+- `aim` is turned down for the first of these that applies: anything after it but one name or `off`; no rope; the finish has been called; there's no aim to call off, or the row has been rung or is out of reach.
 - A ringer loses their rope after three rows running without a wish. A newcomer can take it after two minutes without a wish or a vote.
 - A performance's length is its number of changes, so the opening order counts once.
 - The board credits the first 50 players whose wishes went into a row, and gives the date in UTC. Of two equal lengths, the earlier ranks higher.
-- The board holds 10,000 performances. After that, each new one pushes off the lowest of the others, even a longer one, which is the one exception to rule 6.
+- `board music` lists the entries that have a named row, however old: most named rows first, then fewest rows, then the earlier.
+- The board holds 10,000 performances. After that, each new one pushes off the lowest of the others that wasn't on the first page of `board music` before it came, even a longer one. That's the one exception to rule 6.
 - The board outlives the server. A performance in progress doesn't.
 - If the board can't be written, everyone is told, including those who come in later. Ringing goes on, and up to 1,000 performances wait in memory to be saved. They're lost if the server stops first.
-- A name is 1 to 16 ASCII letters, digits, `-` or `_`, and can't be a command, though an older entry on the board may credit `show`. It's only reserved while its player is connected, and capitals make no difference, there or in the board's credits.
+- A name is 1 to 16 ASCII letters, digits, `-` or `_`, and can't be a command, though an older entry on the board may credit `show`, `aim` or `music`. It's only reserved while its player is connected, and capitals make no difference, there or in the board's credits.
 - The tower admits 500 players, and slows each connection to 50 lines a second after a burst of 100, whether or not it has a name.
 - A mistyped command is forgiven. A player is disconnected for a line of over 256 bytes, for falling 64 KB behind with the news, for reading nothing for a minute once their connection is backed up, or for sending nothing for an hour (two minutes before they have a name).
