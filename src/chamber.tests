@@ -62,7 +62,10 @@ fn Chamber.ring_and_check(edit self, rows: [Row]) {
 
   line = "Row {"{rows.size - 1}".pad_start(3)}   {row.bells.map(bell => "{bell}").join("  ")}"
   warnings = plain.warnings(rows, false).map(warning => "Warning: {words_for(warning)}\n").join("")
-  expect @read_from_row("w") == "{line}\n{warnings}"
+  music = plain.name_of(row)
+      .map(name => "That's {name}: {plain.count_named(rows)} of the 6 named rows.\n")
+    else ""
+  expect @read_from_row("w") == "{line}\n{warnings}{music}"
 
   fresh = plain.fresh_near(Set.of(rows), row)
   unwished = conductor.choose_row(@tower.performance, [])
@@ -76,7 +79,7 @@ fn Chamber.ring_and_check(edit self, rows: [Row]) {
       warnings
     }
 
-    expect @read_from_row("r{bell}") == "{marked}   fresh rows: {counts}\n{own_warnings}"
+    expect @read_from_row("r{bell}") == "{marked}   fresh rows: {counts}\n{own_warnings}{music}"
   }
 }
 
@@ -173,6 +176,21 @@ test "ringers who each do as they're told come home from a long performance by t
   }
 
   expect chamber.next_unsaved()?.completed.length() == rows.size - 1 + promised
+}
+
+test "a named row is announced just once, and the count starts again with each performance" {
+  var chamber = full_chamber()
+  for _ in 0..2 {
+    rows = rows_of("123456 132546 135246 132564 123546")
+    for count in 2..=rows.size {
+      chamber.ring_and_check(rows[..count])
+      expect not chamber.shown_to("w").contains("named rows")
+    }
+
+    for bell in 1..=4 { chamber.play("r{bell}", :finish) }
+    chamber.ask_for(rows[4], rounds)
+    for name in chamber.outboxes.keys() { _ = chamber.take_outbox(name) }
+  }
 }
 
 // ## Heeding the warnings

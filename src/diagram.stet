@@ -8,7 +8,8 @@ pub fn draw(completed: Completed) -> Text {
   var lines: List<Text> = [heading]
   for number, row in completed.rows {
     lanes = rounds.bells.map(bell => lane(completed, number, bell))
-    lines.push("{"{number}".pad_start(3)}  {row}  {lanes.join("  ")}")
+    label: Text = if row.named() is some(named) { "  {named.name}" } else { "" }
+    lines.push("{"{number}".pad_start(3)}  {row}  {lanes.join("  ")}{label}")
   }
 
   lines.join("\n")

@@ -15,6 +15,11 @@ test "each bell's path has a lane of its own" {
   ]
 }
 
+test "a named row's line ends with its name" {
+  expect draw(completed_of("132546 135246 132564 123546")).lines()[3]
+    == `  2  135246  |.....  ...\..  .|....  ....|.  ../...  .....|  queens`
+}
+
 // Rings as much of a walk as leaves a way home, up to `max_length` rows, and then comes home.
 fn brought_home(walk: [Row], max_length: Int) -> Completed {
   var length = min(max_length, walk.size - 1)
@@ -50,9 +55,10 @@ fn check_lanes(completed: Completed) {
   }
 
   for number, line in lines[1..] {
-    expect line.words().list() is [label, order, _, _, _, _, _, _]
+    expect line[..59].words().list() is [label, order, _, _, _, _, _, _]
       and label == "{number}"
       and order == "{completed.rows[number]}"
+    expect line[59..] == (plain.name_of(completed.rows[number]).map(name => "  {name}") else "")
   }
 }
 

@@ -84,6 +84,19 @@ pub fn warnings(rows: [Row], is_called: Bool) -> List<Warning> {
   given
 }
 
+pub const named_rows: List<(Text, Text)> = [
+  ("queens", "135246"),
+  ("kings", "531246"),
+  ("tittums", "142536"),
+  ("hagdyke", "341256"),
+  ("seesaw", "321654"),
+  ("backrounds", "654321"),
+]
+
+pub fn name_of(row: Row) -> Text? { named_rows.first_where(((_, order)) => order == "{row}")?.0 }
+
+pub fn count_named(rows: [Row]) -> Int { rows.count(row => name_of(row) is not none) }
+
 // A band that wanders is soon boxed in. One that's tidy rings the rows with the least room first,
 // and gets near to 720. One that's homesick wanders off, and then rings around home.
 pub type Style = wandering | tidy | homesick

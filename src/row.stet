@@ -18,6 +18,20 @@ pub Row is store.Row
 // "Rounds" is the ringers' name for the opening order.
 pub const rounds = Row { bells: [1, 2, 3, 4, 5, 6] }
 
+// The rows that ringers find musical, in the order that they're listed.
+pub table NamedRow | row: Row {
+  queens           | Row { bells: [1, 3, 5, 2, 4, 6] }
+  kings            | Row { bells: [5, 3, 1, 2, 4, 6] }
+  tittums          | Row { bells: [1, 4, 2, 5, 3, 6] }
+  hagdyke          | Row { bells: [3, 4, 1, 2, 5, 6] }
+  seesaw           | Row { bells: [3, 2, 1, 6, 5, 4] }
+  backrounds       | Row { bells: [6, 5, 4, 3, 2, 1] }
+}
+
+pub fn Row.named(self) -> NamedRow? { NamedRow.all.first_where(named => named.row == self) }
+
+pub fn count_named(rows: [Row]) -> Int { NamedRow.all.count(named => rows.has(named.row)) }
+
 pub Row is Shown {
   fn text(self) -> Text { @bells.map(bell => "{bell}").join("") }
 }

@@ -7,7 +7,7 @@ import ./conductor { Wish }
 import ./names { Name }
 import ./outlook { Outlook }
 import ./performance { Completed, Performance }
-import ./row { Bell, is_within_reach, Move, rounds, Row }
+import ./row { Bell, is_within_reach, Move, NamedRow, rounds, Row }
 import ./ways_home { has_way_home, WaysHome }
 
 // A row waits this long, from its first wish, for the other ringers.
@@ -83,6 +83,7 @@ pub type News =
   | asked(Name, Bell, Move)
   | refused(Name, Move)
   | reached(Outlook)
+  | rang_named(named: NamedRow, count: Int)
   | wants_finish(name: Name, votes: Int, needed: Int)
   | finish_called
   | gave_up
@@ -510,13 +511,18 @@ fn Tower.ring_row(edit self) -> List<News> {
 
   news = @settle_wishes(from, to)
   match @performance.ring(to) {
-    :going_on => news + [:reached(Outlook(@performance))]
+    :going_on => news + [:reached(Outlook(@performance))] + news_of_music(@performance)
     :came_home(completed) => news + @end_performance(:came_home(completed, @band))
     :repeated => {
       first_number = @performance.rows.find(to) else panic("a repeated row has been rung")
       news + @end_performance(:repeated(@performance.length() + 1, to, first_number))
     }
   }
+}
+
+fn news_of_music(performance: Performance) -> List<News> {
+  named = performance.current().named() else return []
+  [:rang_named(named, row.count_named(performance.rows))]
 }
 
 // Clears every wish, and reports those that the change refused.

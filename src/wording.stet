@@ -2,7 +2,7 @@
 import ./board { Board, Entry }
 import ./diagram
 import ./outlook { Outlook, Warning }
-import ./row { Bell, Move, Row }
+import ./row { Bell, Move, NamedRow, Row }
 import ./tower { News, Refusal, Tower }
 
 pub const how_to_ring: Text = """
@@ -21,6 +21,8 @@ pub fn of_news(news: News, own_bell: Bell?) -> Text {
     :asked(name, bell, move) => "{name} ({bell}) asks to {of_move(move)}."
     :refused(name, move) => "{name} couldn't {of_move(move)} this time."
     :reached(outlook) => of_outlook(outlook, own_bell)
+    :rang_named(named, count) =>
+      "That's {named.name}: {count} of the {NamedRow.all.size} named rows."
     :wants_finish(name, votes, needed) => "{name} wants to finish. That's {votes} of the {needed} ringers needed: type finish to agree. {who_counts}"
     :finish_called => "\"That's all!\" The finish is called, and the bells head for {row.rounds}."
     :gave_up => "There's no way home, so the bells stand and the performance is lost.\n"
