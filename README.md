@@ -91,4 +91,4 @@ The proofs about saving take the store's word for what it does.
 - test/run.stet has six ringers ring all 720 rows through the built server, with 494 watchers. In src/main.tests, a ringer plays on while 300 watchers fall 64 KB behind.
 
 ## The code
-In src/, the rules are in row, performance, conductor and tower, each built on the one before. None of them waits or touches the network. chamber holds the state that the connections share, talk runs one connection, and timekeeper and recorder work in the background. tower_terms, outlook_proof and ways_home_proof are only for proofs. NOTES.md has the open question and the smaller rules.
+In src/, the rules are in row, performance, conductor and tower, each built on the one before. None of them waits or touches the network. chamber holds the state that the connections share, talk runs one connection, and timekeeper and recorder work in the background. tower_terms, outlook_proof and ways_proof are only for proofs. NOTES.md has the open question and the smaller rules.

@@ -1,7 +1,7 @@
 // The conductor picks each row. It reconciles the ringers' wishes, and steers the other bells.
 import ./performance { Performance }
 import ./row { Bell, Move, Row }
-import ./ways_home { has_way_home, WaysHome }
+import ./ways { has_way_home, Ways }
 
 // `times_refused` is how many of this ringer's wishes have been refused since one was granted.
 pub data Wish { bell: Bell, move: Move, times_refused: Int = 0 }
@@ -79,7 +79,7 @@ fn break_tie(performance: Performance, wishes: [Wish], tied: [Row]) -> Row {
   }
 
   from = performance.current()
-  ways_home = WaysHome(performance)
+  ways_home = Ways(performance, row.rounds)
   tied.min_by(to => {
     is_dead_end = ways_home.distance_from(to) is none and not performance.rows.has(to)
     (is_dead_end, -amends(wishes, from, to), steering_cost(performance, ways_home, to))
@@ -93,7 +93,7 @@ fn amends(wishes: [Wish], from: Row, to: Row) -> Int {
 
 // Lower is better. The conductor keeps a way home open, and follows it once the finish is called.
 // Otherwise it heads for open ground. Among equal rows, the first has the most bells moving.
-fn steering_cost(performance: Performance, ways_home: WaysHome, to: Row) -> (Bool, Int, Int) {
+fn steering_cost(performance: Performance, ways_home: Ways, to: Row) -> (Bool, Int, Int) {
   used_nearby = to.neighbors().count(next => performance.rows.has(next))
   distance = ways_home.distance_from(to) else return (true, 0, used_nearby)
   (false, if performance.is_finish_called { distance } else { 0 }, used_nearby)

@@ -4,7 +4,7 @@ part outlook_proof
 import ./conductor { Wish }
 import ./performance { Performance }
 import ./row { Bell, is_within_reach, Move, rounds, Row }
-import ./ways_home { has_way_home, is_distance_home, WaysHome }
+import ./ways { has_way_home, is_distance, Ways }
 
 // The shortest way home takes `distance` rows, of which `next` is the first.
 pub data Directions { distance: Int, next: Row }
@@ -82,7 +82,7 @@ pub fn Outlook.new(performance: Performance) -> Outlook {
   claim (result.directions is not none)
     == (performance.is_finish_called and has_way_home(performance.rows, result.row))
   claim if result.directions is some(way) {
-    is_distance_home(performance.rows, result.row, way.distance)
+    is_distance(performance.rows, result.row, rounds, way.distance)
   }
 
   // **Rule 7.** A warning of dead ends comes with a row that really is safe.
@@ -92,7 +92,7 @@ pub fn Outlook.new(performance: Performance) -> Outlook {
     performance.is_fresh_and_near(safe) and has_way_home(performance.rows, safe)
   }
 
-  ways_home = WaysHome(performance)
+  ways_home = Ways(performance, rounds)
   warnings = warnings_for(performance, ways_home)
   has_dead_ends = warnings.any(warning => warning is :dead_ends(_, _))
   Outlook {
@@ -105,8 +105,8 @@ pub fn Outlook.new(performance: Performance) -> Outlook {
   }
 }
 
-fn warnings_for(performance: Performance, ways_home: WaysHome) -> List<Warning> {
-  proved require ways_home.rung == performance.rows
+fn warnings_for(performance: Performance, ways_home: Ways) -> List<Warning> {
+  proved require ways_home.goal == rounds and ways_home.rung == performance.rows
   claim every warning: Warning { result.has(warning) == warning.is_warranted(performance) }
   claim every warning in result {
     if warning is :dead_ends(_, _) { can_ring_on_and_return(performance) }
@@ -144,7 +144,8 @@ fn warnings_for(performance: Performance, ways_home: WaysHome) -> List<Warning> 
   warnings
 }
 
-fn count_dead_ends(fresh_rows: [Row], ways_home: WaysHome) -> Int {
+fn count_dead_ends(fresh_rows: [Row], ways_home: Ways) -> Int {
+  proved require ways_home.goal == rounds
   claim result == fresh_rows.count(next => not has_way_home(ways_home.rung, next))
   claim (result < fresh_rows.size) == any next in fresh_rows { has_way_home(ways_home.rung, next) }
 
@@ -156,7 +157,7 @@ fn count_dead_ends(fresh_rows: [Row], ways_home: WaysHome) -> Int {
   count
 }
 
-fn directions_home(performance: Performance, ways_home: WaysHome) -> Directions? {
+fn directions_home(performance: Performance, ways_home: Ways) -> Directions? {
   if not performance.is_finish_called { return none }
   distance = try ways_home.distance_from(performance.current())
   Directions { distance, next: conductor.choose_row(performance, []) }

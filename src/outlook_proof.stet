@@ -18,8 +18,8 @@ pub proof fn heeding_the_warnings_keeps_a_way_home(performance: Performance, wis
 
   if not is_heeded or next == rounds { return }
   spec from = performance.current()
-  ways_home.a_way_home_has_a_first_step(performance.rows, from)
-  if from == rounds { ways_home.beside_home_has_a_way(performance.rows, next) }
+  ways.a_way_home_has_a_first_step(performance.rows, from)
+  if from == rounds { ways.beside_home_has_a_way(performance.rows, next) }
   prove not Warning.last_chance.is_warranted(performance)
   prove not performance.is_boxed_in_beside_home()
   prove count_fresh_around(performance.rows, from) > 0
@@ -37,7 +37,7 @@ pub proof fn heeding_the_warnings_keeps_a_way_home(performance: Performance, wis
   }
 
   prove has_way_home(performance.rows, next)
-  ways_home.ringing_a_row_keeps_its_way(performance.rows, next)
+  ways.ringing_a_row_keeps_its_way(performance.rows, next)
 }
 
 proof fn no_dead_end_is_unannounced(performance: Performance, next: Row) {

@@ -38,19 +38,21 @@ pub fn fresh_near(rung: Set<Row>, row: Row) -> List<Row> {
   near(row).filter(next => not rung.has(next))
 }
 
+pub fn distance_home(rung: Set<Row>, from: Row) -> Int? { distance(rung, from, rounds) }
+
 // Searches forward, a whole layer at a time.
-pub fn distance_home(rung: Set<Row>, from: Row) -> Int? {
-  if from == rounds { return 0 }
-  var reached = Set.of([from]), layer: List<Row> = [from], distance = 1
+pub fn distance(rung: Set<Row>, from: Row, goal: Row) -> Int? {
+  if from == goal { return 0 }
+  var reached = Set.of([from]), layer: List<Row> = [from], changes = 1
   while not layer.is_empty() {
-    if layer.any(row => near(row).has(rounds)) { return distance }
+    if layer.any(row => near(row).has(goal)) { return changes }
     var next_layer = List<Row>()
     for next in layer.flat_map(row => fresh_near(rung, row)) {
       if reached.add(next) { next_layer.push(next) }
     }
 
     layer = next_layer
-    distance += 1
+    changes += 1
   }
 
   none

@@ -8,7 +8,7 @@ import ./names { Name }
 import ./outlook { Outlook }
 import ./performance { Completed, Performance }
 import ./row { Bell, is_within_reach, Move, NamedRow, rounds, Row }
-import ./ways_home { has_way_home, WaysHome }
+import ./ways { has_way_home, Ways }
 
 // A row waits this long, from its first wish, for the other ringers.
 pub const max_wait = 8s
@@ -340,7 +340,7 @@ fn Tower.give_up_if_cut_off(edit self) -> List<News> {
   claim result.count(item => item.is_ending()) <= Int(old @performance.is_finish_called)
 
   if not @performance.is_finish_called { return [] }
-  if WaysHome(@performance).distance_from(@performance.current()) is not none { return [] }
+  if Ways(@performance, rounds).distance_from(@performance.current()) is not none { return [] }
   @end_performance(:gave_up)
 }
 

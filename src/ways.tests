@@ -1,17 +1,18 @@
+import ./plain
 import ./samples { all_rows, cut_off_from_home, performance_of, random_walk, row_of }
 
 test "the way home goes around the rows that have been rung" {
-  expect WaysHome(Performance()).distance_from(rounds) == 0
-  expect WaysHome(Performance()).distance_from(row_of("231456")) == 2
+  expect Ways(Performance(), rounds).distance_from(rounds) == 0
+  expect Ways(Performance(), rounds).distance_from(row_of("231456")) == 2
 
   // This uses all three rows that lie between 231456 and home.
   performance = performance_of("213546 213456 213465 231456")
-  expect WaysHome(performance).distance_from(performance.current()) == 4
+  expect Ways(performance, rounds).distance_from(performance.current()) == 4
 }
 
 test "there's no way home once the rows around it are used up" {
   performance = performance_of(cut_off_from_home)
-  expect WaysHome(performance).distance_from(performance.current()) is none
+  expect Ways(performance, rounds).distance_from(performance.current()) is none
 }
 
 // This searches in the other direction, a whole layer at a time.
@@ -32,5 +33,17 @@ fn plain_distance(performance: Performance) -> Int? {
 
 test "the distance home agrees with a plain search" {
   performance = random_walk(seed: each(0..8), max_length: each(3, 40, 200, 719))
-  expect WaysHome(performance).distance_from(performance.current()) == plain_distance(performance)
+  expect Ways(performance, rounds).distance_from(performance.current())
+    == plain_distance(performance)
+}
+
+test "the distance to any other goal agrees with a plain search" (
+  seed: u16,
+  length: u8,
+  pick: u16,
+) {
+  performance = random_walk(seed, max_length: 2 * Int(length))
+  (from, goal) = (performance.current(), all_rows()[pick % 720])
+  expect Ways(performance, goal).distance_from(from)
+    == plain.distance(Set.of(performance.rows), from, goal)
 }

@@ -1,17 +1,17 @@
-// Why the search finds every way home, and the shortest.
-part of ways_home
+// Why the search finds every way to its goal, and the shortest.
+part of ways
 
-// Each row that has been found is fresh, and is next to one that's a change nearer to home.
-spec fn each_leads_home(distances: Map<Row, Int>, rung: [Row]) -> Bool {
-  distances.get(rounds) == 0 and every row, distance in distances {
-    row == rounds
+// Each row that has been found is fresh, and is next to one that's a change nearer to the goal.
+spec fn each_leads_to(goal: Row, distances: Map<Row, Int>, rung: [Row]) -> Bool {
+  distances.get(goal) == 0 and every row, distance in distances {
+    row == goal
       or (distance > 0 and not rung.has(row) and any nearer: Row {
         is_within_reach(nearer, row) and distances.get(nearer) == distance - 1
       })
   }
 }
 
-// Every fresh row next to this one has been found, and is at most a change further from home.
+// Every fresh row next to this one has been found, and is at most a change further from the goal.
 spec fn is_explored(distances: Map<Row, Int>, rung: [Row], row: Row, distance: Int) -> Bool {
   every next: Row {
     if is_within_reach(row, next) and not rung.has(next) {
@@ -27,21 +27,28 @@ spec fn is_in_order(frontier: [(Row, Int)], distances: Map<Row, Int>) -> Bool {
   }
 }
 
-// The search has found each later row of a way home, and no further away than that way has it.
-proof fn the_way_was_found(distances: Map<Row, Int>, rung: [Row], from: Row, way: [Row], at: Int) {
-  require distances.get(rounds) == 0
+// The search has found each later row of a way, and no further away than that way has it.
+proof fn the_way_was_found(
+  distances: Map<Row, Int>,
+  rung: [Row],
+  from: Row,
+  goal: Row,
+  way: [Row],
+  at: Int,
+) {
+  require distances.get(goal) == 0
   require every row, distance in distances { is_explored(distances, rung, row, distance) }
-  require is_way_home(rung, from, way), 1 <= at < way.size
+  require is_way(rung, from, goal, way), 1 <= at < way.size
   decreases way.size - at
   claim distances.get(way[at]) is some(steps) and steps <= way.size - 1 - at
 
   if at < way.size - 1 {
-    the_way_was_found(distances, rung, from, way, at + 1)
+    the_way_was_found(distances, rung, from, goal, way, at + 1)
     prove is_within_reach(way[at + 1], way[at])
   }
 }
 
-// Goes to a row that's a change nearer to home each time.
+// Goes to a row that's a change nearer to the goal each time.
 spec fn way_down(distances: Map<Row, Int>, from: Row, distance: Int) -> [Row] {
   decreases distance
 
@@ -52,8 +59,14 @@ spec fn way_down(distances: Map<Row, Int>, from: Row, distance: Int) -> [Row] {
   [from] + way_down(distances, nearer, distance - 1)
 }
 
-proof fn the_way_down_leads_home(distances: Map<Row, Int>, rung: [Row], from: Row, distance: Int) {
-  require each_leads_home(distances, rung), distance >= 1
+proof fn the_way_down_leads_to(
+  goal: Row,
+  distances: Map<Row, Int>,
+  rung: [Row],
+  from: Row,
+  distance: Int,
+) {
+  require each_leads_to(goal, distances, rung), distance >= 1
   require any nearer: Row {
     is_within_reach(nearer, from) and distances.get(nearer) == distance - 1
   }
@@ -61,7 +74,7 @@ proof fn the_way_down_leads_home(distances: Map<Row, Int>, rung: [Row], from: Ro
   decreases distance
 
   spec way = way_down(distances, from, distance)
-  claim way.size == distance + 1 and way[0] == from and way[distance] == rounds
+  claim way.size == distance + 1 and way[0] == from and way[distance] == goal
   claim every i in 1..way.size {
     is_within_reach(way[i - 1], way[i]) and distances.get(way[i]) == distance - i
   }
@@ -70,15 +83,15 @@ proof fn the_way_down_leads_home(distances: Map<Row, Int>, rung: [Row], from: Ro
       and distances.keys()
           .first_where(row => is_within_reach(row, from) and distances.get(row) == distance - 1)
         is some(nearer) {
-    the_way_down_leads_home(distances, rung, nearer, distance - 1)
+    the_way_down_leads_to(goal, distances, rung, nearer, distance - 1)
   }
 }
 
 // This names the way that an `any` says exists.
-proof fn it_is_a_way(rung: [Row], from: Row, way: Way) {
-  require is_way_home(rung, from, way.rows)
+proof fn it_is_a_way(rung: [Row], from: Row, goal: Row, way: Way) {
+  require is_way(rung, from, goal, way.rows)
   claim any other: Way {
-    is_way_home(rung, from, other.rows) and other.rows.size == way.rows.size
+    is_way(rung, from, goal, other.rows) and other.rows.size == way.rows.size
   }
 }
 
@@ -88,7 +101,7 @@ pub proof fn beside_home_has_a_way(rung: [Row], from: Row) {
   require from != rounds and is_within_reach(from, rounds)
   claim has_way_home(rung, from)
 
-  it_is_a_way(rung, from, Way { rows: [from, rounds] })
+  it_is_a_way(rung, from, rounds, Way { rows: [from, rounds] })
 }
 
 pub proof fn a_way_home_has_a_first_step(rung: [Row], from: Row) {
@@ -98,9 +111,11 @@ pub proof fn a_way_home_has_a_first_step(rung: [Row], from: Row) {
   }
 
   prove every way: Way {
-    if is_way_home(rung, from, way.rows) and way.rows.size > 2 { has_way_home(rung, way.rows[1]) }
+    if is_way(rung, from, rounds, way.rows) and way.rows.size > 2 {
+      has_way_home(rung, way.rows[1])
+    }
   } by {
-    it_is_a_way(rung, way.rows[1], Way { rows: way.rows[1..] })
+    it_is_a_way(rung, way.rows[1], rounds, Way { rows: way.rows[1..] })
   }
 }
 

@@ -1,118 +1,0 @@
-// Works out how a performance could still get back to the opening order by fresh rows.
-part ways_home_proof
-
-import ./performance { Performance }
-import ./row { is_within_reach, rounds, Row }
-
-pub spec data Way { rows: List<Row> }
-
-// `way` leads from `from` to rounds, a change at a time. It doesn't repeat itself, and none of the
-// rows in between has been rung.
-pub spec fn is_way_home(rung: [Row], from: Row, way: [Row]) -> Bool {
-  way.size >= 1
-    and way[0] == from
-    and way[way.size - 1] == rounds
-    and (every i in 1..way.size { is_within_reach(way[i - 1], way[i]) })
-    and (every i in 1..way.size - 1 { not rung.has(way[i]) })
-    and every i in 0..way.size {
-      every j in 0..i { way[j] != way[i] }
-    }
-}
-
-pub spec fn has_way_home(rung: [Row], from: Row) -> Bool {
-  any way: Way { is_way_home(rung, from, way.rows) }
-}
-
-// There's a way home of this many changes, and none of fewer.
-pub spec fn is_distance_home(rung: [Row], from: Row, distance: Int) -> Bool {
-  (any way: Way {
-    is_way_home(rung, from, way.rows) and way.rows.size - 1 == distance
-  })
-    and every way: Way {
-      if is_way_home(rung, from, way.rows) { way.rows.size - 1 >= distance }
-    }
-}
-
-// It has the fewest changes to home from rounds itself, and from each fresh row that has a way.
-pub type WaysHome { distances: Map<Row, Int>, pub readonly rung: ProofOnly<List<Row>> }
-  claim each_leads_home(@distances, @rung)
-  claim every row, distance in @distances { is_explored(@distances, @rung, row, distance) }
-
-// Searches outward from rounds, which works because every change can be undone.
-pub fn WaysHome.new(performance: Performance) -> WaysHome {
-  claim result.rung == performance.rows
-
-  spec rung = performance.rows
-  used = Set.of(performance.rows)
-  var distances = Map.of_pairs([(rounds, 0)]), frontier = Deque<(Row, Int)>()
-  frontier.push_back((rounds, 0))
-  while frontier.pop_front() is some((row, distance)) {
-    invariant each_leads_home(distances, rung)
-    invariant is_in_order(frontier.items(), distances)
-    invariant every _, steps in distances {
-      if frontier.items().size > 0 { steps <= frontier.items()[0].1 + 1 }
-    }
-
-    invariant every found, steps in distances {
-      frontier.items().has((found, steps)) or is_explored(distances, rung, found, steps)
-    }
-
-    neighbors = row.neighbors()
-    for at, next in neighbors {
-      invariant each_leads_home(distances, rung) and distances.get(row) == distance
-      invariant is_in_order(frontier.items(), distances)
-      invariant every waiting in frontier.items() { waiting.1 >= distance }
-      invariant every _, steps in distances { steps <= distance + 1 }
-      invariant every found, steps in distances {
-        found == row
-          or frontier.items().has((found, steps))
-          or is_explored(distances, rung, found, steps)
-      }
-
-      invariant every i in 0..at { rung.has(neighbors[i]) or distances.has(neighbors[i]) }
-
-      if used.has(next) or distances.has(next) { continue }
-      distances[next] = distance + 1
-      frontier.push_back((next, distance + 1))
-    }
-
-    prove is_explored(distances, rung, row, distance)
-  }
-
-  WaysHome { distances, rung: proof_only(performance.rows) }
-}
-
-// Returns the fewest changes from this row to home, or none if it's cut off. It may be a row that
-// has been rung, such as the current one.
-pub fn WaysHome.distance_from(self, row: Row) -> Int? {
-  claim (result is not none) == has_way_home(@rung, row)
-  claim if result is some(distance) { is_distance_home(@rung, row, distance) }
-  claim (result == 1) == (row != rounds and is_within_reach(row, rounds))
-
-  if row == rounds {
-    proof it_is_a_way(@rung, row, Way { rows: [rounds] })
-    return 0
-  }
-
-  prove every way: Way {
-    if is_way_home(@rung, row, way.rows) {
-      row.neighbors().has(way.rows[1])
-        and @distances.get(way.rows[1]) is some(steps)
-        and steps <= way.rows.size - 2
-    }
-  } by {
-    the_way_was_found(@distances, @rung, row, way.rows, 1)
-  }
-
-  nearest = try row.neighbors().filter_map(next => @distances.get(next)).min()
-  prove every next: Row {
-    if is_within_reach(next, row) and next != row and @distances.get(next) is some(steps) {
-      nearest <= steps
-    }
-  }
-
-  prove if @distances.get(row) is some(steps) { steps > nearest }
-  proof the_way_down_leads_home(@distances, @rung, row, nearest + 1)
-  proof it_is_a_way(@rung, row, Way { rows: way_down(@distances, row, nearest + 1) })
-  nearest + 1
-}
