@@ -7,6 +7,7 @@ import uuid
 import ./band { Band }
 import ./board { Entry }
 import ./commands { Action }
+import ./music
 import ./names { Name }
 import ./outlook { Outlook }
 import ./performance { Completed }
@@ -72,6 +73,10 @@ pub fn Chamber.look(edit self, edit tx: Tx, name: Name) {
   if @is_saving_delayed { @tell(edit tx, name, wording.saving_is_delayed) }
   @tell(edit tx, name, wording.of_ropes(@tower))
   @show_row(edit tx, name)
+}
+
+pub fn Chamber.list_music(edit self, edit tx: Tx, name: Name) {
+  @tell(edit tx, name, wording.of_music(music.reach_of_each(@tower.performance)))
 }
 
 fn Chamber.show_row(edit self, edit tx: Tx, name: Name) {

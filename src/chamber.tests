@@ -289,12 +289,13 @@ test "a call can change the safe move, and a wish from before it stands unless i
 // ## Players who have fallen behind
 
 // Everything that a connection does to the chamber, once its player is in.
-type Errand = play(Action) | look | read_news | leave_and_return
+type Errand = play(Action) | look | list_music | read_news | leave_and_return
 
 fn Chamber.run_errand(edit self, edit tx: Tx, name: Name, errand: Errand) {
   match errand {
     :play(action) => @act(edit tx, name, action, Clock.monotonic())
     :look => @look(edit tx, name)
+    :list_music => @list_music(edit tx, name)
     :read_news => { _ = @take_outbox(name) }
     :leave_and_return => {
       @leave(edit tx, name, Clock.monotonic())

@@ -1,7 +1,7 @@
 // What a player can type.
 import ./row { Bell, Move }
 
-pub type Command = act(Action) | look | board(page: Int) | show(number: Int) | help | quit
+pub type Command = act(Action) | look | music | board(page: Int) | show(number: Int) | help | quit
 
 // A command that changes the tower.
 pub type Action = take_rope(Bell?) | drop_rope | ask(Move) | finish
@@ -15,6 +15,7 @@ pub const help = """
     finish         vote to head home, which takes more than half of the ringers
     drop           let go of your rope, and watch
     look           see the ropes and the current row
+    music          list the named rows, and how far off each one is
     board [PAGE]   list the completed performances, longest first
     show NUMBER    draw every bell's path through one of them
     help           show this list
@@ -35,6 +36,7 @@ pub fn parse(line: Str) -> Command? {
     ["hold"] | ["h"] => :act(:ask(:hold))
     ["finish"] => :act(:finish)
     ["look"] => :look
+    ["music"] => :music
     ["board"] => :board(1)
     ["board", page] => :board(try page.to_int())
     ["show", number] => :show(try number.to_int())

@@ -492,6 +492,27 @@ test "ringers with no way home aren't told to call the finish once they have" {
   })
 }
 
+// ## Named rows and aims
+
+test "anyone can list the named rows, with when each was rung or how far off it is" {
+  with_server(() => {
+    enter("watcher")
+    ring_rows("132546 135246")
+    for name in ["ann", "watcher"] {
+      expect receive(name).ends_with("\nThat's queens: 1 of the 6 named rows.\n")
+      expect send(name, "music") == """
+        queens      135246  rung at row 2
+        kings       531246  in 3
+        tittums     142536  in 4
+        hagdyke     341256  in 3
+        seesaw      321654  in 2
+        backrounds  654321  in 5
+
+        """
+    }
+  })
+}
+
 // ## The board
 
 // A lone ringer on bell 1 rings the shortest performance there is.

@@ -99,6 +99,12 @@ pub fn name_of(row: Row) -> Text? { named_rows.first_where(((_, order)) => order
 
 pub fn count_named(rows: [Row]) -> Int { rows.count(row => name_of(row) is not none) }
 
+// Returns none if the goal is out of reach.
+pub fn distance_in_reach(rung: Set<Row>, from: Row, goal: Row) -> Int? {
+  if rung.has(goal) or distance_home(rung, goal) is none { return none }
+  distance(rung, from, goal)
+}
+
 // A band that wanders is soon boxed in. One that's tidy rings the rows with the least room first,
 // and gets near to 720. One that's homesick wanders off, and then rings around home.
 pub type Style = wandering | tidy | homesick

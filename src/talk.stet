@@ -65,6 +65,7 @@ pub fn handle_connection(edit connection: listener.Connection) {
       none => connection.send("That isn't a command. Type help for the list.\n")
       some(:act(action)) => act(player.name, action)
       some(:look) => look(player.name)
+      some(:music) => list_music(player.name)
       some(:board(page)) => connection.send("{wording.of_board(database.state(), page)}\n")
       some(:show(number)) => connection.send("{wording.of_entry(database.state(), number)}\n")
       some(:help) => connection.send("{commands.help}\n")
@@ -90,6 +91,10 @@ fn act(name: Name, action: Action) {
 
 fn look(name: Name) {
   shared_state.change(Shared, (chamber, tx) => chamber.look(edit tx, name))
+}
+
+fn list_music(name: Name) {
+  shared_state.change(Shared, (chamber, tx) => chamber.list_music(edit tx, name))
 }
 
 // Asks until it gets a name that's free. Returns none if the player quits.

@@ -1,6 +1,7 @@
 // Puts the tower and the board into words.
 import ./board { Board, Entry }
 import ./diagram
+import ./music { Reach }
 import ./outlook { Outlook, Warning }
 import ./row { Bell, Move, NamedRow, Row }
 import ./tower { News, Refusal, Tower }
@@ -102,6 +103,20 @@ pub fn of_refusal(refusal: Refusal) -> Text {
 pub fn of_ropes(tower: Tower) -> Text {
   ropes = row.rounds.bells.map(bell => "{bell} {tower.ringer_of(bell)?.name else "(free)"}")
   "Ropes: {ropes.join(", ")}"
+}
+
+pub fn of_music(reaches: [(NamedRow, Reach)]) -> Text {
+  reaches
+    .map(((named, reach)) => "{named.name.pad_end(10)}  {named.row}  {of_reach(reach)}")
+    .join("\n")
+}
+
+fn of_reach(reach: Reach) -> Text {
+  match reach {
+    :rung_at(number) => "rung at row {number}"
+    :in_reach(distance) => "in {distance}"
+    :out_of_reach => "out of reach"
+  }
 }
 
 // ## The board
