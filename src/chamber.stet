@@ -9,7 +9,6 @@ import ./board { Entry }
 import ./commands { Action }
 import ./music
 import ./names { Name }
-import ./outlook { Outlook }
 import ./performance { Completed }
 import ./row { Bell }
 import ./tower { News, Refusal, Tower }
@@ -80,7 +79,7 @@ pub fn Chamber.list_music(edit self, edit tx: Tx, name: Name) {
 }
 
 fn Chamber.show_row(edit self, edit tx: Tx, name: Name) {
-  @tell(edit tx, name, wording.of_outlook(Outlook(@tower.performance), @bell_of(name)))
+  @tell(edit tx, name, wording.of_outlook(@tower.outlook, @bell_of(name)))
 }
 
 fn Chamber.bell_of(self, name: Name) -> Bell? { @tower.ringer_named(name)?.bell }

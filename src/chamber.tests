@@ -6,7 +6,7 @@ import ./plain { long_walk, Style }
 import ./row { Move, rounds, Row }
 import ./samples {
   at_last_chance, beside_a_dead_end, boxed_in_away_from_home, boxed_in_beside_home,
-  cut_off_from_home, rows_of,
+  cut_off_from_home, dead_end_beside_home, rows_of, where_steering_differs,
 }
 import ./talk
 
@@ -268,22 +268,26 @@ test "players are told to call the finish just when that's needed and hasn't bee
   }
 }
 
-// This is the open question in NOTES.md.
-test "a call can change the safe move, and a wish from before it stands unless it's made again" {
-  rows = "123456 132465 134256 143256 412356 142365 142356 412365 413256 413265 413625 143625 134625 134265"
-  var chamber = chamber_after(rows_of(rows))
-  for bell in [2, 3, 4, 6] { chamber.play("r{bell}", :drop_rope) }
-  expect safe_move_in(chamber.shown_to("r5")) == :hold
-  chamber.play("r5", :ask(:hold))
-  for bell in [1, 5] { chamber.play("r{bell}", :finish) }
-  expect safe_move_in(chamber.read_from_row("r5")) == :earlier
-  expect safe_move_in(chamber.read_from_row("r1")) == :hold
+test "a call under a warning steers at once, though the safe moves stand" {
+  var chamber = chamber_after(rows_of("123456 {where_steering_differs}")), tx = Tx.for_test()
+  before = rounds.bells.map(bell => chamber.shown_to("r{bell}"))
+  for bell in 1..=4 { chamber.play("r{bell}", :finish) }
+  expect rounds.bells.map(bell => chamber.read_from_row("r{bell}")) == before
 
-  asks_again = each(true, false)
-  if asks_again { chamber.play("r5", :ask(:earlier)) }
-  chamber.play("r1", :ask(:hold))
-  heard = chamber.take_outbox("w").text
-  expect not heard.contains("couldn't") and heard.contains("is lost") == not asks_again
+  // The safe row grants this wish too, but it's further from home.
+  chamber.play("r2", :ask(:earlier))
+  _ = tasks.sleep(8s)
+  chamber.advance(edit tx, Clock.monotonic())
+  expect chamber.read_from_row("r2").contains("home in 1: ")
+}
+
+test "a call beside home gives directions, and takes away a warning of dead ends" {
+  var chamber = chamber_after(rows_of("123456 {dead_end_beside_home}"))
+  expect safe_move_in(chamber.shown_to("r1")) is not none
+  for bell in 1..=4 { chamber.play("r{bell}", :finish) }
+  for shown in [chamber.read_from_row("r1"), chamber.shown_to("r1")] {
+    expect shown.contains("home in 1: ") and shown.lines().size == 1
+  }
 }
 
 // ## Players who have fallen behind

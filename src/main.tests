@@ -7,7 +7,7 @@ import server/scenarios {
 import ./commands
 import ./plain
 import ./row { Bell, Move, rounds, Row }
-import ./samples { at_last_chance, beside_a_dead_end, row_of, rows_of }
+import ./samples { at_last_chance, beside_a_dead_end, row_of, rows_of, where_steering_differs }
 
 with scenarios
 
@@ -451,6 +451,35 @@ test "everyone is warned of a dead end, and the ringers' safe moves fit together
     for i, name in full_band { _ = send(name, moves[i]) }
     heard = receive("watcher")
     expect row_in(heard, 13) == row_of("251634") and not heard.contains("couldn't")
+  })
+}
+
+const row_13_for_ann = """
+  Row  13  [1] 3  4  2  6  5    fresh rows: earlier 0, hold 2, later 5
+  Warning: 1 of the 7 fresh rows is a dead end. To be safe, ask for later.
+
+  """
+
+// Only ann and ed are left, under a warning of dead ends, and ed has asked for his safe move.
+fn ring_until_ed_has_asked() {
+  ring_rows(where_steering_differs)
+  drop_all_but(["ann", "ed"])
+  expect send("ann", "look").ends_with(row_13_for_ann)
+  expect send("ed", "look").ends_with("To be safe, ask for hold.\n")
+  expect send("ed", "hold") == receive("ann")
+}
+
+test "a call leaves the safe moves as they were, and directions wait for the next row" {
+  with_server(() => {
+    ring_until_ed_has_asked()
+    _ = send("ann", "finish")
+    for heard in [send("ed", "finish"), send("ed", "look")] {
+      expect heard.ends_with("To be safe, ask for hold.\n")
+    }
+
+    for heard in [receive("ann"), send("ann", "look")] { expect heard.ends_with(row_13_for_ann) }
+    expect send("ann", "later")
+      .starts_with("Row  14   3 [1] 2  4  6  5    home in 2: ask for earlier\n")
   })
 }
 

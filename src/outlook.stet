@@ -105,6 +105,14 @@ pub fn Outlook.new(performance: Performance) -> Outlook {
   }
 }
 
+// Returns the outlook at the same row, after a call has changed how the tower steers. Safe moves
+// stand, since ringers may have asked for them, so directions that could disagree are left out.
+pub fn Outlook.after_steering(take self, performance: Performance) -> Outlook {
+  is_finishing = performance.choices() == [rounds]
+  if @safe_row is none or is_finishing { return Outlook(performance) }
+  Outlook { ..self, directions: none }
+}
+
 fn warnings_for(performance: Performance, ways_home: Ways) -> List<Warning> {
   proved require ways_home.goal == rounds and ways_home.rung == performance.rows
   claim every warning: Warning { result.has(warning) == warning.is_warranted(performance) }

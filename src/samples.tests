@@ -55,6 +55,15 @@ pub const at_last_chance =
 pub const beside_a_dead_end =
   "123546 123564 125364 152364 152346 152436 125436 215436 215346 213546 213564 215364"
 
+// This one ends beside home, with a dead end within reach.
+pub const dead_end_beside_home =
+  "213465 213456 231465 234156 324156 321465 234165 324165 321456 321546 231546 213546"
+
+// Here 143265 is a dead end. The shortest way home starts with other moves than the safe ones, and
+// bell 1's move on it, with bell 5's safe move, would ring that dead end.
+pub const where_steering_differs =
+  "132465 134256 143256 412356 142365 142356 412365 413256 413265 413625 143625 134625 134265"
+
 // Rings fresh rows at random, and stops early if it's boxed in.
 pub fn random_walk(seed: Int, max_length: Int) -> Performance {
   var performance = Performance(), rng = random.new(seed)

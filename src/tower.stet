@@ -39,6 +39,7 @@ pub data Ringer {
 pub type Tower {
   pub readonly ringers: List<Ringer> = [],
   pub readonly performance: Performance = Performance(),
+  pub readonly outlook: Outlook = Outlook(Performance()),  // kept, so that its safe moves stand
   band: Band = Band(),
 }
   // **Rule 5.** No rope has two ringers, and no ringer has two ropes.
@@ -321,7 +322,8 @@ fn Tower.count_votes(edit self, now: MonotonicTime) -> List<News> {
 
   if @performance.is_finish_called or @votes() < @votes_needed(now) { return [] }
   @performance.call_finish()
-  [:finish_called, :reached(Outlook(@performance))]
+  @outlook = @outlook.after_steering(@performance)
+  [:finish_called, :reached(@outlook)]
 }
 
 // A band that wants to finish, but has no way home, needn't ring on until it's boxed in.
@@ -511,7 +513,10 @@ fn Tower.ring_row(edit self) -> List<News> {
 
   news = @settle_wishes(from, to)
   match @performance.ring(to) {
-    :going_on => news + [:reached(Outlook(@performance))] + news_of_music(@performance)
+    :going_on => {
+      @outlook = Outlook(@performance)
+      news + [:reached(@outlook)] + news_of_music(@performance)
+    }
     :came_home(completed) => news + @end_performance(:came_home(completed, @band))
     :repeated => {
       first_number = @performance.rows.find(to) else panic("a repeated row has been rung")
@@ -568,11 +573,12 @@ fn Tower.end_performance(edit self, ending: News) -> List<News> {
     and outlook.row == rounds
 
   @performance = Performance()
+  @outlook = Outlook(@performance)
   @band = Band()
   for edit ringer in @ringers {
     ringer.request = none
     ringer.voted_at = none
   }
 
-  [ending, :reached(Outlook(@performance))]
+  [ending, :reached(@outlook)]
 }
