@@ -80,9 +80,14 @@ fn break_tie(performance: Performance, wishes: [Wish], tied: [Row]) -> Row {
 
   from = performance.current()
   ways_home = Ways(performance, row.rounds)
+  ways_to_aim = performance.aim.map(aim => Ways(performance, aim.row))
   tied.min_by(to => {
     is_dead_end = ways_home.distance_from(to) is none and not performance.rows.has(to)
-    (is_dead_end, -amends(wishes, from, to), steering_cost(performance, ways_home, to))
+    (
+      is_dead_end,
+      -amends(wishes, from, to),
+      steering_cost(performance, ways_to_aim else ways_home, to),
+    )
   }) else panic("there's always a choice")
 }
 
@@ -91,10 +96,10 @@ fn amends(wishes: [Wish], from: Row, to: Row) -> Int {
   wishes.sum(wish => if wish.is_granted(from, to) { wish.times_refused } else { 0 })
 }
 
-// Lower is better. The conductor keeps a way home open, and follows it once the finish is called.
-// Otherwise it heads for open ground. Among equal rows, the first has the most bells moving.
-fn steering_cost(performance: Performance, ways_home: Ways, to: Row) -> (Bool, Int, Int) {
+// Lower is better. The conductor takes the shortest way to the aim, or home once the finish is
+// called. Then it heads for open ground. Among equal rows, the first has the most bells moving.
+fn steering_cost(performance: Performance, ways: Ways, to: Row) -> (Bool, Int, Int) {
   used_nearby = to.neighbors().count(next => performance.rows.has(next))
-  distance = ways_home.distance_from(to) else return (true, 0, used_nearby)
-  (false, if performance.is_finish_called { distance } else { 0 }, used_nearby)
+  distance = ways.distance_from(to) else return (true, 0, used_nearby)
+  (false, if performance.goal() is not none { distance } else { 0 }, used_nearby)
 }

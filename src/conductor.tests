@@ -1,4 +1,5 @@
 import ./plain { Style }
+import ./row { NamedRow }
 import ./samples {
   all_rows, beside_a_dead_end, boxed_in_away_from_home, performance_of, random_walk, row_of,
 }
@@ -75,6 +76,15 @@ test "once the finish is called, the conductor takes the shortest way home" {
   expect performance.ring(choose_row(performance, [])) is :came_home(_)
 }
 
+test "an aim comes after wishes and taking turns" {
+  var performance = performance_of("132546")
+  performance.set_aim(:queens)
+  expect choose_row(performance, []) == row_of("135246")
+  expect choose_row(performance, [wish(1, :later)]).bells[1] == 1
+  expect choose_row(performance, [wish(1, :later), wish(3, :hold)]) == row_of("135246")
+  expect choose_row(performance, [wish(1, :later, 1), wish(3, :hold)]).bells[1] == 1
+}
+
 // This checks rules 2 to 4 from places alone, against all 720 rows.
 test "whatever is wished, the row is the best of the fresh ones" (seed: u8, moves: [Move?; 6]) {
   performance = random_walk(seed, max_length: seed % 50)
@@ -124,14 +134,19 @@ test "beside a dead end, wishes come first, then a way home, then turns, then st
   seed: u16,
   asked: [(Move, u8)?; 6],
   is_called: Bool,
+  aim: NamedRow?,
 ) {
   wishes = row.rounds.bells.filter_map(bell => {
     asked[bell - 1].map(((move, times_refused)) => wish(bell, move, times_refused))
   })
 
   var performance = until_a_dead_end(style, seed)
-  if is_called { performance.call_finish() }
   (from, rung) = (performance.current(), Set.of(performance.rows))
+  if aim is some(named) and plain.distance_in_reach(rung, from, named.row) is not none {
+    performance.set_aim(named)
+  }
+
+  if is_called { performance.call_finish() }
   chosen = choose_row(performance, wishes)
   fresh = plain.fresh_near(rung, from)
   if (is_called or fresh.is_empty()) and plain.near(from).has(row.rounds) {
@@ -155,15 +170,17 @@ fn until_a_dead_end(style: Style, seed: Int) -> Performance {
 }
 
 // Higher is better, in the order that NOTES.md gives.
-fn rank(performance: Performance, wishes: [Wish], to: Row) -> (Int, Bool, Int, Int, Int) {
+fn rank(performance: Performance, wishes: [Wish], to: Row) -> (Int, Bool, Int, Bool, Int, Int) {
   rung = Set.of(performance.rows)
   granted = wishes.filter(each => plain.move_of(performance.current(), to, each.bell) == each.move)
-  distance = plain.distance_home(rung, to)
+  goal = if performance.is_finish_called { row.rounds } else { performance.aim?.row }
+  distance = if goal is some(target) { plain.distance(rung, to, target) } else { none }
   (
     granted.size,
-    distance is not none,
+    plain.distance_home(rung, to) is not none,
     granted.sum(each => each.times_refused),
-    if performance.is_finish_called and distance is some(steps) { -steps } else { 0 },
+    distance is not none,
+    -(distance else 0),
     plain.fresh_near(rung, to).size,
   )
 }

@@ -3,11 +3,11 @@ part outlook_proof
 
 import ./conductor { Wish }
 import ./performance { Performance }
-import ./row { Bell, is_within_reach, Move, rounds, Row }
-import ./ways { has_way_home, is_distance, Ways }
+import ./row { Bell, is_within_reach, Move, NamedRow, rounds, Row }
+import ./ways { has_way, has_way_home, is_distance, Ways }
 
-// The shortest way home takes `distance` rows, of which `next` is the first.
-pub data Directions { distance: Int, next: Row }
+// The shortest way to the aim, or else home, takes `distance` rows, of which `next` is the first.
+pub data Directions { aim: NamedRow?, distance: Int, next: Row }
 
 // Ringers are warned when this many fresh rows are left, out of the twelve around a row.
 const few_rows = 3
@@ -66,7 +66,7 @@ pub data Outlook {
   row: Row,
   fresh_rows: List<Row>,
   warnings: List<Warning>,
-  directions: Directions?,  // once the finish has been called, if there's a way home
+  directions: Directions?,  // if there's an aim or a call, and a way there
   safe_row: Row?,           // if there's a warning of dead ends
 }
 
@@ -79,10 +79,12 @@ pub fn Outlook.new(performance: Performance) -> Outlook {
     result.warnings.has(warning) == warning.is_warranted(performance)
   }
 
+  spec goal = performance.aim?.row else rounds
   claim (result.directions is not none)
-    == (performance.is_finish_called and has_way_home(performance.rows, result.row))
+    == ((performance.is_finish_called or performance.aim is not none)
+      and has_way(performance.rows, result.row, goal))
   claim if result.directions is some(way) {
-    is_distance(performance.rows, result.row, rounds, way.distance)
+    way.aim == performance.aim and is_distance(performance.rows, result.row, goal, way.distance)
   }
 
   // **Rule 7.** A warning of dead ends comes with a row that really is safe.
@@ -100,7 +102,7 @@ pub fn Outlook.new(performance: Performance) -> Outlook {
     row: performance.current(),
     fresh_rows: performance.fresh_rows(),
     warnings,
-    directions: directions_home(performance, ways_home),
+    directions: directions_for(performance, ways_home),
     safe_row: if has_dead_ends { conductor.choose_row(performance, []) } else { none },
   }
 }
@@ -165,10 +167,11 @@ fn count_dead_ends(fresh_rows: [Row], ways_home: Ways) -> Int {
   count
 }
 
-fn directions_home(performance: Performance, ways_home: Ways) -> Directions? {
-  if not performance.is_finish_called { return none }
-  distance = try ways_home.distance_from(performance.current())
-  Directions { distance, next: conductor.choose_row(performance, []) }
+fn directions_for(performance: Performance, ways_home: Ways) -> Directions? {
+  if performance.goal() is none { return none }
+  ways_to_aim = performance.aim.map(aim => Ways(performance, aim.row))
+  distance = try (ways_to_aim else ways_home).distance_from(performance.current())
+  Directions { aim: performance.aim, distance, next: conductor.choose_row(performance, []) }
 }
 
 pub fn Outlook.fresh_rows_with(self, bell: Bell, move: Move) -> Int {

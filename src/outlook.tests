@@ -113,3 +113,26 @@ test "the outlook agrees with a plain search late in any performance" (
   number = max(rows.size - 1 - rows_left, 1)
   _ = check_walk(rows, first: number, last: number + 3)
 }
+
+test "directions to an aim in reach take a shortest path, and agree with the safe moves" (
+  style: Style,
+  seed: u16,
+  rows_left: u16,
+  aim: NamedRow,
+) {
+  rows = long_walk(style, seed)
+  var performance = Performance()
+  for next in rows[1..rows.size - rows_left % rows.size] { _ = performance.ring(next) }
+  rung = Set.of(performance.rows)
+  distance = plain.distance_in_reach(rung, performance.current(), aim.row) else return
+
+  performance.set_aim(aim)
+  outlook = Outlook(performance)
+  way = outlook.directions else panic("there are no directions")
+  expect way.aim == aim and way.distance == distance
+  expect plain.fresh_near(rung, performance.current()).has(way.next)
+  expect plain.distance(rung, way.next, aim.row) == distance - 1
+  expect plain.distance_home(rung, way.next) is not none
+  expect outlook.safe_row is none or outlook.safe_row == way.next
+  expect outlook.warnings == plain.warnings(performance.rows, false)
+}

@@ -1,11 +1,12 @@
 // A performance is the rows rung since the opening order. This module says which rows may come
 // next, and is the only one that can add one.
 import server/store
-import ./row { is_within_reach, rounds, Row }
+import ./row { is_within_reach, NamedRow, rounds, Row }
 
 pub type Performance {
   pub readonly rows: List<Row> = [rounds],
   pub readonly is_finish_called: Bool = false,
+  pub readonly aim: NamedRow? = none,
 }
   claim @rows.size >= 1 and @rows[0] == rounds
   // **Rule 2.** No bell moves more than one place from one row to the next.
@@ -13,6 +14,7 @@ pub type Performance {
   claim every i in 0..@rows.size {
     every j in 0..i { @rows[j] != @rows[i] }
   }
+  claim if @is_finish_called { @aim is none }
   // Only `call_finish` calls the finish, and only `ring` adds a row.
   claim every method except [call_finish] { @is_finish_called == old @is_finish_called }
   claim every method except [ring] { @rows == old @rows }
@@ -38,7 +40,21 @@ pub fn Performance.length(self) -> Int { @rows.size - 1 }
 
 pub fn Performance.current(self) -> Row { @rows[@rows.size - 1] }
 
-pub fn Performance.call_finish(edit self) { @is_finish_called = true }
+pub fn Performance.call_finish(edit self) {
+  @aim = none
+  @is_finish_called = true
+}
+
+pub fn Performance.set_aim(edit self, aim: NamedRow?) {
+  proved require aim is none or not @is_finish_called
+
+  @aim = aim
+}
+
+// Returns the row that the tower steers for, or none if it only heads for open ground.
+pub fn Performance.goal(self) -> Row? {
+  if @is_finish_called { rounds } else { @aim?.row }
+}
 
 // Returns the rows that are one change away and haven't been rung.
 pub fn Performance.fresh_rows(self) -> List<Row> {

@@ -48,7 +48,7 @@ fn of_row(number: Int, row: Row, own_bell: Bell?) -> Text {
   "Row {column(number, 3)}  {bells.join("")}".trim_end()
 }
 
-// A ringer also sees how many fresh rows each of their moves leads to, or else the way home.
+// A ringer also sees how many fresh rows each of their moves leads to, or else the directions.
 pub fn of_outlook(outlook: Outlook, own_bell: Bell?) -> Text {
   var text = of_row(outlook.number, outlook.row, own_bell)
   if own_bell is some(bell) { text = text.pad_end(30) + advice(outlook, bell) }
@@ -78,7 +78,8 @@ fn of_warning(warning: Warning) -> Text {
 
 fn advice(outlook: Outlook, bell: Bell) -> Text {
   if outlook.directions is some(way) {
-    return "home in {way.distance}: ask for {outlook.row.move_to(way.next, bell).name}"
+    goal = way.aim?.name else "home"
+    return "{goal} in {way.distance}: ask for {outlook.row.move_to(way.next, bell).name}"
   }
 
   counts = Move.all.map(move => "{move.name} {outlook.fresh_rows_with(bell, move)}")
