@@ -71,6 +71,7 @@ pub fn Chamber.leave(edit self, edit tx: Tx, name: Name, now: MonotonicTime) {
 pub fn Chamber.look(edit self, edit tx: Tx, name: Name) {
   if @is_saving_delayed { @tell(edit tx, name, wording.saving_is_delayed) }
   @tell(edit tx, name, wording.of_ropes(@tower))
+  if @tower.performance.aim is some(aim) { @tell(edit tx, name, wording.of_aim(aim)) }
   @show_row(edit tx, name)
 }
 
@@ -114,7 +115,9 @@ pub fn Chamber.advance(edit self, edit tx: Tx, now: MonotonicTime) {
 fn apply(edit tower: Tower, name: Name, action: Action, now: MonotonicTime) -> List<News> {
   // **Rule 5.** No command touches another player's rope, wish or vote, except to take over a rope
   // after two minutes of silence.
-  claim tower.performance == old tower.performance
+  claim tower.performance.rows == old tower.performance.rows
+  claim tower.performance.is_finish_called == old tower.performance.is_finish_called
+  claim action is :aim(_) or tower.performance == old tower.performance
   claim every ringer in tower.ringers { ringer.name == name or (old tower.ringers).has(ringer) }
   claim every ringer in old tower.ringers {
     ringer.name == name
@@ -132,6 +135,7 @@ fn apply(edit tower: Tower, name: Name, action: Action, now: MonotonicTime) -> L
           before.name == name and before.voted_at == ringer.voted_at
         }
         :finish => ringer.voted_at == now
+        :aim(aim) => tower.performance.aim == aim and tower.ringers == old tower.ringers
       }
     }
   }
@@ -148,6 +152,7 @@ fn apply(edit tower: Tower, name: Name, action: Action, now: MonotonicTime) -> L
     :drop_rope => tower.drop_rope(name)
     :ask(move) => tower.ask(name, move, now)
     :finish => tower.vote_to_finish(name, now)
+    :aim(aim) => tower.set_aim(name, aim)
   }
 }
 

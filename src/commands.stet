@@ -1,10 +1,18 @@
 // What a player can type.
-import ./row { Bell, Move }
+import ./row { Bell, Move, NamedRow }
 
-pub type Command = act(Action) | look | music | board(page: Int) | show(number: Int) | help | quit
+pub type Command =
+  | act(Action)
+  | unclear_aim
+  | look
+  | music
+  | board(page: Int)
+  | show(number: Int)
+  | help
+  | quit
 
 // A command that changes the tower.
-pub type Action = take_rope(Bell?) | drop_rope | ask(Move) | finish
+pub type Action = take_rope(Bell?) | drop_rope | ask(Move) | finish | aim(NamedRow?)
 
 pub const help = """
   Commands:
@@ -16,6 +24,7 @@ pub const help = """
     drop           let go of your rope, and watch
     look           see the ropes and the current row
     music          list the named rows, and how far off each one is
+    aim NAME       have the tower steer for one of them, or type aim off
     board [PAGE]   list the completed performances, longest first
     show NUMBER    draw every bell's path through one of them
     help           show this list
@@ -35,6 +44,9 @@ pub fn parse(line: Str) -> Command? {
     ["later"] | ["l"] => :act(:ask(:later))
     ["hold"] | ["h"] => :act(:ask(:hold))
     ["finish"] => :act(:finish)
+    ["aim", "off"] => :act(:aim(none))
+    ["aim", name] if NamedRow.from_name(name) is some(named) => :act(:aim(named))
+    ["aim", ..] => :unclear_aim
     ["look"] => :look
     ["music"] => :music
     ["board"] => :board(1)
@@ -51,4 +63,6 @@ pub fn is_command(line: Str) -> Bool { parse(line) is not none or parse("{line} 
 
 expect parse("  HELP ") == :help
 expect parse("take 6") == :act(:take_rope(6))
+expect parse("Aim OFF") == :act(:aim(none))
+expect parse(each("aim", "aim rounds", "aim queens kings", "aim off now")) == :unclear_aim
 expect parse(each("", "dance", "quit now", "take 0", "take 7", "take 257", "take -1")) is none

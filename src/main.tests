@@ -50,7 +50,7 @@ test "show can't be a name, but a name can begin with it" {
   })
 }
 
-// Returns the words in the first column of the help, apart from what stands for a number.
+// Returns the words in the first column of the help, apart from what stands for a number or a name.
 fn words_in_help() -> List<Text> {
   column =
     commands.help.lines().filter(line => line.starts_with("  ")).map(line => line[..17]).join("")
@@ -300,7 +300,11 @@ const full_band: [Str; 6] = ["ann", "bob", "cy", "di", "ed", "flo"]
 // The full band takes its ropes, and asks for each of these rows.
 fn ring_rows(rows: Str) {
   take_ropes(full_band)
-  var from = rounds
+  ask_for_rows(rows)
+}
+
+fn ask_for_rows(rows: Str, after: Row = rounds) {
+  var from = after
   for to in rows_of(rows) {
     for bell in rounds.bells {
       _ = send(full_band[bell - 1], plain.move_of(from, to, bell).name)
@@ -523,12 +527,21 @@ test "ringers with no way home aren't told to call the finish once they have" {
 
 // ## Named rows and aims
 
-test "anyone can list the named rows, with when each was rung or how far off it is" {
+test "a ringer aims for queens and follows the directions, and anyone can list the music" {
   with_server(() => {
-    enter("watcher")
-    ring_rows("132546 135246")
-    for name in ["ann", "watcher"] {
-      expect receive(name).ends_with("\nThat's queens: 1 of the 6 named rows.\n")
+    take_ropes(["ann"])
+    expect send("ann", "aim QUEENS")
+      == "ann aims for queens.\nRow   0  [1] 2  3  4  5  6    queens in 2: ask for hold\n"
+    expect send("bob", "bob").ends_with("6 (free)\nAim: queens\nRow   0   1  2  3  4  5  6\n")
+
+    rung = "That's queens: 1 of the 6 named rows.\n"
+    expect send("ann", "hold") == "Row   1  [1] 3  2  5  4  6    queens in 1: ask for hold\n"
+    expect send("ann", "hold")
+      == "Row   2  [1] 3  5  2  4  6    fresh rows: earlier 0, hold 6, later 5\n{rung}"
+    expect receive("bob").ends_with("Row   2   1  3  5  2  4  6\n{rung}")
+    expect send("ann", "aim queens") == "queens has been rung already.\n"
+    expect send("ann", "aim off") == "There's no aim.\n"
+    for name in ["ann", "bob"] {
       expect send(name, "music") == """
         queens      135246  rung at row 2
         kings       531246  in 3
@@ -538,6 +551,143 @@ test "anyone can list the named rows, with when each was rung or how far off it 
         backrounds  654321  in 5
 
         """
+    }
+  })
+}
+
+test "a wish comes before the aim, a call ends it, and each refusal is the first that applies" {
+  with_server(() => {
+    take_ropes(["ann"])
+    _ = send("ann", "aim queens")
+    rung = send("ann", "later")
+    expect rung.starts_with("Row   1") and rung.ends_with("queens in 3: ask for earlier\n")
+
+    enter("bob")
+    for is_called in [false, true] {
+      if is_called {
+        expect send("ann", "finish").ends_with("home in 1: ask for earlier\n")
+      }
+
+      _ = receive("bob")
+      expect send("ann", "look").contains("Aim") == not is_called
+      for name in ["ann", "bob"] {
+        for line in ["aim", "aim 135246"] {
+          expect send(name, line) == "Type aim and a name that music lists, or aim off.\n"
+        }
+      }
+
+      for line in ["aim kings", "aim off"] {
+        expect send("bob", line) == "You have no rope. Type take to get one.\n"
+        if is_called {
+          expect send("ann", line) == "The finish is called. Keep ringing.\n"
+        }
+      }
+    }
+
+    _ = receive("new")
+    for name in ["aim", "music"] {
+      expect send("new", name) == "Commands can wait until you're in. What's your name?\n"
+    }
+  })
+}
+
+// A lone ringer types this, and then asks for each move that the directions give. Returns what
+// they're sent from the first row that has none.
+fn follow(line: Str) -> Text {
+  var heard = send("ann", line)
+  while heard.cut_text(": ask for ").1 is some(advice) { heard = send("ann", advice.cut('\n').0) }
+
+  heard
+}
+
+test "a ringer follows the directions to all six named rows, and then home" {
+  with_server(() => {
+    take_ropes(["ann"])
+    numbers = [2, 4, 9, 14, 18, 22]
+    for i, name in "queens seesaw backrounds kings hagdyke tittums".words().list() {
+      heard = follow("aim {name}")
+      expect heard.words().get(1)?.to_int() == numbers[i]
+      expect heard.ends_with("That's {name}: {i + 1} of the 6 named rows.\n")
+    }
+
+    expect follow("finish").contains("Home! That's 24 rows,")
+    expect send("ann", "show 1")
+      .lines()
+      .has(`  2  135246  |.....  ...\..  .|....  ....|.  ../...  .....|  queens`)
+  })
+}
+
+test "everyone is told when a row puts the aim out of reach" {
+  with_server(() => {
+    take_ropes(full_band)
+    _ = send("bob", "aim kings")
+    ask_for_rows(at_last_chance.trim_suffix(" 132465"))
+    row_11 = receive("ann").lines().last_where(line => line.starts_with("Row")) else ""
+    expect row_11.starts_with("Row  11") and row_11.contains("kings in 4: ")
+
+    ask_for_rows("132465", after: row_of("132456"))
+    for name in full_band[..5] {
+      [.., row_12, warning, last] = receive(name).lines() else panic("too few lines were sent")
+      expect row_12.starts_with("Row  12") and row_12.contains("fresh rows: ")
+      expect warning == "Warning: this is the last chance to get home. Call finish now."
+      expect last == "kings is out of reach now."
+    }
+
+    expect send("ann", "music").count("  out of reach\n") == 6
+    expect send("ann", "aim queens") == "queens is out of reach.\n"
+  })
+}
+
+test "an aim leaves the safe moves as they were, and directions wait for the next row" {
+  with_server(() => {
+    ring_until_ed_has_asked()
+    expect send("ann", "aim tittums") == "ann aims for tittums.\n{row_13_for_ann}"
+    expect send("ann", "look").ends_with("Aim: tittums\n{row_13_for_ann}")
+    expect receive("ed").ends_with("To be safe, ask for hold.\n")
+    expect send("ann", "later")
+      .starts_with("Row  14   3 [1] 2  4  6  5    tittums in 4: ask for earlier\n")
+  })
+}
+
+test "an aim outlasts its ringer, and anyone with a rope can replace it or call it off" {
+  with_server(() => {
+    take_ropes(["ann", "bob"])
+    _ = send("ann", "aim queens\nquit") + receive("bob")
+    expect send("bob", "look").contains("\nAim: queens\n")
+    expect send("bob", "aim kings").contains("  kings in ")
+    expect send("bob", "aim off") == """
+      bob calls off the aim.
+      Row   0   1 [2] 3  4  5  6    fresh rows: earlier 5, hold 4, later 3
+
+      """
+  })
+}
+
+test "aiming doesn't break a ringer's silence" {
+  with_server(() => {
+    ring_rows(three_rows)
+    drop_all_but(["ann", "bob"])
+    voted = checkpoint().at
+    _ = send("bob", "finish")
+    wait(20s)
+    _ = send("ann", "aim kings") + receive("bob")
+    expect_call("bob", voted, 30s)
+  })
+}
+
+test "when ringers aim and ask at once, everyone ends up with the aim that was announced last" {
+  with_server(() => {
+    take_ropes(["ann", "bob"])
+    enter("cy")
+    lines = [("ann", "aim kings\nhold"), ("bob", "hold\naim seesaw")]
+    _ = simulate(only: [], () => tasks.map(lines, ((name, line)) => send(name, line)))
+    heard = receive("cy")
+    latest = heard.lines().last_where(line => line.contains(" aims for ")) else panic("no aim")
+    aim = latest.cut_last(' ').1?.trim_suffix(".") else panic("no name")
+    expect heard.count(" aims for ") == 2 and not heard.contains("couldn't")
+    for name in ["ann", "bob"] {
+      shown = send(name, "look").lines().last_items(2).join("\n")
+      expect shown.starts_with("Aim: {aim}\nRow   1") and shown.contains("  {aim} in ")
     }
   })
 }

@@ -1,9 +1,16 @@
 // Works out which of the named rows a performance could still ring, and how soon.
 import ./performance { Performance }
-import ./row { NamedRow, rounds }
-import ./ways { Ways }
+import ./row { NamedRow, rounds, Row }
+import ./ways { has_way, has_way_home, Ways }
 
 // A named row is in reach if it's fresh, isn't a dead end, and a path of fresh rows leads to it.
+pub spec fn is_in_reach(rung: [Row], named: NamedRow) -> Bool {
+  not rung.has(named.row)
+    and has_way_home(rung, named.row)
+    and rung.last() is some(current)
+    and has_way(rung, current, named.row)
+}
+
 pub type Reach = rung_at(number: Int) | in_reach(distance: Int) | out_of_reach
 
 pub fn reach_of(performance: Performance, named: NamedRow) -> Reach {

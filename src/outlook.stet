@@ -107,8 +107,8 @@ pub fn Outlook.new(performance: Performance) -> Outlook {
   }
 }
 
-// Returns the outlook at the same row, after a call has changed how the tower steers. Safe moves
-// stand, since ringers may have asked for them, so directions that could disagree are left out.
+// Returns the outlook at the same row, after a call or a change of aim. Safe moves stand, since
+// ringers may have asked for them, so directions that could disagree are left out.
 pub fn Outlook.after_steering(take self, performance: Performance) -> Outlook {
   is_finishing = performance.choices() == [rounds]
   if @safe_row is none or is_finishing { return Outlook(performance) }

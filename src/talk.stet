@@ -64,6 +64,7 @@ pub fn handle_connection(edit connection: listener.Connection) {
     match commands.parse(line) {
       none => connection.send("That isn't a command. Type help for the list.\n")
       some(:act(action)) => act(player.name, action)
+      some(:unclear_aim) => connection.send("Type aim and a name that music lists, or aim off.\n")
       some(:look) => look(player.name)
       some(:music) => list_music(player.name)
       some(:board(page)) => connection.send("{wording.of_board(database.state(), page)}\n")

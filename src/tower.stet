@@ -4,6 +4,7 @@ part tower_terms
 
 import ./band { Band }
 import ./conductor { Wish }
+import ./music
 import ./names { Name }
 import ./outlook { Outlook }
 import ./performance { Completed, Performance }
@@ -58,7 +59,7 @@ pub type Tower {
     if ringer.request is not none { ringer.rows_missed == 0 }
   }
   // Nothing that a player does rings a row or calls the finish by itself.
-  claim every pub method except [advance] { @performance == old @performance }
+  claim every pub method except [advance, set_aim] { @performance == old @performance }
   // **Rule 3.** The finish is only ever called by counting the votes.
   claim every method except [advance, count_votes] {
     if @performance.is_finish_called { old @performance.is_finish_called }
@@ -85,6 +86,8 @@ pub type News =
   | refused(Name, Move)
   | reached(Outlook)
   | rang_named(named: NamedRow, count: Int)
+  | aimed(Name, NamedRow?)
+  | lost_aim(NamedRow)
   | wants_finish(name: Name, votes: Int, needed: Int)
   | finish_called
   | gave_up
@@ -101,6 +104,10 @@ pub type Refusal =
   | not_started
   | already_voted(votes: Int, needed: Int)
   | already_called
+  | too_late_to_aim
+  | no_aim
+  | already_rung(NamedRow)
+  | out_of_reach(NamedRow)
 
 pub fn Tower.ringer_named(self, name: Name) -> read Ringer? {
   @ringers.first_where(ringer => ringer.name == name)
@@ -227,6 +234,31 @@ pub fn Tower.ask(edit self, name: Name, move: Move, now: MonotonicTime) -> List<
 
   // The last wish isn't news, since the row itself follows at once.
   if @is_row_due(now) { [] } else { [:asked(name, bell, move)] }
+}
+
+// ## Aiming
+
+// Replaces any earlier aim, or calls it off if `aim` is none.
+pub fn Tower.set_aim(edit self, name: Name, aim: NamedRow?) -> List<News> {
+  // An aim is neither a wish nor a vote. It rings nothing, and doesn't break its ringer's silence.
+  claim @ringers == old @ringers and @performance.rows == old @performance.rows
+  claim @performance.is_finish_called == old @performance.is_finish_called
+
+  if @ringer_named(name) is none { fail Refusal.has_no_rope }
+  if @performance.is_finish_called { fail Refusal.too_late_to_aim }
+  if aim is some(named) {
+    match music.reach_of(@performance, named) {
+      :rung_at(_) => fail Refusal.already_rung(named)
+      :out_of_reach => fail Refusal.out_of_reach(named)
+      :in_reach(_) => {}
+    }
+  } else if @performance.aim is none {
+    fail Refusal.no_aim
+  }
+
+  @performance.set_aim(aim)
+  @outlook = @outlook.after_steering(@performance)
+  [:aimed(name, aim), :reached(@outlook)]
 }
 
 // ## Finishing
@@ -514,8 +546,9 @@ fn Tower.ring_row(edit self) -> List<News> {
   news = @settle_wishes(from, to)
   match @performance.ring(to) {
     :going_on => {
+      news_of_aim = settle_aim(edit @performance)
       @outlook = Outlook(@performance)
-      news + [:reached(@outlook)] + news_of_music(@performance)
+      news + [:reached(@outlook)] + news_of_music(@performance) + news_of_aim
     }
     :came_home(completed) => news + @end_performance(:came_home(completed, @band))
     :repeated => {
@@ -523,6 +556,14 @@ fn Tower.ring_row(edit self) -> List<News> {
       news + @end_performance(:repeated(@performance.length() + 1, to, first_number))
     }
   }
+}
+
+// Ends the aim if the latest row has rung it, or put it out of reach.
+fn settle_aim(edit performance: Performance) -> List<News> {
+  aim = performance.aim else return []
+  reach = music.reach_of(performance, aim)
+  if reach is not :in_reach(_) { performance.set_aim(none) }
+  if reach is :out_of_reach { [:lost_aim(aim)] } else { [] }
 }
 
 fn news_of_music(performance: Performance) -> List<News> {

@@ -94,7 +94,11 @@ pub spec fn Refusal.is_true_of(self, tower: Tower, name: Name, now: MonotonicTim
     :already_voted(votes, needed) => not tower.performance.is_finish_called
       and (any ringer in tower.ringers { ringer.name == name and ringer.voted_at is not none })
       and is_true_count(tower.ringers, now, votes, needed)
-    :already_called => tower.performance.is_finish_called
+    :already_called | :too_late_to_aim => tower.performance.is_finish_called
+    :no_aim => tower.performance.aim is none
+    :already_rung(named) => tower.performance.rows.has(named.row)
+    :out_of_reach(named) => not tower.performance.rows.has(named.row)
+      and not music.is_in_reach(tower.performance.rows, named)
   }
 }
 

@@ -24,6 +24,9 @@ pub fn of_news(news: News, own_bell: Bell?) -> Text {
     :reached(outlook) => of_outlook(outlook, own_bell)
     :rang_named(named, count) =>
       "That's {named.name}: {count} of the {NamedRow.all.size} named rows."
+    :aimed(name, some(aim)) => "{name} aims for {aim.name}."
+    :aimed(name, none) => "{name} calls off the aim."
+    :lost_aim(aim) => "{aim.name} is out of reach now."
     :wants_finish(name, votes, needed) => "{name} wants to finish. That's {votes} of the {needed} ringers needed: type finish to agree. {who_counts}"
     :finish_called => "\"That's all!\" The finish is called, and the bells head for {row.rounds}."
     :gave_up => "There's no way home, so the bells stand and the performance is lost.\n"
@@ -98,6 +101,10 @@ pub fn of_refusal(refusal: Refusal) -> Text {
     :already_voted(votes, needed) =>
       "You've already voted to finish. That's {votes} of the {needed} ringers needed. {who_counts}"
     :already_called => "That's been called already. Keep ringing."
+    :too_late_to_aim => "The finish is called. Keep ringing."
+    :no_aim => "There's no aim."
+    :already_rung(named) => "{named.name} has been rung already."
+    :out_of_reach(named) => "{named.name} is out of reach."
   }
 }
 
@@ -105,6 +112,8 @@ pub fn of_ropes(tower: Tower) -> Text {
   ropes = row.rounds.bells.map(bell => "{bell} {tower.ringer_of(bell)?.name else "(free)"}")
   "Ropes: {ropes.join(", ")}"
 }
+
+pub fn of_aim(aim: NamedRow) -> Text { "Aim: {aim.name}" }
 
 pub fn of_music(reaches: [(NamedRow, Reach)]) -> Text {
   reaches
