@@ -3,7 +3,7 @@ import random
 import ./conductor
 import ./outlook { Warning }
 import ./plain { long_walk, Style }
-import ./row { Move, rounds, Row }
+import ./row { Move, NamedRow, rounds, Row }
 import ./samples {
   at_last_chance, beside_a_dead_end, boxed_in_away_from_home, boxed_in_beside_home,
   cut_off_from_home, dead_end_beside_home, rows_of, where_steering_differs,
@@ -207,12 +207,14 @@ fn safe_move_in(shown: Str) -> Move? {
 }
 
 // Random play is slow to get into danger by itself.
-type Danger = near_last_chance | near_dead_end
+type Danger = near_last_chance | near_dead_end | near_dead_end_and_home | near_a_fork
 
 fn chamber_in(danger: Danger) -> Chamber {
   chamber_after(match danger {
     :near_last_chance => rows_of("123456 {at_last_chance}")[..12]
     :near_dead_end => rows_of("123456 {beside_a_dead_end}")[..]
+    :near_dead_end_and_home => rows_of("123456 {dead_end_beside_home}")[..]
+    :near_a_fork => rows_of("123456 {where_steering_differs}")[..]
   })
 }
 
@@ -288,6 +290,82 @@ test "a call beside home gives directions, and takes away a warning of dead ends
   for shown in [chamber.read_from_row("r1"), chamber.shown_to("r1")] {
     expect shown.contains("home in 1: ") and shown.lines().size == 1
   }
+}
+
+// A call takes four votes, and each of the other ringers may have asked before it or after.
+type Steering = aim(NamedRow?) | call
+
+test "no aim or call changes a safe move, or costs the way home of those who took theirs" (
+  danger: Danger,
+  before_each_wish: [Steering?; 6],
+  is_asking: [Bool; 6],
+) {
+  var chamber = chamber_in(danger), tx = Tx.for_test()
+  safe_moves = rounds.bells.map(bell => safe_move_in(chamber.shown_to("r{bell}")))
+  for i, bell in rounds.bells {
+    match before_each_wish[i] {
+      some(:aim(aim)) => chamber.play("r{bell}", :aim(aim))
+      some(:call) => for voter in 1..=4 { chamber.play("r{voter}", :finish) }
+      none => {}
+    }
+
+    shown = chamber.shown_to("r{bell}")
+    expect safe_move_in(shown) == if shown.contains("home in 1:") { none } else { safe_moves[i] }
+    expect safe_move_in(shown) is none or shown.contains("fresh rows: ")
+    if is_asking[i] { chamber.play("r{bell}", :ask(safe_moves[i] else :hold)) }
+  }
+
+  _ = tasks.sleep(8s)
+  chamber.advance(edit tx, Clock.monotonic())
+  expect not chamber.take_outbox("w").text.contains("is lost")
+  performance = chamber.tower.performance
+  expect plain.distance_home(Set.of(performance.rows), performance.current()) is not none
+}
+
+// ## Following the directions to an aim
+
+test "however many follow the directions, the aim is rung when they were told, or is called lost" (
+  style: Style,
+  seed: u16,
+  rows_left: u8,
+  aim: NamedRow,
+  others_stay: [Bool; 5],
+) {
+  walk = long_walk(style, seed)
+  rows = walk[..max(walk.size - 2 * Int(rows_left), 1)]
+  promised = plain.distance_in_reach(Set.of(rows), rows[rows.size - 1], aim.row) else return
+
+  // The aim comes a row early, so that a warning of dead ends can't hold up its directions.
+  var chamber = full_chamber()
+  for i in 1..rows.size {
+    if i == rows.size - 1 { chamber.play("r1", :aim(aim)) }
+    chamber.ask_for(rows[i - 1], rows[i])
+    for name in chamber.outboxes.keys() { _ = chamber.take_outbox(name) }
+  }
+
+  if rows.size == 1 { chamber.play("r1", :aim(aim)) }
+  for i, stays in others_stay {
+    if not stays { chamber.play("r{i + 2}", :drop_rope) }
+  }
+
+  for left in reverse 1..=promised {
+    for ringer in copy chamber.tower.ringers {
+      told = chamber.shown_to(ringer.name).cut_text("{aim.name} in {left}: ask for ").1
+      move = Move.from_name(told?.words().first() else panic("no advice")) else panic("no move")
+      chamber.play(ringer.name, :ask(move))
+    }
+
+    heard = chamber.take_outbox("w").text
+    (rung, row) = (Set.of(chamber.tower.performance.rows), chamber.tower.performance.current())
+    expect not heard.contains("couldn't") and plain.distance_home(rung, row) is not none
+    expect heard.contains("That's {aim.name}:") == (left == 1)
+
+    is_lost = left > 1 and plain.distance_in_reach(rung, row, aim.row) is none
+    expect heard.ends_with("{aim.name} is out of reach now.\n") == is_lost
+    if is_lost { break }
+  }
+
+  expect chamber.tower.performance.aim is none
 }
 
 // ## Players who have fallen behind

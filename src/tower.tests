@@ -139,6 +139,15 @@ test "a ringer who misses three rows running loses their rope" {
   expect tower.ringers.size == 1
 }
 
+test "an aim rings nothing, and changes no wish and no deadline" {
+  var tower = tower_with(["ann", "bob"])
+  _ = tower.play("ann", :later)
+  before = copy tower
+  expect tower.set_aim(each("ann", "bob"), :kings) + tower.advance(now() + 5s)
+    is [:aimed(_, some(:kings)), :reached(Outlook { number: 0, .. })]
+  expect tower.ringers == before.ringers and tower.deadline() == now() + 8s
+}
+
 // ## Finishing
 
 fn Tower.vote(edit self, name: Name) -> List<News> {
@@ -249,7 +258,14 @@ test "a performance is credited to those who rang in it, even if they've left" {
 // ## Anything at all
 
 type Player = Int where 0 <= it < 3
-type Step = grab(Player, Bell) | leave(Player) | wish(Player, Move) | vote(Player) | pause(u8)
+
+type Step =
+  | grab(Player, Bell)
+  | leave(Player)
+  | wish(Player, Move)
+  | vote(Player)
+  | aim(Player, NamedRow?)
+  | pause(u8)
 
 // Generated play is too short to get into trouble by itself, so some of it starts there.
 type Start = fresh | boxed_in | beside_home | cut_off
@@ -267,6 +283,7 @@ fn Tower.take_step(edit self, step: Step, time: MonotonicTime) -> List<News> {
     :leave(player) => @drop_rope(full_band[player])
     :wish(player, move) => @ask(full_band[player], move, time)
     :vote(player) => @vote_to_finish(full_band[player], time)
+    :aim(player, aim) => @set_aim(full_band[player], aim)
     :pause(_) => []
   }
 }
