@@ -11,12 +11,17 @@ const page_size = 20
 // `id` is random, and tells one entry from another before it has a number.
 pub data Entry { id: Text, completed: Completed, band: Band, date: time.Date }
 
-// Entries rank longest first, and the earlier of two equal ones is ahead.
-data EntryIndexes { rank: store.Index<(Int, Int)> }
+// The board can be listed longest first. Or it can list just the entries that have a named row,
+// with the most of those first, and then the shortest. Either way, a tie goes to the earlier.
+pub type Listing = by_length | by_music
+
+data EntryIndexes { rank: store.Index<(Int, Int)>, music: store.Index<(Int, Int, Int)> }
 
 EntryIndexes is store.Indexes<Int, Entry> {
   fn add_keys(edit self, number: Int, entry: Entry) {
     @rank.add((-entry.completed.length(), number))
+    named_count = entry.completed.named_count()
+    if named_count > 0 { @music.add((-named_count, entry.completed.length(), number)) }
   }
 }
 
@@ -89,13 +94,27 @@ pub fn Board.entry(self, number: Int) -> Entry? { @entries.get(number) }
 
 pub data Ranked { rank: Int, number: Int, entry: Entry }
 
-pub fn Board.page_count(self) -> Int { @entries.size().ceil_div(page_size) }
+pub fn Board.page_count(self, listing: Listing) -> Int {
+  size = match listing {
+    :by_length => @entries.size()
+    :by_music => @entries.all_by(it => it.music).count()
+  }
+
+  size.ceil_div(page_size)
+}
+
+fn Board.first_numbers(self, listing: Listing, count: Int) -> List<Int> {
+  match listing {
+    :by_length => @entries.all_by(it => it.rank).limit(count).keys()
+    :by_music => @entries.all_by(it => it.music).limit(count).keys()
+  }
+}
 
 // The first page is 1. Returns none if there's no such page.
-pub fn Board.page(self, page: Int) -> List<Ranked>? {
-  if not (1 <= page <= @page_count()) { return none }
+pub fn Board.page(self, listing: Listing, page: Int) -> List<Ranked>? {
+  if not (1 <= page <= @page_count(listing)) { return none }
   skipped = (page - 1) * page_size
-  numbers = @entries.all_by(it => it.rank).limit(skipped + page_size).keys()
+  numbers = @first_numbers(listing, skipped + page_size)
   List.filled_by(numbers.size - skipped, i => {
     number = numbers[skipped + i]
     entry = @entry(number) else panic("the index only has entries that exist")

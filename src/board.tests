@@ -7,13 +7,13 @@ fn entry(id: Str, completed: Completed) -> Entry {
   Entry { id, completed, band: Band(), date: time.Date { year: 2027, month: 1, day: 7 } }
 }
 
-fn Board.numbers_on(self, page: Int) -> List<Int>? {
-  @page(page).map(lines => lines.map(line => line.number))
+fn Board.numbers_on(self, page: Int, listing: Listing = :by_length) -> List<Int>? {
+  @page(listing, page).map(lines => lines.map(line => line.number))
 }
 
 test "the longest comes first, and a tie goes to the earlier" {
   var board = Board {}
-  expect board.page(1) is none
+  expect board.page(:by_length, 1) is none
   for i, completed in [short, long, short, long] {
     expect board.add(entry("{i}", completed)) == i + 1
   }
@@ -30,9 +30,9 @@ test "a save that's retried adds one entry" {
 test "a page has twenty entries" {
   var board = Board {}
   for i in 0..21 { _ = board.add(entry("{i}", short)) }
-  expect board.page(1)?.size == 20
-  expect board.page(2) is some([Ranked { rank: 21, number: 21, .. }])
-  expect board.page(each(0, 3, Int.max_value())) is none
+  expect board.page(:by_length, 1)?.size == 20
+  expect board.page(:by_length, 2) is some([Ranked { rank: 21, number: 21, .. }])
+  expect board.page(:by_length, each(0, 3, Int.max_value())) is none
 }
 
 test "a flood of short performances pushes just one long one off a full board" {
@@ -57,6 +57,52 @@ test "the board agrees with a plain list, through retries and when it's full" (
     model.sort()
     expect board.numbers_on(1) == model.map(((_, number)) => number)
   }
+}
+
+// ## Music
+
+// Each tune's length and count of named rows are written out, for the plain lists to go by.
+table Tune       | rows: Str                                   | length: Int | named_count: Int {
+  two_rows       | "214365"                                    | 2           | 0
+  six_rows       | "214365 241635 241653 214635 124365"        | 6           | 0
+  queens         | "132546 135246 132564 123546"               | 5           | 1
+  slow_queens    | "132456 132546 135246 135264 132564 123546" | 7           | 1
+  two_named_rows | "132546 135246 312564 321654 231564 213546" | 7           | 2
+}
+
+const tunes = Tune.all.map(tune => completed_of(tune.rows))
+
+fn Board.add_tune(edit self, tune: Tune, capacity: Int = max_entries) -> Int {
+  @add(entry("{@last_number}", tunes[Int(tune)]), capacity)
+}
+
+fn Board.all_numbers(self, listing: Listing) -> List<Int> {
+  List
+    .filled_by(@page_count(listing), i => @numbers_on(i + 1, listing) else panic("no such page"))
+    .join([])
+}
+
+fn plain_music_list(entries: [(Int, Tune)]) -> List<Int> {
+  entries
+    .filter(((_, tune)) => tune.named_count > 0)
+    .sorted_by(((number, tune)) => (-tune.named_count, tune.length, number))
+    .map(((number, _)) => number)
+}
+
+test "the music has the most named rows first, then the fewest rows, then the earlier" (
+  added: List<Tune>,
+) {
+  var board = Board {}
+  entries = (added + added).map(tune => (board.add_tune(tune), tune))
+  expect board.all_numbers(:by_music) == plain_music_list(entries)
+}
+
+test "the music has pages of twenty, which leave out the entries with no named row" {
+  var board = Board {}
+  for _ in 0..21 { _ = board.add_tune(:two_rows) + board.add_tune(:queens) }
+  expect board.page_count(:by_music) == 2 and board.page(:by_music, 1)?.size == 20
+  expect board.page(:by_music, 2) is some([Ranked { rank: 21, number: 42, .. }])
+  expect board.page(:by_music, each(0, 3, Int.max_value())) is none
 }
 
 // ## The rules of every save

@@ -1,4 +1,5 @@
 // What a player can type.
+import ./board { Listing }
 import ./row { Bell, Move, NamedRow }
 
 pub type Command =
@@ -6,7 +7,7 @@ pub type Command =
   | unclear_aim
   | look
   | music
-  | board(page: Int)
+  | board(listing: Listing, page: Int)
   | show(number: Int)
   | help
   | quit
@@ -26,12 +27,14 @@ pub const help = """
     music          list the named rows, and how far off each one is
     aim NAME       have the tower steer for one of them, or type aim off
     board [PAGE]   list the completed performances, longest first
+    board music    list those with the most named rows first, also by PAGE
     show NUMBER    draw every bell's path through one of them
     help           show this list
     quit           leave the tower
   Beside each row, you see how many fresh rows each of your moves could lead to.
   The tower steers the other bells, and refuses a wish sooner than repeat a row.
   The longer you stay out, the higher you'll rank, and the fewer fresh rows remain.
+  To rank on board music, collect the named rows in as few rows as you can.
   """
 
 pub fn parse(line: Str) -> Command? {
@@ -49,8 +52,10 @@ pub fn parse(line: Str) -> Command? {
     ["aim", ..] => :unclear_aim
     ["look"] => :look
     ["music"] => :music
-    ["board"] => :board(1)
-    ["board", page] => :board(try page.to_int())
+    ["board", "music"] => :board(:by_music, 1)
+    ["board", "music", page] => :board(:by_music, try page.to_int())
+    ["board"] => :board(:by_length, 1)
+    ["board", page] => :board(:by_length, try page.to_int())
     ["show", number] => :show(try number.to_int())
     ["help"] | ["?"] => :help
     ["quit"] => :quit

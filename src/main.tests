@@ -725,6 +725,38 @@ test "a completed performance goes on the board with its diagram, and survives a
   })
 }
 
+test "board music ranks the performances that have a named row, before and after a restart" {
+  with_server(() => {
+    take_ropes(["ann"])
+    expect send("ann", "board music") == "No performance on the board has a named row.\n"
+    for lines in ["aim queens", "later", "aim kings", "aim queens,aim seesaw", "aim tittums"] {
+      for line in lines.split(',') { _ = follow(line) }
+      expect follow("finish").contains("On the board")
+    }
+
+    by_length = send("ann", "board")
+    expect by_length.lines()[1..6].map(line => line.words().get(2)?.to_int()) == [3, 4, 1, 5, 2]
+    expect send("ann", "board music 2") == "The board has 1 page.\n"
+
+    date = by_length.lines()[1].words().get(3) else panic("there's no date")
+    by_music = """
+      Rank  Music  Rows  Number  Date        Ringers
+         1      2     7       4  {date}  ann
+         2      1     5       1  {date}  ann
+         3      1     5       5  {date}  ann
+         4      1     9       3  {date}  ann
+      Page 1 of 1. Type show and a number for its diagram.
+
+      """
+    expect send("ann", "board music") == by_music
+
+    power_loss()
+    start([])
+    enter("bob")
+    expect send("bob", "board music") == by_music
+  })
+}
+
 test "a player who comes back with other capitals is credited once" {
   with_server(() => {
     take_ropes(["ann"])

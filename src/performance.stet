@@ -33,6 +33,8 @@ pub Completed is store.Row
 // The opening order counts once, so a performance of every row has a length of 720.
 pub fn Completed.length(self) -> Int { @rows.size - 1 }
 
+pub fn Completed.named_count(self) -> Int { row.count_named(@rows) }
+
 pub fn Performance.new() -> Performance { Performance {} }
 
 // The number of changes so far, which is also the number of the current row.

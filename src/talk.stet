@@ -67,7 +67,8 @@ pub fn handle_connection(edit connection: listener.Connection) {
       some(:unclear_aim) => connection.send("Type aim and a name that music lists, or aim off.\n")
       some(:look) => look(player.name)
       some(:music) => list_music(player.name)
-      some(:board(page)) => connection.send("{wording.of_board(database.state(), page)}\n")
+      some(:board(listing, page)) =>
+        connection.send("{wording.of_board(database.state(), listing, page)}\n")
       some(:show(number)) => connection.send("{wording.of_entry(database.state(), number)}\n")
       some(:help) => connection.send("{commands.help}\n")
       some(:quit) => return connection.send("Goodbye.\n")

@@ -1,5 +1,5 @@
 // Puts the tower and the board into words.
-import ./board { Board, Entry }
+import ./board { Board, Entry, Listing }
 import ./diagram
 import ./music { Reach }
 import ./outlook { Outlook, Warning }
@@ -131,20 +131,30 @@ fn of_reach(reach: Reach) -> Text {
 
 // ## The board
 
-pub fn of_board(board: Board, page: Int) -> Text {
-  if board.page_count() == 0 {
-    return "The board is empty. Bring a performance home to be the first."
-  }
+pub fn of_board(board: Board, listing: Listing, page: Int) -> Text {
+  page_count = board.page_count(listing)
+  if page_count == 0 { return of_empty(listing) }
 
   ranked =
-    board.page(page) else return "The board has {board.page_count().with_noun("page", "pages")}."
-  var text = "Rank  Rows  Number  Date        Ringers\n"
+    board.page(listing, page) else return "The board has {page_count.with_noun("page", "pages")}."
+  has_music = listing is :by_music
+  var text = "Rank  {if has_music { "Music  " } else { "" }}Rows  Number  Date        Ringers\n"
   for line in ranked {
-    text.add("{column(line.rank, 4)}  {column(line.entry.completed.length(), 4)}  ")
+    text.add("{column(line.rank, 4)}  ")
+    if has_music {
+      text.add("{column(line.entry.completed.named_count(), 5)}  ")
+    }
+
+    text.add("{column(line.entry.completed.length(), 4)}  ")
     text.add("{column(line.number, 6)}  {line.entry.date}  {line.entry.band}\n")
   }
 
-  text + "Page {page} of {board.page_count()}. Type show and a number for its diagram."
+  text + "Page {page} of {page_count}. Type show and a number for its diagram."
+}
+
+table of_empty(listing: Listing) -> Str {
+  :by_length => "The board is empty. Bring a performance home to be the first."
+  :by_music  => "No performance on the board has a named row."
 }
 
 fn column(number: Int, width: Size) -> Text { "{number}".pad_start(width) }
