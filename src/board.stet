@@ -56,7 +56,8 @@ pub Board is saved_state.Stored {
 pub const database = saved_state.Database<Board>.new()
 
 // Returns the entry's number. Adding the latest entry again changes nothing, so it's safe to retry
-// a save whose outcome is unknown. A full board makes room by dropping its lowest entry.
+// a save whose outcome is unknown. A full board makes room by dropping its lowest entry that
+// isn't on the first page of the music.
 pub fn Board.add(edit self, entry: Entry, capacity: Int = max_entries) -> Int {
   // **Rule 6.** The entry is there under the number that we're told, and a retry adds no other.
   claim @entries.row(result)?.id == entry.id and result == @last_number
@@ -80,8 +81,10 @@ pub fn Board.add(edit self, entry: Entry, capacity: Int = max_entries) -> Int {
 
   if @entries.get(@last_number)?.id == entry.id { return @last_number }
   if @entries.size() >= capacity {
-    for lowest in @entries.all_by(it => it.rank).reversed().limit(1).keys() {
-      @entries.remove(lowest)
+    spared = @first_numbers(:by_music, page_size)
+    lowest = @entries.all_by(it => it.rank).reversed().limit(spared.size + 1).keys()
+    if lowest.first_where(number => not spared.has(number)) is some(number) {
+      @entries.remove(number)
     }
   }
 

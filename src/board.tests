@@ -105,6 +105,33 @@ test "the music has pages of twenty, which leave out the entries with no named r
   expect board.page(:by_music, each(0, 3, Int.max_value())) is none
 }
 
+test "a full board keeps its shortest entry if that has the only named row" {
+  var board = Board {}
+  _ = board.add_tune(:queens)
+  for _ in 1..10_000 { _ = board.add_tune(:six_rows) }
+  expect board.add_tune(each(Tune.all)) == 10_001 and board.entries.size() == 10_000
+  expect board.entry(1) is not none and board.entry(10_000) is none
+}
+
+test "a full board pushes off the lowest entry that wasn't on the first page of the music" (
+  first_tune: Tune,
+  added: List<Tune>,
+) {
+  var board = Board {}, model = List<(Int, Tune)>()
+  for tune in List.filled(20, first_tune) + added + added {
+    if model.size == 22 {
+      spared = plain_music_list(model).first_items(20).map(number => number)
+      others = model.filter(((number, _)) => not spared.has(number))
+      lowest = others.min_by(((number, other)) => (other.length, -number))
+      model.retain(kept => kept != lowest)
+    }
+
+    model.push((board.add_tune(tune, capacity: 22), tune))
+    expect board.all_numbers(:by_length).sorted() == model.map(((number, _)) => number)
+    expect board.all_numbers(:by_music) == plain_music_list(model)
+  }
+}
+
 // ## The rules of every save
 // The recorder never breaks them, so nothing else would notice if one were weakened.
 
