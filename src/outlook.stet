@@ -70,29 +70,36 @@ pub data Outlook {
   safe_row: Row?,           // if there's a warning of dead ends
 }
 
+pub spec fn Outlook.is_true_of(self, performance: Performance) -> Bool {
+  rung = performance.rows
+  goal = performance.aim?.row else rounds
+  has_directions =
+    (performance.is_finish_called or performance.aim is not none) and has_way(rung, @row, goal)
+  @number == rung.size - 1
+    and @row == rung[@number]
+    and @fresh_rows == @row.neighbors().filter(next => not rung.has(next))
+    // No warning is false, and none is left out.
+    and (every warning: Warning { @warnings.has(warning) == warning.is_warranted(performance) })
+    // **Rule 7.** A warning of dead ends comes with a row that really is safe.
+    and (@safe_row is not none) == (any warning in @warnings { warning is :dead_ends(_, _) })
+    and (if @safe_row is some(safe) {
+      performance.is_fresh_and_near(safe) and has_way_home(rung, safe)
+    })
+    // Directions are only held back under that warning.
+    and if @directions is some(way) {
+      has_directions and way.aim == performance.aim and is_distance(rung, @row, goal, way.distance)
+    } else {
+      not has_directions or @safe_row is not none
+    }
+}
+
 pub fn Outlook.new(performance: Performance) -> Outlook {
-  claim result.number == performance.rows.size - 1 and result.row == performance.rows[result.number]
-  claim result.fresh_rows == result.row.neighbors().filter(next => not performance.rows.has(next))
+  claim result.is_true_of(performance)
 
-  // No warning is false, and none is left out.
-  claim every warning: Warning {
-    result.warnings.has(warning) == warning.is_warranted(performance)
-  }
-
-  spec goal = performance.aim?.row else rounds
+  // A row that has just been reached has its directions, even under a warning.
   claim (result.directions is not none)
     == ((performance.is_finish_called or performance.aim is not none)
-      and has_way(performance.rows, result.row, goal))
-  claim if result.directions is some(way) {
-    way.aim == performance.aim and is_distance(performance.rows, result.row, goal, way.distance)
-  }
-
-  // **Rule 7.** A warning of dead ends comes with a row that really is safe.
-  claim (result.safe_row is not none)
-    == any warning in result.warnings { warning is :dead_ends(_, _) }
-  claim if result.safe_row is some(safe) {
-    performance.is_fresh_and_near(safe) and has_way_home(performance.rows, safe)
-  }
+      and has_way(performance.rows, result.row, performance.aim?.row else rounds))
 
   ways_home = Ways(performance, rounds)
   warnings = warnings_for(performance, ways_home)
@@ -107,12 +114,26 @@ pub fn Outlook.new(performance: Performance) -> Outlook {
   }
 }
 
+// **Rule 11.** The safe row is the same, unless the next row will be the finish that was called.
+pub spec fn Outlook.safe_moves_stand_in(self, later: Outlook, performance: Performance) -> Bool {
+  is_finishing = performance.is_finish_called and @row != rounds and is_within_reach(@row, rounds)
+  later.safe_row == if is_finishing { none } else { @safe_row }
+}
+
 // Returns the outlook at the same row, after a call or a change of aim. Safe moves stand, since
 // ringers may have asked for them, so directions that could disagree are left out.
 pub fn Outlook.after_steering(take self, performance: Performance) -> Outlook {
-  is_finishing = performance.choices() == [rounds]
-  if @safe_row is none or is_finishing { return Outlook(performance) }
-  Outlook { ..self, directions: none }
+  claim every before: Performance {
+    if @is_true_of(before) and before.rows == performance.rows and not before.is_finish_called {
+      result.is_true_of(performance) and @safe_moves_stand_in(result, performance)
+    }
+  } by {
+    steering_leaves_the_warnings(before, performance)
+  }
+
+  is_finishing = performance.is_finish_called and @row.neighbors().has(rounds)
+  if @safe_row is not none and not is_finishing { return Outlook { ..self, directions: none } }
+  Outlook(performance)
 }
 
 fn warnings_for(performance: Performance, ways_home: Ways) -> List<Warning> {

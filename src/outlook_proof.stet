@@ -1,12 +1,16 @@
 // Why ringers who heed the warnings never lose their way home.
 part of outlook
 
-// **Rule 7.** If there's a way home now, the next row is home or has one too. The warning of a last
-// chance is gone once the finish is called.
-pub proof fn heeding_the_warnings_keeps_a_way_home(performance: Performance, wishes: List<Wish>) {
-  require has_way_home(performance.rows, performance.current())
+// **Rules 7 and 11.** If there's a way home now, the next row is home or has one too. That holds
+// whatever the aim is, and for any safe row, such as one from before an aim or a call. The warning
+// of a last chance is gone once the finish is called.
+pub proof fn heeding_the_warnings_keeps_a_way_home(
+  performance: Performance,
+  outlook: Outlook,
+  wishes: List<Wish>,
+) {
+  require has_way_home(performance.rows, performance.current()), outlook.is_true_of(performance)
 
-  spec outlook = Outlook(performance)
   spec next = conductor.choose_row(performance, wishes)
   spec is_heeded = not outlook.warnings.has(:last_chance) and every wish in wishes {
     if outlook.safe_row is some(safe) { wish.move == outlook.row.move_to(safe, wish.bell) }
@@ -50,4 +54,30 @@ proof fn no_dead_end_is_unannounced(performance: Performance, next: Row) {
 
   spec fresh = from.neighbors().filter(row => not rung.has(row))
   prove fresh.size == count_fresh_around(rung, from)
+  prove any row in fresh { has_way_home(rung, row) }
+}
+
+proof fn steering_leaves_the_warnings(before: Performance, after: Performance) {
+  require before.rows == after.rows and not before.is_finish_called
+
+  spec from = after.current()
+  spec is_finishing = after.is_finish_called and from != rounds and is_within_reach(from, rounds)
+  claim every warning: Warning {
+    if not is_finishing and (warning is not :cut_off(_) or can_ring_on_and_return(before)) {
+      warning.is_warranted(after) == warning.is_warranted(before)
+    }
+  }
+
+  prove every next: Row {
+    before.is_fresh_and_near(next) == after.is_fresh_and_near(next)
+  }
+
+  prove can_ring_on_and_return(before) == can_ring_on_and_return(after)
+  prove every next: Row {
+    if before.is_fresh_and_near(next) and has_way_home(before.rows, next) {
+      has_way_home(before.rows, from)
+    }
+  } by {
+    ways.a_neighbor_shares_its_way(before.rows, from, next, rounds)
+  }
 }

@@ -58,8 +58,13 @@ pub type Tower {
   claim every ringer in @ringers {
     if ringer.request is not none { ringer.rows_missed == 0 }
   }
+  // What players are shown is true of the current row, and an aim only stands while it's in reach.
+  claim @outlook.is_true_of(@performance)
+  claim if @performance.aim is some(aim) { music.is_in_reach(@performance.rows, aim) }
   // Nothing that a player does rings a row or calls the finish by itself.
-  claim every pub method except [advance, set_aim] { @performance == old @performance }
+  claim every pub method except [advance, set_aim] {
+    @performance == old @performance and @outlook == old @outlook
+  }
   // **Rule 3.** The finish is only ever called by counting the votes.
   claim every method except [advance, count_votes] {
     if @performance.is_finish_called { old @performance.is_finish_called }
@@ -244,6 +249,25 @@ pub fn Tower.set_aim(edit self, name: Name, aim: NamedRow?) -> List<News> {
   claim @ringers == old @ringers and @performance.rows == old @performance.rows
   claim @performance.is_finish_called == old @performance.is_finish_called
 
+  // **Rule 11.** The safe moves stand, and no directions are shown beside them.
+  claim @outlook.safe_row == old @outlook.safe_row
+  claim if succeeds and @outlook.safe_row is not none { @outlook.directions is none }
+
+  // Until the call, any ringer can aim for a row that's in reach, or call off an aim.
+  claim succeeds
+    == ((any ringer in @ringers { ringer.name == name })
+      and not @performance.is_finish_called
+      and if aim is some(named) {
+        music.is_in_reach(@performance.rows, named)
+      } else {
+        old @performance.aim is not none
+      })
+
+  claim @performance.aim == if succeeds { aim } else { old @performance.aim }
+  claim if fails Refusal(refusal) {
+    every now: MonotonicTime { refusal.is_true_of(old self, name, now) }
+  }
+
   if @ringer_named(name) is none { fail Refusal.has_no_rope }
   if @performance.is_finish_called { fail Refusal.too_late_to_aim }
   if aim is some(named) {
@@ -351,6 +375,7 @@ fn Tower.count_votes(edit self, now: MonotonicTime) -> List<News> {
   claim every item in result { not item.is_ending() and item.is_true_of(@performance.rows) }
   claim result.has(:finish_called)
     == (@performance.is_finish_called != old @performance.is_finish_called)
+  claim (old @outlook).safe_moves_stand_in(@outlook, @performance)
 
   if @performance.is_finish_called or @votes() < @votes_needed(now) { return [] }
   @performance.call_finish()
@@ -451,6 +476,11 @@ pub fn Tower.advance(edit self, now: MonotonicTime) -> List<News> {
 
   claim if @performance.is_finish_called or result.has(:gave_up) {
     old @performance.is_finish_called or result.has(:finish_called)
+  }
+
+  // **Rule 11.** A call leaves the safe moves as they were.
+  claim if not is_due and not has_ended {
+    (old @outlook).safe_moves_stand_in(@outlook, @performance)
   }
 
   // A performance is never given up while it has a way home.
@@ -560,6 +590,22 @@ fn Tower.ring_row(edit self) -> List<News> {
 
 // Ends the aim if the latest row has rung it, or put it out of reach.
 fn settle_aim(edit performance: Performance) -> List<News> {
+  claim performance.rows == old performance.rows
+  claim performance.is_finish_called == old performance.is_finish_called
+
+  // **Rule 10.** An aim stands just while it's in reach, and we're told if it ends without being
+  // rung.
+  spec is_kept =
+    old performance.aim is some(named) and music.is_in_reach(old performance.rows, named)
+  claim performance.aim == if is_kept { old performance.aim } else { none }
+  claim if old performance.aim is some(named)
+      and not is_kept
+      and not performance.rows.has(named.row) {
+    result == [:lost_aim(named)]
+  } else {
+    result == []
+  }
+
   aim = performance.aim else return []
   reach = music.reach_of(performance, aim)
   if reach is not :in_reach(_) { performance.set_aim(none) }

@@ -95,6 +95,19 @@ proof fn it_is_a_way(rung: [Row], from: Row, goal: Row, way: Way) {
   }
 }
 
+// Every change can be undone, so a way can be rung backward.
+pub proof fn ways_go_both_ways(rung: [Row], from: Row, goal: Row) {
+  claim every way: Way {
+    if is_way(rung, from, goal, way.rows) {
+      any back: Way {
+        is_way(rung, goal, from, back.rows) and back.rows.size == way.rows.size
+      }
+    }
+  } by {
+    it_is_a_way(rung, goal, from, Way { rows: way.rows.reversed() })
+  }
+}
+
 // ## From one row to the next
 
 pub proof fn beside_home_has_a_way(rung: [Row], from: Row) {
@@ -122,4 +135,21 @@ pub proof fn a_way_home_has_a_first_step(rung: [Row], from: Row) {
 pub proof fn ringing_a_row_keeps_its_way(rung: [Row], next: Row) {
   require has_way_home(rung, next)
   claim has_way_home(rung + [next], next)
+}
+
+pub proof fn a_neighbor_shares_its_way(rung: [Row], from: Row, next: Row, goal: Row) {
+  require is_within_reach(from, next), not rung.has(next)
+  claim every way: Way {
+    if is_way(rung, next, goal, way.rows) {
+      any other: Way {
+        is_way(rung, from, goal, other.rows) and other.rows.size <= way.rows.size + 1
+      }
+    }
+  } by {
+    if way.rows.find(from) is some(at) {
+      it_is_a_way(rung, from, goal, Way { rows: way.rows[at..] })
+    } else {
+      it_is_a_way(rung, from, goal, Way { rows: [from] + way.rows })
+    }
+  }
 }
