@@ -1,7 +1,7 @@
 // The conductor picks each row. It reconciles the ringers' wishes, and steers the other bells.
 import ./performance { Performance }
 import ./row { Bell, Move, Row }
-import ./ways { has_way_home, Ways }
+import ./ways { has_way_home, is_step_toward, Ways }
 
 // `times_refused` is how many of this ringer's wishes have been refused since one was granted.
 pub data Wish { bell: Bell, move: Move, times_refused: Int = 0 }
@@ -10,6 +10,10 @@ pub fn Wish.is_granted(self, from: Row, to: Row) -> Bool { from.move_to(to, @bel
 
 pub spec fn wishes_granted(wishes: [Wish], from: Row, to: Row) -> Int {
   wishes.count(wish => from.move_to(to, wish.bell) == wish.move)
+}
+
+pub spec fn grants_all(wishes: [Wish], from: Row, to: Row) -> Bool {
+  every wish in wishes { from.move_to(to, wish.bell) == wish.move }
 }
 
 pub fn choose_row(performance: Performance, wishes: [Wish]) -> Row {
@@ -42,6 +46,17 @@ pub fn choose_row(performance: Performance, wishes: [Wish]) -> Row {
     }
   }
 
+  // **Rule 10.** It gets as near to the aim as any row that has a way home and grants every wish.
+  claim every other: Row {
+    every distance: Int {
+      if performance.aim is some(aim)
+          and grants_all(wishes, performance.current(), other)
+          and is_step_toward(performance.rows, performance.current(), aim.row, distance, other) {
+        is_step_toward(performance.rows, performance.current(), aim.row, distance, result)
+      }
+    }
+  }
+
   break_tie(
     performance,
     wishes,
@@ -55,6 +70,12 @@ fn most_wished_for(choices: [Row], wishes: [Wish], from: Row) -> List<Row> {
   claim every best in result {
     choices.has(best) and every other in choices {
       wishes_granted(wishes, from, other) <= wishes_granted(wishes, from, best)
+    }
+  }
+
+  claim every choice in choices {
+    if grants_all(wishes, from, choice) {
+      result.has(choice) and every best in result { grants_all(wishes, from, best) }
     }
   }
 
@@ -78,6 +99,18 @@ fn break_tie(performance: Performance, wishes: [Wish], tied: [Row]) -> Row {
     }
   }
 
+  claim every other in tied {
+    every distance: Int {
+      if performance.aim is some(aim)
+          and performance.is_fresh_and_near(result)
+          and grants_all(wishes, performance.current(), result)
+          and grants_all(wishes, performance.current(), other)
+          and is_step_toward(performance.rows, performance.current(), aim.row, distance, other) {
+        is_step_toward(performance.rows, performance.current(), aim.row, distance, result)
+      }
+    }
+  }
+
   from = performance.current()
   ways_home = Ways(performance, row.rounds)
   ways_to_aim = performance.aim.map(aim => Ways(performance, aim.row))
@@ -93,6 +126,8 @@ fn break_tie(performance: Performance, wishes: [Wish], tied: [Row]) -> Row {
 
 // How much a row makes up for earlier refusals. Ringers who keep clashing take turns to win.
 fn amends(wishes: [Wish], from: Row, to: Row) -> Int {
+  claim if grants_all(wishes, from, to) { result == wishes.sum(wish => wish.times_refused) }
+
   wishes.sum(wish => if wish.is_granted(from, to) { wish.times_refused } else { 0 })
 }
 

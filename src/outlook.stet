@@ -2,9 +2,10 @@
 part outlook_proof
 
 import ./conductor { Wish }
+import ./music { is_in_reach }
 import ./performance { Performance }
 import ./row { Bell, is_within_reach, Move, NamedRow, rounds, Row }
-import ./ways { has_way, has_way_home, is_distance, Ways }
+import ./ways { has_way, has_way_home, is_distance, is_step_toward, Ways }
 
 // The shortest way to the aim, or else home, takes `distance` rows, of which `next` is the first.
 pub data Directions { aim: NamedRow?, distance: Int, next: Row }
@@ -61,6 +62,22 @@ spec fn Warning.is_warranted(self, performance: Performance) -> Bool {
   }
 }
 
+spec fn needs_directions(performance: Performance) -> Bool {
+  (performance.is_finish_called or performance.aim is not none)
+    and has_way(performance.rows, performance.current(), performance.aim?.row else rounds)
+}
+
+spec fn Directions.is_true_of(self, performance: Performance) -> Bool {
+  (rung, from) = (performance.rows, performance.current())
+  needs_directions(performance)
+    and @aim == performance.aim
+    and is_distance(rung, from, @aim?.row else rounds, @distance)
+    // **Rule 10.** Directions to an aim never lead into a dead end.
+    and if @aim is some(aim) and is_in_reach(rung, aim) {
+      is_step_toward(rung, from, aim.row, @distance, @next)
+    }
+}
+
 pub data Outlook {
   number: Int,
   row: Row,
@@ -72,9 +89,6 @@ pub data Outlook {
 
 pub spec fn Outlook.is_true_of(self, performance: Performance) -> Bool {
   rung = performance.rows
-  goal = performance.aim?.row else rounds
-  has_directions =
-    (performance.is_finish_called or performance.aim is not none) and has_way(rung, @row, goal)
   @number == rung.size - 1
     and @row == rung[@number]
     and @fresh_rows == @row.neighbors().filter(next => not rung.has(next))
@@ -87,9 +101,9 @@ pub spec fn Outlook.is_true_of(self, performance: Performance) -> Bool {
     })
     // Directions are only held back under that warning.
     and if @directions is some(way) {
-      has_directions and way.aim == performance.aim and is_distance(rung, @row, goal, way.distance)
+      way.is_true_of(performance)
     } else {
-      not has_directions or @safe_row is not none
+      not needs_directions(performance) or @safe_row is not none
     }
 }
 
@@ -97,9 +111,7 @@ pub fn Outlook.new(performance: Performance) -> Outlook {
   claim result.is_true_of(performance)
 
   // A row that has just been reached has its directions, even under a warning.
-  claim (result.directions is not none)
-    == ((performance.is_finish_called or performance.aim is not none)
-      and has_way(performance.rows, result.row, performance.aim?.row else rounds))
+  claim (result.directions is not none) == needs_directions(performance)
 
   ways_home = Ways(performance, rounds)
   warnings = warnings_for(performance, ways_home)
@@ -189,10 +201,16 @@ fn count_dead_ends(fresh_rows: [Row], ways_home: Ways) -> Int {
 }
 
 fn directions_for(performance: Performance, ways_home: Ways) -> Directions? {
+  proved require ways_home.goal == rounds and ways_home.rung == performance.rows
+  claim (result is not none) == needs_directions(performance)
+  claim if result is some(way) { way.is_true_of(performance) }
+
   if performance.goal() is none { return none }
   ways_to_aim = performance.aim.map(aim => Ways(performance, aim.row))
   distance = try (ways_to_aim else ways_home).distance_from(performance.current())
-  Directions { aim: performance.aim, distance, next: conductor.choose_row(performance, []) }
+  next = conductor.choose_row(performance, [])
+  proof the_tower_steps_toward_the_aim(performance, distance, next)
+  Directions { aim: performance.aim, distance, next }
 }
 
 pub fn Outlook.fresh_rows_with(self, bell: Bell, move: Move) -> Int {

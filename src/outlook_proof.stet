@@ -44,6 +44,55 @@ pub proof fn heeding_the_warnings_keeps_a_way_home(
   ways.ringing_a_row_keeps_its_way(performance.rows, next)
 }
 
+// **Rule 10.** If everyone who asks follows the directions, the next row is fresh, has a way home,
+// and is exactly one change nearer to the aim. So it's the aim just when they said "in 1".
+pub proof fn following_the_directions_counts_down(
+  performance: Performance,
+  outlook: Outlook,
+  wishes: List<Wish>,
+) {
+  require outlook.is_true_of(performance)
+
+  spec next = conductor.choose_row(performance, wishes)
+  spec rung = performance.rows
+  claim if performance.aim is some(aim)
+      and is_in_reach(rung, aim)
+      and outlook.directions is some(way)
+      and conductor.grants_all(wishes, outlook.row, way.next) {
+    not rung.has(next)
+      and has_way_home(rung + [next], next)
+      and is_distance(rung + [next], next, aim.row, way.distance - 1)
+      and (next == aim.row) == (way.distance == 1)
+  }
+
+  aim = performance.aim else return
+  way = outlook.directions else return
+  if not is_in_reach(rung, aim) or not conductor.grants_all(wishes, outlook.row, way.next) {
+    return
+  }
+
+  ways.a_step_leaves_one_fewer(rung, outlook.row, aim.row, way.distance, next)
+  ways.ringing_a_row_keeps_its_way(rung, next)
+}
+
+proof fn the_tower_steps_toward_the_aim(performance: Performance, distance: Int, next: Row) {
+  require next == conductor.choose_row(performance, [])
+
+  spec rung = performance.rows
+  spec from = performance.current()
+  claim if performance.aim is some(aim)
+      and is_in_reach(rung, aim)
+      and is_distance(rung, from, aim.row, distance) {
+    is_step_toward(rung, from, aim.row, distance, next)
+  }
+
+  aim = performance.aim else return
+  if not is_in_reach(rung, aim) or not is_distance(rung, from, aim.row, distance) { return }
+  ways.a_goal_in_reach_has_a_first_step(rung, from, aim.row)
+  prove any other: Row { is_step_toward(rung, from, aim.row, distance, other) }
+  prove every other: Row { conductor.grants_all([], from, other) }
+}
+
 proof fn no_dead_end_is_unannounced(performance: Performance, next: Row) {
   require can_ring_on_and_return(performance), performance.is_fresh_and_near(next)
 

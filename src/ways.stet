@@ -35,6 +35,14 @@ pub spec fn is_distance(rung: [Row], from: Row, goal: Row, distance: Int) -> Boo
     }
 }
 
+// `next` is a fresh row that isn't a dead end, and the goal is at most `distance` changes from
+// `from` by way of it.
+pub spec fn is_step_toward(rung: [Row], from: Row, goal: Row, distance: Int, next: Row) -> Bool {
+  is_within_reach(from, next) and not rung.has(next) and has_way_home(rung, next) and any way: Way {
+    is_way(rung, next, goal, way.rows) and way.rows.size <= distance
+  }
+}
+
 // It has the fewest changes to the goal from the goal itself, and from each fresh row that has a
 // way.
 pub type Ways {

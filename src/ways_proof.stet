@@ -153,3 +153,43 @@ pub proof fn a_neighbor_shares_its_way(rung: [Row], from: Row, next: Row, goal: 
     }
   }
 }
+
+// ## Toward a fresh goal
+
+// Each row on the way can get home through the goal.
+proof fn a_way_shares_its_way_home(rung: [Row], from: Row, goal: Row, way: [Row], at: Int) {
+  require is_way(rung, from, goal, way), 1 <= at < way.size
+  require not rung.has(goal), has_way_home(rung, goal)
+  decreases way.size - at
+  claim has_way_home(rung, way[at])
+
+  if at < way.size - 1 {
+    a_way_shares_its_way_home(rung, from, goal, way, at + 1)
+    a_neighbor_shares_its_way(rung, way[at], way[at + 1], rounds)
+  }
+}
+
+pub proof fn a_goal_in_reach_has_a_first_step(rung: [Row], from: Row, goal: Row) {
+  require rung.has(from)
+  claim every way: Way {
+    if not rung.has(goal) and has_way_home(rung, goal) and is_way(rung, from, goal, way.rows) {
+      any next: Row { is_step_toward(rung, from, goal, way.rows.size - 1, next) }
+    }
+  } by {
+    a_way_shares_its_way_home(rung, from, goal, way.rows, 1)
+    it_is_a_way(rung, way.rows[1], goal, Way { rows: way.rows[1..] })
+    prove is_step_toward(rung, from, goal, way.rows.size - 1, way.rows[1])
+  }
+}
+
+pub proof fn a_step_leaves_one_fewer(rung: [Row], from: Row, goal: Row, distance: Int, next: Row) {
+  require is_distance(rung, from, goal, distance), is_step_toward(rung, from, goal, distance, next)
+  claim is_distance(rung + [next], next, goal, distance - 1)
+  claim (next == goal) == (distance == 1)
+
+  a_neighbor_shares_its_way(rung, from, next, goal)
+  prove is_distance(rung, next, goal, distance - 1)
+  prove every way: Way {
+    is_way(rung + [next], next, goal, way.rows) == is_way(rung, next, goal, way.rows)
+  }
+}
