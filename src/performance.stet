@@ -1,7 +1,7 @@
 // A performance is the rows rung since the opening order. This module says which rows may come
 // next, and is the only one that can add one.
 import server/store
-import ./row { is_within_reach, NamedRow, rounds, Row }
+import ./row { Bell, is_within_reach, NamedRow, rounds, Row }
 
 pub type Performance {
   pub readonly rows: List<Row> = [rounds],
@@ -33,7 +33,22 @@ pub Completed is store.Row
 // The opening order counts once, so a performance of every row has a length of 720.
 pub fn Completed.length(self) -> Int { @rows.size - 1 }
 
-pub fn Completed.named_count(self) -> Int { row.count_named(@rows) }
+pub fn Completed.named_count(self) -> Int {
+  // **Rule 12.** It's how many of these six rows the performance has.
+  claim result
+    == Int(@has_order([1, 3, 5, 2, 4, 6]))
+      + Int(@has_order([5, 3, 1, 2, 4, 6]))
+      + Int(@has_order([1, 4, 2, 5, 3, 6]))
+      + Int(@has_order([3, 4, 1, 2, 5, 6]))
+      + Int(@has_order([3, 2, 1, 6, 5, 4]))
+      + Int(@has_order([6, 5, 4, 3, 2, 1]))
+
+  row.count_named(@rows)
+}
+
+spec fn Completed.has_order(self, bells: [Bell; 6]) -> Bool {
+  any rung in @rows { rung.bells == bells }
+}
 
 pub fn Performance.new() -> Performance { Performance {} }
 
