@@ -37,6 +37,12 @@ spec fn can_ring_on_and_return(performance: Performance) -> Bool {
   }
 }
 
+// The next row will be the finish that was called.
+spec fn is_finishing(performance: Performance) -> Bool {
+  from = performance.current()
+  performance.is_finish_called and from != rounds and is_within_reach(from, rounds)
+}
+
 // When each warning should be given. There's none if the next row will be the finish.
 spec fn Warning.is_warranted(self, performance: Performance) -> Bool {
   rung = performance.rows
@@ -122,14 +128,13 @@ pub fn Outlook.new(performance: Performance) -> Outlook {
     fresh_rows: performance.fresh_rows(),
     warnings,
     directions: directions_for(performance, ways_home),
-    safe_row: if has_dead_ends { conductor.choose_row(performance, []) } else { none },
+    safe_row: if has_dead_ends { safe_row_of(performance) } else { none },
   }
 }
 
 // **Rule 11.** The safe row is the same, unless the next row will be the finish that was called.
 pub spec fn Outlook.safe_moves_stand_in(self, later: Outlook, performance: Performance) -> Bool {
-  is_finishing = performance.is_finish_called and @row != rounds and is_within_reach(@row, rounds)
-  later.safe_row == if is_finishing { none } else { @safe_row }
+  later.safe_row == if is_finishing(performance) { none } else { @safe_row }
 }
 
 // Returns the outlook at the same row, after a call or a change of aim. Safe moves stand, since
@@ -143,16 +148,25 @@ pub fn Outlook.after_steering(take self, performance: Performance) -> Outlook {
     steering_leaves_the_warnings(before, performance)
   }
 
-  is_finishing = performance.is_finish_called and @row.neighbors().has(rounds)
-  if @safe_row is not none and not is_finishing { return Outlook { ..self, directions: none } }
+  is_next_row_home = performance.is_finish_called and @row.neighbors().has(rounds)
+  if @safe_row is not none and not is_next_row_home { return Outlook { ..self, directions: none } }
   Outlook(performance)
+}
+
+fn safe_row_of(performance: Performance) -> Row {
+  proved require can_ring_on_and_return(performance) and not is_finishing(performance)
+  claim performance.is_fresh_and_near(result) and has_way_home(performance.rows, result)
+
+  conductor.choose_row(performance, [])
 }
 
 fn warnings_for(performance: Performance, ways_home: Ways) -> List<Warning> {
   proved require ways_home.goal == rounds and ways_home.rung == performance.rows
   claim every warning: Warning { result.has(warning) == warning.is_warranted(performance) }
   claim every warning in result {
-    if warning is :dead_ends(_, _) { can_ring_on_and_return(performance) }
+    if warning is :dead_ends(_, _) {
+      can_ring_on_and_return(performance) and not is_finishing(performance)
+    }
   }
 
   distance = ways_home.distance_from(performance.current())

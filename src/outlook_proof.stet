@@ -110,9 +110,8 @@ proof fn steering_leaves_the_warnings(before: Performance, after: Performance) {
   require before.rows == after.rows and not before.is_finish_called
 
   spec from = after.current()
-  spec is_finishing = after.is_finish_called and from != rounds and is_within_reach(from, rounds)
   claim every warning: Warning {
-    if not is_finishing and (warning is not :cut_off(_) or can_ring_on_and_return(before)) {
+    if not is_finishing(after) and (warning is not :cut_off(_) or can_ring_on_and_return(before)) {
       warning.is_warranted(after) == warning.is_warranted(before)
     }
   }

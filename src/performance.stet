@@ -76,6 +76,7 @@ pub fn Performance.goal(self) -> Row? {
 // Returns the rows that are one change away and haven't been rung.
 pub fn Performance.fresh_rows(self) -> List<Row> {
   claim every next: Row { result.has(next) == @is_fresh_and_near(next) }
+  claim result == @rows[@rows.size - 1].neighbors().filter(next => not @rows.has(next))
 
   @current().neighbors().filter(next => not @rows.has(next))
 }
