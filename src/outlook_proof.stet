@@ -90,7 +90,15 @@ proof fn the_tower_steps_toward_the_aim(performance: Performance, distance: Int,
   if not is_in_reach(rung, aim) or not is_distance(rung, from, aim.row, distance) { return }
   ways.a_goal_in_reach_has_a_first_step(rung, from, aim.row)
   prove any other: Row { is_step_toward(rung, from, aim.row, distance, other) }
-  prove every other: Row { conductor.grants_all([], from, other) }
+
+  // With no wishes to grant, the conductor does as well as any such step.
+  prove every other: Row {
+    if is_step_toward(rung, from, aim.row, distance, other) {
+      is_step_toward(rung, from, aim.row, distance, next)
+    }
+  } by {
+    prove conductor.grants_all([], from, other)
+  }
 }
 
 proof fn no_dead_end_is_unannounced(performance: Performance, next: Row) {
@@ -116,11 +124,6 @@ proof fn steering_leaves_the_warnings(before: Performance, after: Performance) {
     }
   }
 
-  prove every next: Row {
-    before.is_fresh_and_near(next) == after.is_fresh_and_near(next)
-  }
-
-  prove can_ring_on_and_return(before) == can_ring_on_and_return(after)
   prove every next: Row {
     if before.is_fresh_and_near(next) and has_way_home(before.rows, next) {
       has_way_home(before.rows, from)

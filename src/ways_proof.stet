@@ -178,7 +178,6 @@ pub proof fn a_goal_in_reach_has_a_first_step(rung: [Row], from: Row, goal: Row)
   } by {
     a_way_shares_its_way_home(rung, from, goal, way.rows, 1)
     it_is_a_way(rung, way.rows[1], goal, Way { rows: way.rows[1..] })
-    prove is_step_toward(rung, from, goal, way.rows.size - 1, way.rows[1])
   }
 }
 
@@ -188,8 +187,4 @@ pub proof fn a_step_leaves_one_fewer(rung: [Row], from: Row, goal: Row, distance
   claim (next == goal) == (distance == 1)
 
   a_neighbor_shares_its_way(rung, from, next, goal)
-  prove is_distance(rung, next, goal, distance - 1)
-  prove every way: Way {
-    is_way(rung + [next], next, goal, way.rows) == is_way(rung, next, goal, way.rows)
-  }
 }
