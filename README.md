@@ -1,6 +1,6 @@
 # Never the Same Row
 
-A bell tower where drop-in ringers improvise together. Six bells sound in one order after another, and each order is a *row*. Start from 123456, go as far as you dare, and come home without repeating a row. Performances that make it go on a board, longest first. The longest possible has all 720 rows.
+A bell tower where drop-in ringers improvise together. Six bells sound in one order after another, and each order is a *row*. Start from 123456, go as far as you dare, and come home without repeating a row. Performances that make it go on a board, longest first. The longest possible has all 720 rows. Or go for music, and collect the six named rows in as few changes as you can.
 
     stet build
     tmp/main --listen 127.0.0.1:9000
@@ -14,16 +14,23 @@ Connect with any line-by-line client, such as `nc 127.0.0.1 9000`, and give a na
 |-|-|
 | `take`, or `take 3` | take a rope |
 | `earlier`, `hold`, `later`, or `e`, `h`, `l` | ask where your bell sounds in the next row |
+| `music` | list the named rows, and how far off each one is |
+| `aim queens`, or `aim off` | have the tower steer for a named row, or call that off |
 | `finish` | vote to head home |
 | `drop` | let go of your rope, and watch |
 | `look` | see the ropes and the current row |
 | `board`, or `board 2` | list the completed performances, a page at a time |
+| `board music`, or `board music 2` | list those with the most named rows first, and then the shortest |
 | `show 1` | draw every bell's path through one of them |
 | `help`, `quit` | |
 
 A row is rung once every ringer has asked, or eight seconds after the first of them did. The tower picks the fresh row that grants the most wishes, and steers the unattended bells so as to keep a way home. It warns you when fresh rows are running out, and at your last chance to get home. When some of the fresh rows are *dead ends*, from which no path of fresh rows gets home, it says so and shows each ringer a safe move. You may ignore it.
 
-Once more than half of the ringers type `finish`, each is shown the way home. When a vote is thirty seconds old, ringers who haven't voted and have been silent that long aren't counted, though they keep their ropes. At the last chance, wait for the call before you ask for a move. The call can also change your safe move, so if you've already asked, ask again.
+Once more than half of the ringers type `finish`, each is shown the way home. When a vote is thirty seconds old, ringers who haven't voted and have been silent that long aren't counted, though they keep their ropes. At the last chance, wait for the call before you ask for a move.
+
+The named rows are queens 135246, kings 531246, tittums 142536, hagdyke 341256, seesaw 321654 and backrounds 654321. Any ringer can aim for one that's *in reach*: it's fresh, it isn't a dead end, and a path of fresh rows leads to it. Each ringer is then shown the way, as in "queens in 2: ask for hold", though wishes still come first. The aim ends when its row is rung or the finish is called, and everyone is told if a row puts it out of reach.
+
+Your safe move stays the same until the next row is rung. So if a call or an aim comes under a warning of dead ends, its directions only start with the next row, unless you've called the finish beside home.
 
 You can ring alone. The lines after `>` are typed, and some replies are left out:
 
@@ -60,7 +67,7 @@ These hold for every call that returns. They don't rule out a panic, or a call t
 - The tower's news has that row under its number, and has no row that wasn't rung. Putting the news in order and in words, and sending it to everyone, is only tested.
 
 **The finish**
-- It's called just when the votes are counted and more than half of the ringers who count have voted for it, and then it stands until the performance ends. Taking, dropping, asking and voting never call it or ring a row by themselves.
+- It's called just when the votes are counted and more than half of the ringers who count have voted for it, and then it stands until the performance ends. Taking, dropping, asking, aiming and voting never call it or ring a row by themselves.
 - Everyone counts until a standing vote is thirty seconds old. After that, the voters need only outnumber the other ringers who have been heard from in the last thirty seconds. The number that's said to be needed is right for the count at that moment.
 - The time at which silence will carry a vote is worked out exactly. Counting the votes then, by a timer, is only tested.
 - A vote is only the voter's own. Neither a vote nor the call lasts into the next performance.
@@ -69,26 +76,34 @@ These hold for every call that returns. They don't rule out a panic, or a call t
 **Ropes**
 - No rope has two ringers, and no ringer has two ropes.
 - No command by itself changes another ringer's rope, wish or vote, except that a rope can be taken over two minutes after its ringer last took it, asked or voted. Ringing a row only frees the rope of a ringer who has missed three running.
-- The tower only turns down a request to take, drop, ask or vote for the reasons that the rules give, and the reason that it picks is true. Reading a command, and bringing it to the tower under the right name, is only tested.
+- The tower only turns down a request to take, drop, ask, aim or vote for the reasons that the rules give, and the reason that it picks is true. Reading a command, and bringing it to the tower under the right name, is only tested.
 
 **Warnings and the diagram**
-- For any performance, each warning is worked out just when it's true. "No way home" means that no path of fresh rows gets there, and "last chance" means that none does from any fresh row within reach. The counts of fresh rows and of dead ends are exact, and "home in 5" is the length of the shortest way. That players are shown these for the current row, and which move they're told to ask for, is only tested.
+- For any performance, each warning is worked out just when it's true. "No way home" means that no path of fresh rows gets there, and "last chance" means that none does from any fresh row within reach. The counts of fresh rows and of dead ends are exact, and "home in 5" or "queens in 3" is the length of the shortest way. What the tower keeps to show players is always true of the current row. Sending it, putting each ringer's move into words, and that the directions home take the shortest way, are only tested.
 - A warning of dead ends comes with a safe row, which is fresh and has a way home.
-- Say that there's a way home, that every standing wish is its bell's move in the safe row if there is one, and that the finish has been called if it's the last chance. Then the row that the tower picks is home, or is fresh and still has a way there. This doesn't cover a wish that was the safe move before a call changed it (see NOTES.md).
+- Say that there's a way home, that every standing wish is its bell's move in the safe row if there is one, and that the finish has been called if it's the last chance. Then the row that the tower picks is home, or is fresh and still has a way there. That holds with any aim, and with or without a call.
+- No aim or call changes the safe row, except that a call beside home takes it away, since the next row is then home.
 - Each line of a bell's lane has one mark, which is in the bell's place and joins up with the mark above it. Setting the lanes out under their headings is only tested.
+
+**Named rows and aims**
+- What's worked out for `music` is true of each named row: when it was rung, the length of the shortest path to it, or that it's out of reach.
+- Until the finish is called, any ringer can aim for a row that's in reach, or call off an aim. That changes no rope, wish or vote, nor when its ringer was last heard from. An aim only stands while it's in reach, and never after the call.
+- If every standing wish is its bell's move in the row that the directions to an aim give, the row that the tower picks is fresh, has a way home, and is exactly one change nearer to the aim. It's the aim itself just when they said "in 1".
+- The check after each row keeps an aim that's still in reach, and reports one that has gone out of reach. Passing that on to the players, and announcing a named row, are only tested.
 
 **The board**
 
 The proofs about saving take the store's word for what it does.
 - A performance on the board starts and ends on the opening order, and repeats nothing in between.
+- An entry's count of named rows is how many of the six it has. Ranking by that count, and printing it, are only tested.
 - Each one that comes home is offered to the board once, and players are only told that it's there after a save has succeeded, with the number that the save gave.
 - Saving the latest entry again changes nothing. No save edits an entry, reuses a number, or drops an entry except to make room on a full board. The queue of performances that are waiting to be saved, and which entry is dropped, are only tested.
 
 ## What's only tested
-- The rest of the steering and the tie-breaks, all of the wording, the order of the warnings, which names are turned down, the board's order and its credits, the limits on connections, that slow readers hold nobody up, players who act at once, and that a performance is on the board just once after a crash or a disk fault.
-- src/plain.tests is a slow, obvious search. The warnings, counts, safe rows and directions are compared with it at every row of several performances of 400 to 720 rows. So are the lines that each player is sent, through some of over 500.
+- The rest of the steering and the tie-breaks, all of the wording, the order of the warnings and of the reasons for turning down an aim, which names are turned down, the board's order and its credits, the limits on connections, that slow readers hold nobody up, players who act at once, and that a performance is on the board just once after a crash or a disk fault.
+- src/plain.tests is a slow, obvious search. The warnings, counts, safe rows and directions are compared with it at every row of several performances of 400 to 720 rows. So are the lines that each player is sent, through some of over 500. So are the reach of each named row, and the directions to it, at generated points in such performances.
 - src/main.tests plays generated games through the whole server, and compares what a watcher sees with a plain model. In some of them, a vote waits on silent ringers.
-- test/run.stet has six ringers ring all 720 rows through the built server, with 494 watchers. In src/main.tests, a ringer plays on while 300 watchers fall 64 KB behind.
+- test/run.stet has six ringers ring all 720 rows through the built server, with an aim and 494 watchers. In src/main.tests, a ringer plays on while 300 watchers fall 64 KB behind.
 
 ## The code
-In src/, the rules are in row, performance, conductor and tower, each built on the one before. None of them waits or touches the network. chamber holds the state that the connections share, talk runs one connection, and timekeeper and recorder work in the background. tower_terms, outlook_proof and ways_proof are only for proofs. NOTES.md has the open question and the smaller rules.
+In src/, the rules are in row, performance, conductor and tower, each built on the one before. ways searches the fresh rows, and outlook and music say what it finds. None of them waits or touches the network. chamber holds the state that the connections share, talk runs one connection, and timekeeper and recorder work in the background. tower_terms, outlook_proof and ways_proof are only for proofs. NOTES.md has the smaller rules.

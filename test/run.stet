@@ -1,5 +1,5 @@
-// Plays the built server at its largest: in a full tower, six ringers ring all 720 rows. The
-// performance then has to be on the board after the server is killed.
+// Plays the built server at its largest: in a full tower, six ringers set an aim and ring all 720
+// rows. The performance then has to be on the board after the server is killed.
 //
 // This runs in an empty folder, with the program's path in PROGRAM and a free port in PORT.
 import exec
@@ -82,6 +82,8 @@ fn ring(port: net.Port, rows: [Text]) {
   }
 
   check_that_it_is_full(port)
+  ringers[0].say("aim backrounds")
+  for edit ringer in ringers { _ = ringer.read_until("Row") }
   for number in 1..rows.size {
     for i in 0..6 {
       ringers[i].say(wish_for("{i + 1}", rows[number - 1], rows[number]))
@@ -110,6 +112,8 @@ fn main() {
 
   second_server = start_server(port)
   var reader = Client(port, "reader")
+  reader.say("board music")
+  _ = reader.read_until("   1      6   720       1  ")
   reader.say("show 1")
   _ = reader.read_until("Row  Order")
   for row in rows {
