@@ -1,7 +1,8 @@
 # Notes
 
 ## Open questions
-None.
+- **How often may a row be put off?** The ticket for `wait` gives no limit, but then a silent player could repeat it forever, against rule 5. So each player gets one `wait` a row. A player can come back under another name, so a row also takes only five, which is enough for the rest of a full band. A wish can then wait 108 seconds at most. Is that too long, or too strict?
+- **Should extra time count as silence for those who have already asked?** It does here, so a second `wait` could get them left out of the count for the finish while their wish stands, against rule 9. Such a `wait` is turned down. After a row that was put off, they may still have only moments left to ask again. Their thirty seconds could run from the row instead.
 
 ## Rules that must always hold
 1. Every row has each of the six bells exactly once.
@@ -16,6 +17,8 @@ None.
 10. If we keep the aim and follow the directions, "queens in 3" rings queens in exactly three rows, unless we're told it's out of reach. Directions never lead into a dead end.
 11. No aim or call, whenever it comes, costs the way home of ringers who took the safe moves that they were shown.
 12. The board's count of named rows is true of each entry.
+13. When we're told that the row waits, it isn't rung in the next twenty seconds unless every ringer has asked.
+14. A `wait` changes no wish, vote, aim or safe move.
 
 ## Other rules
 - Nothing is rung until somebody asks. If everyone leaves, the performance waits for the next ringer.
@@ -34,6 +37,9 @@ None.
 - An aim replaces any earlier one, and outlasts its ringer's leaving. It ends when its row is rung, the finish is called, the performance ends, or a row puts it out of reach. Only the last of those is announced, as the last of that row's lines, before the news of any rope that's lost.
 - An aim is neither a wish nor a vote. It rings nothing, changes no wish and no deadline, and doesn't break its ringer's silence.
 - `aim` is turned down for the first of these that applies: anything after it but one name or `off`; no rope; the finish has been called; there's no aim to call off, or the row has been rung or is out of reach.
+- The clock rings a row once its oldest standing wish is eight seconds old, and its latest `wait` is twenty. The extra time is for that row alone. It stands if its ringer leaves, or every wish does, and it ends with the performance.
+- A `wait` doesn't break its ringer's silence, or put off the count of a vote. It works after the finish has been called, too.
+- `wait` is turned down for the first of these that applies: no rope; no wish is standing; the ringer's own is; a player of that name has had more time for this row ("You've had more time for this row already."); the row has been put off five times, or a vote is waiting and a ringer who has asked would be left out of its count within the twenty seconds ("The row can't wait any longer.").
 - A ringer loses their rope after three rows running without a wish. A newcomer can take it after two minutes without a wish or a vote.
 - A performance's length is its number of changes, so the opening order counts once.
 - The board credits the first 50 players whose wishes went into a row, and gives the date in UTC. Of two equal lengths, the earlier ranks higher.
@@ -41,6 +47,6 @@ None.
 - The board holds 10,000 performances. After that, each new one pushes off the lowest of the others that wasn't on the first page of `board music` before it came, even a longer one. That's the one exception to rule 6.
 - The board outlives the server. A performance in progress doesn't.
 - If the board can't be written, everyone is told, including those who come in later. Ringing goes on, and up to 1,000 performances wait in memory to be saved. They're lost if the server stops first.
-- A name is 1 to 16 ASCII letters, digits, `-` or `_`, and can't be a command, though an older entry on the board may credit `show`, `aim` or `music`. It's only reserved while its player is connected, and capitals make no difference, there or in the board's credits.
+- A name is 1 to 16 ASCII letters, digits, `-` or `_`, and can't be a command, though an older entry on the board may credit `show`, `aim`, `music` or `wait`. It's only reserved while its player is connected, and capitals make no difference, there or in the board's credits.
 - The tower admits 500 players, and slows each connection to 50 lines a second after a burst of 100, whether or not it has a name.
 - A mistyped command is forgiven. A player is disconnected for a line of over 256 bytes, for falling 64 KB behind with the news, for reading nothing for a minute once their connection is backed up, or for sending nothing for an hour (two minutes before they have a name).
