@@ -14,6 +14,9 @@ import ./ways { has_way_home, Ways }
 // A row waits this long, from its first wish, for the other ringers.
 pub const max_wait = 8s
 
+// A row also waits this long from each time that a ringer asks for more.
+pub const extra_time = 20s
+
 // A ringer who lets this many rows go by without a wish loses their rope.
 const max_rows_missed = 3
 
@@ -26,6 +29,9 @@ pub const time_to_answer = 30s
 
 // `since` is when the ringer first asked, even if they've changed their mind.
 pub data Request { move: Move, since: MonotonicTime }
+
+// A ringer's asking for more time.
+data Wait { name: Name, since: MonotonicTime }
 
 pub data Ringer {
   name: Name,
@@ -42,6 +48,7 @@ pub type Tower {
   pub readonly performance: Performance = Performance(),
   pub readonly outlook: Outlook = Outlook(Performance()),  // kept, so that its safe moves stand
   band: Band = Band(),
+  waits: List<Wait> = [],  // for the next row, even if their ringers have left
 }
   // **Rule 5.** No rope has two ringers, and no ringer has two ropes.
   claim every i in 0..@ringers.size {
@@ -88,6 +95,7 @@ pub type News =
   | dropped_rope(Name, Bell)
   | lost_rope(Name, Bell)
   | asked(Name, Bell, Move)
+  | asked_for_time(Name)
   | refused(Name, Move)
   | reached(Outlook)
   | rang_named(named: NamedRow, count: Int)
@@ -106,6 +114,8 @@ pub type Refusal =
   | all_ropes_held
   | already_first
   | already_last
+  | no_hurry
+  | already_asked
   | not_started
   | already_voted(votes: Int, needed: Int)
   | already_called
@@ -239,6 +249,17 @@ pub fn Tower.ask(edit self, name: Name, move: Move, now: MonotonicTime) -> List<
 
   // The last wish isn't news, since the row itself follows at once.
   if @is_row_due(now) { [] } else { [:asked(name, bell, move)] }
+}
+
+// ## More time
+
+pub fn Tower.ask_for_time(edit self, name: Name, now: MonotonicTime) -> List<News> {
+  asker = @ringer_named(name) else fail Refusal.has_no_rope
+  if @ringers.all(ringer => ringer.request is none) { fail Refusal.no_hurry }
+  if asker.request is not none { fail Refusal.already_asked }
+
+  @waits.push(Wait { name, since: now })
+  [:asked_for_time(name)]
 }
 
 // ## Aiming
@@ -407,7 +428,9 @@ fn Tower.give_up_if_cut_off(edit self) -> List<News> {
 
 // Returns when the next row will be rung at the latest, or none if nobody has asked for one.
 fn Tower.row_deadline(self) -> MonotonicTime? {
-  @ringers.filter_map(ringer => ringer.request?.since).min().map(first => first + max_wait)
+  usual = (try @ringers.filter_map(ringer => ringer.request?.since).min()) + max_wait
+  last_wait = @waits.map(wait => wait.since).max() else return usual
+  max(usual, last_wait + extra_time)
 }
 
 fn Tower.is_row_due(self, now: MonotonicTime) -> Bool {
@@ -573,6 +596,7 @@ fn Tower.ring_row(edit self) -> List<News> {
     if ringer.request is not none { @band.add(ringer.name) }
   }
 
+  @waits.clear()
   news = @settle_wishes(from, to)
   match @performance.ring(to) {
     :going_on => {
@@ -662,6 +686,7 @@ fn Tower.end_performance(edit self, ending: News) -> List<News> {
   @performance = Performance()
   @outlook = Outlook(@performance)
   @band = Band()
+  @waits.clear()
   for edit ringer in @ringers {
     ringer.request = none
     ringer.voted_at = none

@@ -1,5 +1,6 @@
 import ./samples {
   boxed_in_away_from_home, boxed_in_beside_home, cut_off_from_home, row_of, rows_of,
+  where_steering_differs,
 }
 
 // Returns a tower in which the named players hold ropes 1, 2 and so on.
@@ -253,6 +254,61 @@ test "a performance is credited to those who rang in it, even if they've left" {
   [:came_home(_, band), ..] = tower.advance(now() + 8s) else panic("it didn't come home")
   expect "{band}" == "ann, bob"
   expect "{tower.band}" == ""
+}
+
+// ## More time
+
+// A full band's first ringer has just asked, and five seconds later its second asks for more time.
+fn tower_with_a_wait() -> Tower {
+  var tower = tower_with(full_band)
+  _ = tower.play("a", :hold)
+  expect tower.ask_for_time("b", now() + 5s) == [:asked_for_time("b")]
+  tower
+}
+
+test "a row waits twenty seconds from a wait, and the next has the usual eight" {
+  var tower = tower_with_a_wait()
+  expect tower.advance(now() + 24_999ms) == []
+  expect tower.advance(now() + 25s) is [:reached(_)]
+  _ = tower.ask("a", :hold, now() + 25s)
+  expect tower.deadline() == now() + 33s
+}
+
+test "extra time that a row didn't use isn't left for the next" {
+  var tower = tower_with_a_wait()
+  for name in full_band { _ = tower.ask(name, :hold, now() + 6s) }
+  expect tower.advance(now() + 6s).last() is some(:reached(_))
+  _ = tower.ask("a", :hold, now() + 7s)
+  expect tower.deadline() == now() + 15s
+}
+
+test "extra time outlasts every wish, but rings nothing and never cuts a wish's eight seconds" {
+  var tower = tower_with_a_wait()
+  _ = tower.drop_rope("a")
+  expect tower.advance(now() + 6s) == [] and tower.deadline() is none
+
+  (asked, due) = each((10s, 25s), (20s, 28s), (60s, 68s))
+  _ = tower.ask("c", :hold, now() + asked)
+  expect tower.deadline() == now() + due
+}
+
+test "extra time ends with a performance that's given up" {
+  var tower = tower_with(full_band)
+  _ = tower.play_rows(cut_off_from_home) + tower.play("f", :hold) + tower.ask_for_time("e", now())
+  for name in full_band[..4] { _ = tower.vote(name) }
+  _ = tower.play("f", :hold)
+  expect tower.performance.length() == 0 and tower.deadline() == now() + 8s
+}
+
+test "a wait changes no wish, vote, aim or safe move" {
+  var tower = tower_with(full_band)
+  _ = tower.play_rows(where_steering_differs) + tower.set_aim("a", :tittums)
+  _ = tower.vote("b") + tower.play("e", :hold)
+  before = copy tower
+  expect before.outlook.safe_row is not none
+  expect tower.ask_for_time(each("a", "b"), now() + 5s) + tower.advance(now() + 5s)
+    is [:asked_for_time(_)]
+  expect tower == Tower { ..before, waits: tower.waits }
 }
 
 // ## Anything at all

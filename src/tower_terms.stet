@@ -90,6 +90,10 @@ pub spec fn Refusal.is_true_of(self, tower: Tower, name: Name, now: MonotonicTim
       ringer.name == name and ringer.bell == bells[0]
     }
     :already_last => any ringer in tower.ringers { ringer.name == name and ringer.bell == bells[5] }
+    :no_hurry => every ringer in tower.ringers { ringer.request is none }
+    :already_asked => any ringer in tower.ringers {
+      ringer.name == name and ringer.request is not none
+    }
     :not_started => tower.performance.rows.size == 1
     :already_voted(votes, needed) => not tower.performance.is_finish_called
       and (any ringer in tower.ringers { ringer.name == name and ringer.voted_at is not none })

@@ -20,6 +20,7 @@ pub fn of_news(news: News, own_bell: Bell?) -> Text {
     :dropped_rope(name, bell) => "{name} lets go of rope {bell}."
     :lost_rope(name, bell) => "{name} has gone quiet, and loses rope {bell}."
     :asked(name, bell, move) => "{name} ({bell}) asks to {of_move(move)}."
+    :asked_for_time(name) => "{name} asks for more time. The row waits up to {tower.extra_time}."
     :refused(name, move) => "{name} couldn't {of_move(move)} this time."
     :reached(outlook) => of_outlook(outlook, own_bell)
     :rang_named(named, count) =>
@@ -97,6 +98,8 @@ pub fn of_refusal(refusal: Refusal) -> Text {
     :all_ropes_held => "All six ropes are taken. You can watch until one is free."
     :already_first => "Your bell is already first. It can hold or move later."
     :already_last => "Your bell is already last. It can hold or move earlier."
+    :no_hurry => "Nobody has asked yet, so there's no hurry."
+    :already_asked => "You've asked already."
     :not_started => "There's nothing to finish yet. Ring a row first."
     :already_voted(votes, needed) =>
       "You've already voted to finish. That's {votes} of the {needed} ringers needed. {who_counts}"
