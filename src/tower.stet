@@ -17,6 +17,10 @@ pub const max_wait = 8s
 // A row also waits this long from each time that a ringer asks for more.
 pub const extra_time = 20s
 
+// That's enough for the rest of a full band. Without a limit, one player could hold up a row
+// forever by coming back under new names.
+const max_times_put_off = row.bell_count - 1
+
 // A ringer who lets this many rows go by without a wish loses their rope.
 const max_rows_missed = 3
 
@@ -116,6 +120,8 @@ pub type Refusal =
   | already_last
   | no_hurry
   | already_asked
+  | already_waited
+  | cannot_wait
   | not_started
   | already_voted(votes: Int, needed: Int)
   | already_called
@@ -257,9 +263,21 @@ pub fn Tower.ask_for_time(edit self, name: Name, now: MonotonicTime) -> List<New
   asker = @ringer_named(name) else fail Refusal.has_no_rope
   if @ringers.all(ringer => ringer.request is none) { fail Refusal.no_hurry }
   if asker.request is not none { fail Refusal.already_asked }
+  if @waits.any(wait => wait.name.equals_no_case_ascii(name)) { fail Refusal.already_waited }
+  if @waits.size >= max_times_put_off or @leaves_out_an_asker_by(now + extra_time) {
+    fail Refusal.cannot_wait
+  }
 
   @waits.push(Wait { name, since: now })
   [:asked_for_time(name)]
+}
+
+// A ringer whose wish is standing is still ringing, so waiting for the row mustn't cost them their
+// place in the count.
+fn Tower.leaves_out_an_asker_by(self, time: MonotonicTime) -> Bool {
+  not @performance.is_finish_called and @ringers.any(ringer => {
+    ringer.request is not none and @left_out_from(ringer) is some(from) and from <= time
+  })
 }
 
 // ## Aiming

@@ -311,6 +311,47 @@ test "a wait changes no wish, vote, aim or safe move" {
   expect tower == Tower { ..before, waits: tower.waits }
 }
 
+test "a player gets one wait a row, on any rope and in any capitals" {
+  var tower = tower_with_a_wait()
+  later = now() + 10s
+  expect tower.ask_for_time("b", later) fails :already_waited
+  _ = tower.drop_rope("b") + tower.drop_rope("f") + tower.take_rope("B", 6, later)
+  expect tower.ask_for_time("B", later) fails :already_waited
+
+  expect tower.advance(now() + 25s) is [:reached(_)]
+  _ = tower.ask("a", :hold, now() + 25s)
+  expect tower.ask_for_time("B", now() + 25s) == [:asked_for_time("B")]
+}
+
+test "each of the other ringers can have their twenty seconds, but new names can't go on forever" {
+  var tower = tower_with_a_wait(), due = now() + 25s
+  for name in full_band[2..] {
+    _ = tower.ask_for_time(name, due - 1s)
+    due = due + 19s
+    expect tower.deadline() == due
+  }
+
+  _ = tower.drop_rope("b") + tower.take_rope("gil", 2, due - 1s)
+  expect tower.ask_for_time("gil", due - 1s) fails :cannot_wait
+  expect tower.advance(due) is [:reached(_)]
+}
+
+test "voters can't put a row off until the ringer who asked for it is left out of the count" {
+  var tower = tower_with_a_vote()
+  _ = tower.vote("b") + tower.play("c", :hold) + tower.play("d", :hold)
+  _ = tower.ask_for_time("a", now() + 7999ms)
+  expect tower.ask_for_time("b", now() + 10s) fails :cannot_wait
+  _ = tower.ask_for_time("b", now() + 9999ms)
+  expect tower.advance(now() + 29_999ms) is [:reached(_)]
+}
+
+test "once the finish is called, the count is no reason to turn down a wait" {
+  var tower = tower_with_a_vote()
+  for name in full_band[1..4] { _ = tower.vote(name) }
+  _ = tower.play("e", :hold) + tower.ask_for_time("a", now() + 5s)
+  expect tower.ask_for_time("b", now() + 20s) == [:asked_for_time("b")]
+}
+
 // ## Anything at all
 
 type Player = Int where 0 <= it < 3

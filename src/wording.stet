@@ -100,6 +100,8 @@ pub fn of_refusal(refusal: Refusal) -> Text {
     :already_last => "Your bell is already last. It can hold or move earlier."
     :no_hurry => "Nobody has asked yet, so there's no hurry."
     :already_asked => "You've asked already."
+    :already_waited => "You've had more time for this row already."
+    :cannot_wait => "The row can't wait any longer."
     :not_started => "There's nothing to finish yet. Ring a row first."
     :already_voted(votes, needed) =>
       "You've already voted to finish. That's {votes} of the {needed} ringers needed. {who_counts}"
