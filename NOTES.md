@@ -3,6 +3,7 @@
 ## Open questions
 - **How often may a row be put off?** The ticket for `wait` gives no limit, but then a silent player could repeat it forever, against rule 5. So each player gets one `wait` a row. A player can come back under another name, so a row also takes only five, which is enough for the rest of a full band. A wish can then wait 108 seconds at most. Is that too long, or too strict?
 - **Should extra time count as silence for those who have already asked?** It does here, so a second `wait` could get them left out of the count for the finish while their wish stands, against rule 9. Such a `wait` is turned down. After a row that was put off, they may still have only moments left to ask again. Their thirty seconds could run from the row instead.
+- **Is 135246 a slip in case 2 of the ticket for `wait`?** Its next row, 153624, would move bell 6 two places, against rule 2. The tower rings 132546, 135264 and 153624 there, as it does without a `wait`, and the test expects those.
 
 ## Rules that must always hold
 1. Every row has each of the six bells exactly once.

@@ -134,6 +134,7 @@ fn apply(edit tower: Tower, name: Name, action: Action, now: MonotonicTime) -> L
         :ask(move) => ringer.request?.move == move and any before in old tower.ringers {
           before.name == name and before.voted_at == ringer.voted_at
         }
+        :wait => tower.ringers == old tower.ringers
         :finish => ringer.voted_at == now
         :aim(aim) => tower.performance.aim == aim and tower.ringers == old tower.ringers
       }
@@ -151,6 +152,7 @@ fn apply(edit tower: Tower, name: Name, action: Action, now: MonotonicTime) -> L
     }
     :drop_rope => tower.drop_rope(name)
     :ask(move) => tower.ask(name, move, now)
+    :wait => tower.ask_for_time(name, now)
     :finish => tower.vote_to_finish(name, now)
     :aim(aim) => tower.set_aim(name, aim)
   }

@@ -13,7 +13,7 @@ pub type Command =
   | quit
 
 // A command that changes the tower.
-pub type Action = take_rope(Bell?) | drop_rope | ask(Move) | finish | aim(NamedRow?)
+pub type Action = take_rope(Bell?) | drop_rope | ask(Move) | wait | finish | aim(NamedRow?)
 
 pub const help = """
   Commands:
@@ -21,6 +21,7 @@ pub const help = """
     earlier, e     ask for your bell to sound one place earlier in the next row
     later, l       ask for it to sound one place later
     hold, h        ask for it to stay where it is
+    wait           ask for more time, if you haven't yet asked for this row
     finish         vote to head home, which takes more than half of the ringers
     drop           let go of your rope, and watch
     look           see the ropes and the current row
@@ -46,6 +47,7 @@ pub fn parse(line: Str) -> Command? {
     ["earlier"] | ["e"] => :act(:ask(:earlier))
     ["later"] | ["l"] => :act(:ask(:later))
     ["hold"] | ["h"] => :act(:ask(:hold))
+    ["wait"] => :act(:wait)
     ["finish"] => :act(:finish)
     ["aim", "off"] => :act(:aim(none))
     ["aim", name] if NamedRow.from_name(name) is some(named) => :act(:aim(named))

@@ -9,6 +9,7 @@ import ./tower { News, Refusal, Tower }
 pub const how_to_ring: Text = """
   For each row, type earlier, hold or later (or e, h or l). Type finish to head home.
   A row is rung once every ringer has asked, or {tower.max_wait} after the first of them did.
+  Type wait if you need more time.
   """
 
 const who_counts: Text = "Ringers who stay silent for {tower.time_to_answer} aren't counted."
