@@ -1129,24 +1129,43 @@ test "a ringer plays on, and can leave, when 300 watchers have stopped reading" 
 
 // Three players, each of whom only ever takes the rope with their number.
 type Player = Bell where it <= 3
-type Step = grab(Player) | hang_up(Player) | wish(Player, Move) | vote(Player) | pause
 
-// This many steps take under six seconds, so the model only counts the time in pauses. It takes one
-// to pass eight seconds, and four to pass thirty.
+type Step =
+  | grab(Player)
+  | hang_up(Player)
+  | wish(Player, Move)
+  | wait(Player)
+  | vote(Player)
+  | pause
+
 type Steps = List<Step> where it.size <= 16
+
+// Each step takes a whole number of beats, and the watcher looks at the end of it. Eight, twenty
+// and thirty seconds end at different ticks in the middle of a beat, so no timer races with
+// anything.
+const tick = 40ms
+const beat = 760ms
+
+fn Step.duration(self) -> Duration {
+  if self is :pause { beat * 11 } else { beat }
+}
 
 data Rope {
   wish: Move? = none,
+  wish_age: Duration = 0s,  // since it was first made
   rows_missed: Int = 0,
   silent_for: Duration = 0s,  // since it was taken, or a wish was accepted
   vote_age: Duration? = none,
 }
 
-// The game as NOTES.md has it. It leaves out the dead ends, which take more steps to reach.
+// The game as NOTES.md has it. It leaves out the dead ends, which take more steps to reach, and the
+// sixth wait for a row, which takes more players.
 type Model {
   ropes: Map<Bell, Rope> = Map(),
   rows: List<Row> = [rounds],
   is_called: Bool = false,
+  call_count: Int = 0,
+  wait_ages: Map<Player, Duration> = Map(),
   lengths_saved: List<Int> = [],
 }
 
@@ -1165,19 +1184,53 @@ fn Model.take_step(edit self, step: Step) {
     :vote(bell) => if @rows.size > 1 and edit @ropes.get(bell) is some(rope) {
       rope.vote_age = rope.vote_age else 0s
     }
-    :pause => for _, edit rope in @ropes {
-      rope.silent_for += 8s
-      rope.vote_age = rope.vote_age.map(age => age + 8s)
-    }
+    :wait(bell) => if @grants_time_to(bell) { @wait_ages[bell] = 0s }
+    :pause => {}
   }
 }
 
+fn Model.pass_time(edit self, time: Duration) {
+  for _, edit age in @wait_ages { age += time }
+  for _, edit rope in @ropes {
+    rope.silent_for += time
+    rope.wish_age = if rope.wish is none { 0s } else { rope.wish_age + time }
+    rope.vote_age = rope.vote_age.map(age => age + time)
+  }
+}
+
+fn Model.grants_time_to(self, player: Player) -> Bool {
+  own = @ropes.get(player) else return false
+  var later = copy self
+  later.pass_time(20s)
+  own.wish is none
+    and @ropes.any((_, rope) => rope.wish is not none)
+    and not @wait_ages.has(player)
+    and not later.leaves_out_an_asker()
+}
+
+fn Model.leaves_out(self, rope: Rope) -> Bool {
+  has_old_vote = @ropes.any((_, voter) => voter.vote_age is some(age) and age >= 30s)
+  has_old_vote and rope.vote_age is none and rope.silent_for >= 30s
+}
+
+fn Model.leaves_out_an_asker(self) -> Bool {
+  not @is_called and @ropes.any((_, rope) => rope.wish is not none and @leaves_out(rope))
+}
+
 fn Model.count_votes(edit self) {
-  has_old_vote = @ropes.any((_, rope) => rope.vote_age is some(age) and age >= 30s)
-  left_out =
-    @ropes.count((_, rope) => has_old_vote and rope.vote_age is none and rope.silent_for >= 30s)
+  expect not @leaves_out_an_asker()  // Rule 9 holds however the row has been put off.
+  left_out = @ropes.count((_, rope) => @leaves_out(rope))
   votes = @ropes.count((_, rope) => rope.vote_age is not none)
-  if 2 * votes > @ropes.size - left_out { @is_called = true }
+  if not @is_called and 2 * votes > @ropes.size - left_out {
+    @is_called = true
+    @call_count += 1
+  }
+}
+
+fn Model.is_row_due(self) -> Bool {
+  if @ropes.is_empty() { return false }
+  @ropes.all((_, rope) => rope.wish is not none)
+    or (@ropes.any((_, rope) => rope.wish_age >= 8s) and @wait_ages.all((_, age) => age >= 20s))
 }
 
 fn Model.wishes_granted(self, to: Row) -> Int {
@@ -1202,6 +1255,7 @@ fn Model.ring(edit self, next: Row) {
     if rope.wish.take() is none { rope.rows_missed += 1 }
   }
 
+  @wait_ages.clear()
   @ropes.retain((_, rope) => rope.rows_missed < 3)
   @count_votes()
 }
@@ -1223,7 +1277,8 @@ fn act_out(step: Step) {
     }
     :wish(bell, move) => { _ = send("p{bell}", move.name) }
     :vote(bell) => { _ = send("p{bell}", "finish") }
-    :pause => wait(8s)
+    :wait(bell) => { _ = send("p{bell}", "wait") }
+    :pause => {}
   }
 }
 
@@ -1231,24 +1286,29 @@ fn check_against_model(steps: [Step]) -> Model {
   var model = Model {}
   with_server(() => {
     for name in ["p1", "p2", "p3", "watcher"] { enter(name) }
+    started = checkpoint().at
+    var elapsed = 0s
     for step in steps {
+      wait_until(started, elapsed)
       act_out(step)
+      elapsed += step.duration()
+      wait_until(started, elapsed - 200ms)
       heard = send("watcher", "look")
-      saved_before = model.lengths_saved.size
-      was_called = model.is_called
+
+      before = copy model
+      var rung = row_in(heard, model.rows.size)
       model.take_step(step)
-      model.count_votes()
+      for _ in 0..step.duration().ms() / tick.ms() {
+        model.count_votes()
+        if model.is_row_due() { model.ring(rung.take() else panic("a row was due")) }
+        model.pass_time(tick)
+      }
 
-      asking = model.ropes.count((_, rope) => rope.wish is not none)
-      is_due = asking > 0 and (asking == model.ropes.size or step is :pause)
-      rung = row_in(heard, model.rows.size)
-      expect (rung is not none) == is_due
-
-      is_called_first = model.is_called
-      if rung is some(next) { model.ring(next) }
-      expect heard.count("That's all!")
-        == Int(not was_called and (is_called_first or model.is_called))
-      expect heard.count("On the board") == model.lengths_saved.size - saved_before
+      expect rung is none
+      expect heard.count("The row waits")
+        == Int(step is :wait(bell) and before.grants_time_to(bell))
+      expect heard.count("That's all!") == model.call_count - before.call_count
+      expect heard.count("On the board") == model.lengths_saved.size - before.lengths_saved.size
 
       // The reply to look comes last.
       ropes = rounds.bells.map(bell => if model.ropes.has(bell) {
@@ -1283,6 +1343,16 @@ test "whatever is typed as time passes, a vote is carried just when the rules sa
 
   // By now everyone has long been silent, so no vote can still be waiting.
   expect model.is_called or model.ropes.all((_, rope) => rope.vote_age is none)
+}
+
+test "whatever is typed during extra time, the row and any vote come just when the rules say" (
+  voter: Player?,
+  interruptions: [Step?; 6],
+) {
+  band = [Step.grab(1), :wish(1, :later), :grab(2), :grab(3)]
+  put_off = [voter.map(player => Step.vote(player)) else :pause, :wish(1, :hold), :wait(2)]
+  waiting = interruptions.flat_map(step => [:pause, step else Step.wait(3)])
+  _ = check_against_model(band[..] + put_off + waiting)
 }
 
 test "a call is carried when a ringer loses their rope, and doesn't outlast its performance" {

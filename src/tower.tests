@@ -360,6 +360,7 @@ type Step =
   | grab(Player, Bell)
   | leave(Player)
   | wish(Player, Move)
+  | wait(Player)
   | vote(Player)
   | aim(Player, NamedRow?)
   | pause(u8)
@@ -379,6 +380,7 @@ fn Tower.take_step(edit self, step: Step, time: MonotonicTime) -> List<News> {
     :grab(player, bell) => @take_rope(full_band[player], bell, time)
     :leave(player) => @drop_rope(full_band[player])
     :wish(player, move) => @ask(full_band[player], move, time)
+    :wait(player) => @ask_for_time(full_band[player], time)
     :vote(player) => @vote_to_finish(full_band[player], time)
     :aim(player, aim) => @set_aim(full_band[player], aim)
     :pause(_) => []
