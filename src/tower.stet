@@ -69,6 +69,8 @@ pub type Tower {
   claim every ringer in @ringers {
     if ringer.request is not none { ringer.rows_missed == 0 }
   }
+  // **Rule 5.** However players come and go, they can't put a row off forever.
+  claim @waits.size <= 5
   // What players are shown is true of the current row, and an aim only stands while it's in reach.
   claim @outlook.is_true_of(@performance)
   claim if @performance.aim is some(aim) { music.is_in_reach(@performance.rows, aim) }
@@ -76,6 +78,8 @@ pub type Tower {
   claim every pub method except [advance, set_aim] {
     @performance == old @performance and @outlook == old @outlook
   }
+  // **Rule 13.** Extra time is only given by `ask_for_time`, and no command takes it away.
+  claim every pub method except [advance, ask_for_time] { @waits == old @waits }
   // **Rule 3.** The finish is only ever called by counting the votes.
   claim every method except [advance, count_votes] {
     if @performance.is_finish_called { old @performance.is_finish_called }
@@ -260,6 +264,25 @@ pub fn Tower.ask(edit self, name: Name, move: Move, now: MonotonicTime) -> List<
 // ## More time
 
 pub fn Tower.ask_for_time(edit self, name: Name, now: MonotonicTime) -> List<News> {
+  // **Rule 14.** A wait changes no wish, vote, aim or safe move, and doesn't break its ringer's
+  // silence.
+  claim @ringers == old @ringers and @performance == old @performance and @outlook == old @outlook
+
+  // **Rule 13.** Everyone is told that the row waits just when it's been given the time.
+  claim if succeeds {
+    result == [:asked_for_time(name)] and @waits == old @waits + [Wait { name, since: now }]
+  } else {
+    @waits == old @waits
+  }
+
+  // Once somebody has asked, a ringer who hasn't can have more time, as far as rules 5 and 9 allow.
+  claim succeeds
+    == ((any ringer in @ringers { ringer.name == name and ringer.request is none })
+      and (any ringer in @ringers { ringer.request is not none })
+      and not has_had_more_time(old @waits, name)
+      and (old self).can_wait_longer(now))
+  claim if fails Refusal(refusal) { refusal.is_true_of(old self, name, now) }
+
   asker = @ringer_named(name) else fail Refusal.has_no_rope
   if @ringers.all(ringer => ringer.request is none) { fail Refusal.no_hurry }
   if asker.request is not none { fail Refusal.already_asked }
@@ -431,6 +454,7 @@ fn Tower.give_up_if_cut_off(edit self) -> List<News> {
     result == [] and @ringers == old @ringers and @performance == old @performance
   }
 
+  claim if result.has(:gave_up) { @waits == [] } else { @waits == old @waits }
   claim tells_of(result, old @performance.rows, @performance)
   claim result.has(:gave_up)
     == (old @performance.is_finish_called and is_cut_off(old @performance.rows))
@@ -444,7 +468,7 @@ fn Tower.give_up_if_cut_off(edit self) -> List<News> {
 
 // ## Ringing
 
-// Returns when the next row will be rung at the latest, or none if nobody has asked for one.
+// Returns when the clock will ring the next row, or none if nobody has asked for one.
 fn Tower.row_deadline(self) -> MonotonicTime? {
   usual = (try @ringers.filter_map(ringer => ringer.request?.since).min()) + max_wait
   last_wait = @waits.map(wait => wait.since).max() else return usual
@@ -452,7 +476,7 @@ fn Tower.row_deadline(self) -> MonotonicTime? {
 }
 
 fn Tower.is_row_due(self, now: MonotonicTime) -> Bool {
-  claim result == is_time_to_ring(@ringers, now)
+  claim result == is_time_to_ring(@ringers, @waits, now)
 
   deadline = @row_deadline() else return false
   now >= deadline or @ringers.all(ringer => ringer.request is not none)
@@ -465,16 +489,27 @@ pub fn Tower.deadline(self) -> MonotonicTime? {
 
 // Does whatever has become due. Call it after each action, and at the deadline.
 pub fn Tower.advance(edit self, now: MonotonicTime) -> List<News> {
-  // **Rule 5.** Whatever the other ringers do, no wish is left waiting after eight seconds.
+  // **Rule 5.** No wish is left waiting after eight seconds, except within twenty of a wait.
   claim every ringer in @ringers {
-    if ringer.request is some(request) { now < request.since + 8s }
+    if ringer.request is some(request) { now < request.since + 8s or is_in_extra_time(@waits, now) }
   }
 
   // A row is announced just when one is due. Otherwise none is added.
   spec rows = old @performance.rows
-  spec is_due = is_time_to_ring(old @ringers, now)
+  spec is_due = is_time_to_ring(old @ringers, old @waits, now)
   claim is_due == any item in result { item.row_numbered(rows.size) is not none }
   claim if not is_due { tells_of(result, rows, @performance) }
+
+  // **Rule 13.** For twenty seconds from a wait, no row goes by without a ringer. The extra time
+  // lasts until its row is rung or the performance ends, and no longer.
+  claim every wait in old @waits {
+    if now < wait.since + 20s and any ringer in old @ringers { ringer.request is none } {
+      every item in result { item.row_numbered(rows.size) is none }
+    }
+  }
+
+  spec has_ended = any item in result { item.is_ending() }
+  claim if is_due or has_ended { @waits == [] } else { @waits == old @waits }
 
   // **Rules 2 to 4, and 8.** The row that's announced is the right one for the wishes and the votes
   // that the ringers had made, and it's the only row that's added.
@@ -491,7 +526,6 @@ pub fn Tower.advance(edit self, now: MonotonicTime) -> List<News> {
 
   // **Rule 5.** Everyone keeps their rope, unless this is the third row running that they've
   // missed. They keep their vote too, until the performance ends.
-  spec has_ended = any item in result { item.is_ending() }
   spec staying = (old @ringers).filter(ringer => not (is_due and ringer.is_about_to_lose_rope()))
   claim are_carried_over(staying, @ringers, has_ended)
   claim every ringer in @ringers {
@@ -588,6 +622,7 @@ fn wishes_of(ringers: [Ringer]) -> List<Wish> {
 
 fn Tower.ring_row(edit self) -> List<News> {
   claim every ringer in @ringers { ringer.request is none }
+  claim @waits == []
   spec has_ended = any item in result { item.is_ending() }
   claim are_carried_over(old @ringers, @ringers, has_ended)
   claim every i, before in old @ringers {
@@ -694,7 +729,7 @@ fn Tower.settle_wishes(edit self, from: Row, to: Row) -> List<News> {
 
 // The ringers keep their ropes for the next performance.
 fn Tower.end_performance(edit self, ending: News) -> List<News> {
-  claim @performance.rows == [rounds]
+  claim @performance.rows == [rounds] and @waits == []
   claim @ringers == (old @ringers).map(ringer => ringer.starting_over())
   claim result is [first, :reached(outlook)]
     and first == ending

@@ -24,11 +24,16 @@ spec fn is_true_count(ringers: [Ringer], now: MonotonicTime, votes: Int, needed:
     and 2 * (needed - 1) <= ringers_counted(ringers, now) < 2 * needed
 }
 
-// Somebody has asked, and either everyone has or they've waited eight seconds.
-spec fn is_time_to_ring(ringers: [Ringer], now: MonotonicTime) -> Bool {
+spec fn is_in_extra_time(waits: [Wait], now: MonotonicTime) -> Bool {
+  any wait in waits { now < wait.since + 20s }
+}
+
+// Somebody has asked, and either everyone has or they've waited eight seconds and any extra time.
+spec fn is_time_to_ring(ringers: [Ringer], waits: [Wait], now: MonotonicTime) -> Bool {
   any ringer in ringers {
     ringer.request is some(request)
-      and (now >= request.since + 8s or every other in ringers { other.request is not none })
+      and ((now >= request.since + 8s and not is_in_extra_time(waits, now))
+        or every other in ringers { other.request is not none })
   }
 }
 
