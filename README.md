@@ -14,6 +14,7 @@ Connect with any line-by-line client, such as `nc 127.0.0.1 9000`, and give a na
 |-|-|
 | `take`, or `take 3` | take a rope |
 | `earlier`, `hold`, `later`, or `e`, `h`, `l` | ask where your bell sounds in the next row |
+| `wait` | ask for more time, if you haven't yet asked for this row |
 | `music` | list the named rows, and how far off each one is |
 | `aim queens`, or `aim off` | have the tower steer for a named row, or call that off |
 | `finish` | vote to head home |
@@ -25,6 +26,8 @@ Connect with any line-by-line client, such as `nc 127.0.0.1 9000`, and give a na
 | `help`, `quit` | |
 
 A row is rung once every ringer has asked, or eight seconds after the first of them did. The tower picks the fresh row that grants the most wishes, and steers the unattended bells so as to keep a way home. It warns you when fresh rows are running out, and at your last chance to get home. When some of the fresh rows are *dead ends*, from which no path of fresh rows gets home, it says so and shows each ringer a safe move. You may ignore it.
+
+If somebody has asked and you need longer, type `wait`. The row then waits twenty seconds, unless every ringer asks sooner. That isn't a wish, so if you never ask, you've missed the row. You get one `wait` a row, and a row takes five at most. While a vote to finish is waiting, you can't put a row off so long that a ringer who has asked would stop being counted.
 
 Once more than half of the ringers type `finish`, each is shown the way home. When a vote is thirty seconds old, ringers who haven't voted and have been silent that long aren't counted, though they keep their ropes. At the last chance, wait for the call before you ask for a move.
 
@@ -62,12 +65,18 @@ These hold for every call that returns. They don't rule out a panic, or a call t
 
 **Rows**
 - Every row has each bell exactly once, and no bell moves more than one place between the rows of a performance.
-- Whenever the tower looks at the time, it rings one row if all the ringers have asked or one has waited eight seconds, and otherwise none. No wish is left waiting that's eight seconds old. Making it look, after each command and by a timer, is only tested.
+- Whenever the tower looks at the time, it rings one row if all the ringers have asked, or if one has waited eight seconds and any extra time is over, and otherwise none. No wish is left waiting that's eight seconds old, except within twenty seconds of a `wait`. Making it look, after each command and by a timer, is only tested.
 - If the finish has been called and home is one change away, that row is the opening order. Otherwise it's fresh if any row within reach is, and no fresh row would grant more of the wishes that the ringers made. It's only a dead end if every fresh row that grants as many is one too.
 - The tower's news has that row under its number, and has no row that wasn't rung. Putting the news in order and in words, and sending it to everyone, is only tested.
 
+**More time**
+- A `wait` is in the tower's news just when it's granted. Its row then isn't rung in the next twenty seconds unless every ringer has asked. No command takes the extra time away by itself, and it's gone once the row is rung or the performance ends.
+- A `wait` changes no rope, wish, vote, aim or safe move, nor when its ringer was last heard from.
+- A row is put off five times at most, and never twice under one name.
+- Until the finish is called, a `wait` is turned down if, as the votes stand, its twenty seconds would leave a ringer who has asked out of the count. That nothing later leaves them out while their wish stands is only tested.
+
 **The finish**
-- It's called just when the votes are counted and more than half of the ringers who count have voted for it, and then it stands until the performance ends. Taking, dropping, asking, aiming and voting never call it or ring a row by themselves.
+- It's called just when the votes are counted and more than half of the ringers who count have voted for it, and then it stands until the performance ends. Taking, dropping, asking, waiting, aiming and voting never call it or ring a row by themselves.
 - Everyone counts until a standing vote is thirty seconds old. After that, the voters need only outnumber the other ringers who have been heard from in the last thirty seconds. The number that's said to be needed is right for the count at that moment.
 - The time at which silence will carry a vote is worked out exactly. Counting the votes then, by a timer, is only tested.
 - A vote is only the voter's own. Neither a vote nor the call lasts into the next performance.
@@ -76,7 +85,7 @@ These hold for every call that returns. They don't rule out a panic, or a call t
 **Ropes**
 - No rope has two ringers, and no ringer has two ropes.
 - No command by itself changes another ringer's rope, wish or vote, except that a rope can be taken over two minutes after its ringer last took it, asked or voted. Ringing a row only frees the rope of a ringer who has missed three running.
-- The tower only turns down a request to take, drop, ask, aim or vote for the reasons that the rules give, and the reason that it picks is true. Reading a command, and bringing it to the tower under the right name, is only tested.
+- The tower only turns down a request to take, drop, ask, wait, aim or vote for the reasons that the rules give, and the reason that it picks is true. Reading a command, and bringing it to the tower under the right name, is only tested.
 
 **Warnings and the diagram**
 - For any performance, each warning is worked out just when it's true. "No way home" means that no path of fresh rows gets there, and "last chance" means that none does from any fresh row within reach. The counts of fresh rows and of dead ends are exact, and "home in 5" or "queens in 3" is the length of the shortest way. What the tower keeps to show players is always true of the current row. Sending it, putting each ringer's move into words, and that the directions home take the shortest way, are only tested.
@@ -100,10 +109,10 @@ The proofs about saving take the store's word for what it does.
 - Saving the latest entry again changes nothing. No save edits an entry, reuses a number, or drops an entry except to make room on a full board. The queue of performances that are waiting to be saved, and which entry is dropped, are only tested.
 
 ## What's only tested
-- The rest of the steering and the tie-breaks, all of the wording, the order of the warnings and of the reasons for turning down an aim, which names are turned down, the board's order and its credits, the limits on connections, that slow readers hold nobody up, players who act at once, and that a performance is on the board just once after a crash or a disk fault.
+- The rest of the steering and the tie-breaks, all of the wording, the order of the warnings and of the reasons for turning down an aim or a `wait`, which names are turned down, the board's order and its credits, the limits on connections, that slow readers hold nobody up, players who act at once, and that a performance is on the board just once after a crash or a disk fault.
 - src/plain.tests is a slow, obvious search. The warnings, counts, safe rows and directions are compared with it at every row of several performances of 400 to 720 rows. So are the lines that each player is sent, through some of over 500. So are the reach of each named row, and the directions to it, at generated points in such performances.
-- src/main.tests plays generated games through the whole server, and compares what a watcher sees with a plain model. In some of them, a vote waits on silent ringers.
-- test/run.stet has six ringers ring all 720 rows through the built server, with an aim and 494 watchers. In src/main.tests, a ringer plays on while 300 watchers fall 64 KB behind.
+- src/main.tests plays generated games through the whole server, and compares what a watcher sees with a plain model. In some of them, a vote waits on silent ringers, or a row is put off.
+- test/run.stet has six ringers ring all 720 rows through the built server, with an aim, some waits and 494 watchers. In src/main.tests, a ringer plays on while 300 watchers fall 64 KB behind.
 
 ## The code
 In src/, the rules are in row, performance, conductor and tower, each built on the one before. ways searches the fresh rows, and outlook and music say what it finds. None of them waits or touches the network. chamber holds the state that the connections share, talk runs one connection, and timekeeper and recorder work in the background. tower_terms, outlook_proof and ways_proof are only for proofs. NOTES.md has the smaller rules.

@@ -1,5 +1,6 @@
 // Plays the built server at its largest: in a full tower, six ringers set an aim and ring all 720
-// rows. The performance then has to be on the board after the server is killed.
+// rows, putting some off as often as they may. The performance then has to be on the board after
+// the server is killed.
 //
 // This runs in an empty folder, with the program's path in PROGRAM and a free port in PORT.
 import exec
@@ -71,6 +72,15 @@ fn check_that_it_is_full(port: net.Port) {
   }
 }
 
+// Once the first ringer has asked, each of the others asks for more time.
+fn put_off_row(edit ringers: [Client]) {
+  for i in 1..6 {
+    _ = ringers[i].read_until("ringer1 (1) asks")
+    ringers[i].say("wait")
+    _ = ringers[0].read_until("ringer{i + 1} asks for more time.")
+  }
+}
+
 // Nobody calls the finish, since by then home is the only place left to go.
 fn ring(port: net.Port, rows: [Text]) {
   var ringers = List<Client>()
@@ -87,6 +97,7 @@ fn ring(port: net.Port, rows: [Text]) {
   for number in 1..rows.size {
     for i in 0..6 {
       ringers[i].say(wish_for("{i + 1}", rows[number - 1], rows[number]))
+      if i == 0 and number % 60 == 0 { put_off_row(edit ringers) }
     }
 
     for edit ringer in ringers {
