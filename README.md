@@ -61,51 +61,53 @@ You can ring alone. The lines after `>` are typed, and some replies are left out
       5  123456  |.....  .|....  ../...  ...\..  ..../.  .....\
 
 ## What's proved
-These hold for every call that returns. They don't rule out a panic, or a call that never ends.
+The proofs are about what the tower decides, and don't rule out a panic or a hang. The work around those decisions is only tested: reading a command, passing it on with the right name and time, the timer that rings rows and counts votes, and putting the outcome into words and sending it to the players.
+
+A ringer is *heard from* when they take a rope, make a wish or vote.
 
 **Rows**
 - Every row has each bell exactly once, and no bell moves more than one place between the rows of a performance.
-- Whenever the tower looks at the time, it rings one row if all the ringers have asked, or if one has waited eight seconds and any extra time is over, and otherwise none. No wish is left waiting that's eight seconds old, except within twenty seconds of a `wait`. Making it look, after each command and by a timer, is only tested.
-- If the finish has been called and home is one change away, that row is the opening order. Otherwise it's fresh if any row within reach is, and no fresh row would grant more of the wishes that the ringers made. It's only a dead end if every fresh row that grants as many is one too.
-- The tower's news has that row under its number, and has no row that wasn't rung. Putting the news in order and in words, and sending it to everyone, is only tested.
+- A row is rung when every ringer has asked, or when a wish is eight seconds old and any extra time is over. It's rung at no other time.
+- If the finish has been called and home is one change away, that row is the opening order. Otherwise it's fresh if any row within reach is, and no fresh row would grant more wishes. It's only a dead end if every fresh row that grants as many is one too.
+- Each row is announced under its number, and no row is announced that wasn't rung.
 
 **More time**
-- A `wait` is in the tower's news just when it's granted. Its row then isn't rung in the next twenty seconds unless every ringer has asked. No command takes the extra time away by itself, and it's gone once the row is rung or the performance ends.
+- Once a `wait` is granted, the row isn't rung in the next twenty seconds unless every ringer has asked. The extra time stands whoever leaves, and is gone once the row is rung or the performance ends.
 - A `wait` changes no rope, wish, vote, aim or safe move, nor when its ringer was last heard from.
 - A row is put off five times at most, and never twice under one name.
-- Until the finish is called, a `wait` is turned down if, as the votes stand, its twenty seconds would leave a ringer who has asked out of the count. That nothing later leaves them out while their wish stands is only tested.
+- While a vote is waiting, a `wait` is turned down if a ringer who has asked would stop being counted during its twenty seconds. That they're counted until the row is rung is only tested. They can be left out moments after it, even if they've missed no row: see REVIEWS.md.
 
 **The finish**
-- It's called just when the votes are counted and more than half of the ringers who count have voted for it, and then it stands until the performance ends. Taking, dropping, asking, waiting, aiming and voting never call it or ring a row by themselves.
+- It's called just when more than half of the ringers who count have voted for it, and then it stands until the performance ends.
 - Everyone counts until a standing vote is thirty seconds old. After that, the voters need only outnumber the other ringers who have been heard from in the last thirty seconds. The number that's said to be needed is right for the count at that moment.
-- The time at which silence will carry a vote is worked out exactly. Counting the votes then, by a timer, is only tested.
 - A vote is only the voter's own. Neither a vote nor the call lasts into the next performance.
-- A performance is only given up if the finish was called and there's no way home.
+- Unless it comes home or has to repeat a row, a performance only ends if the finish was called and there's no way home.
 
 **Ropes**
 - No rope has two ringers, and no ringer has two ropes.
-- No command by itself changes another ringer's rope, wish or vote, except that a rope can be taken over two minutes after its ringer last took it, asked or voted. Ringing a row only frees the rope of a ringer who has missed three running.
-- The tower only turns down a request to take, drop, ask, wait, aim or vote for the reasons that the rules give, and the reason that it picks is true. Reading a command, and bringing it to the tower under the right name, is only tested.
+- Nobody else can change your rope, wish or vote, except by taking over your rope when you haven't been heard from for two minutes. The tower itself only frees your rope once you've missed three rows running.
+- The tower only turns down a request to take, drop, ask, wait, aim or vote for the reasons that the rules give, and the reason that it picks is true.
 
-**Warnings and the diagram**
-- For any performance, each warning is worked out just when it's true. "No way home" means that no path of fresh rows gets there, and "last chance" means that none does from any fresh row within reach. The counts of fresh rows and of dead ends are exact, and "home in 5" or "queens in 3" is the length of the shortest way. What the tower keeps to show players is always true of the current row. Sending it, putting each ringer's move into words, and that the directions home take the shortest way, are only tested.
-- A warning of dead ends comes with a safe row, which is fresh and has a way home.
-- Say that there's a way home, that every standing wish is its bell's move in the safe row if there is one, and that the finish has been called if it's the last chance. Then the row that the tower picks is home, or is fresh and still has a way there. That holds with any aim, and with or without a call.
+**Warnings and the way home**
+- Each warning is given just when it's true of the current row. "No way home" means that no path of fresh rows gets there, and "last chance" means that none does from any fresh row within reach. The counts of fresh rows and of dead ends are exact.
+- "Home in 5" or "queens in 3" is the length of the shortest way. That the moves shown with "home in 5" lead home at all is only tested.
+- A warning of dead ends comes with a *safe row*, which is fresh and has a way home. Your safe move is your bell's move to that row.
+- If there's a way home, and everyone who asks takes their safe move when one is shown, the next row is home or still has a way there. At the last chance, the finish has to be called first. No aim or call spoils this.
 - No aim or call changes the safe row, except that a call beside home takes it away, since the next row is then home.
-- Each line of a bell's lane has one mark, which is in the bell's place and joins up with the mark above it. Setting the lanes out under their headings is only tested.
 
 **Named rows and aims**
-- What's worked out for `music` is true of each named row: when it was rung, the length of the shortest path to it, or that it's out of reach.
-- Until the finish is called, any ringer can aim for a row that's in reach, or call off an aim. That changes no rope, wish or vote, nor when its ringer was last heard from. An aim only stands while it's in reach, and never after the call.
-- If every standing wish is its bell's move in the row that the directions to an aim give, the row that the tower picks is fresh, has a way home, and is exactly one change nearer to the aim. It's the aim itself just when they said "in 1".
-- The check after each row keeps an aim that's still in reach, and reports one that has gone out of reach. Passing that on to the players, and announcing a named row, are only tested.
+- What `music` says of each named row is true: when it was rung, the length of the shortest path to it, or that it's out of reach.
+- Until the finish is called, any ringer can aim for a row that's in reach, or call off an aim. That changes no rope, wish or vote, nor when its ringer was last heard from.
+- An aim only stands while it's in reach, and never after the call. That it otherwise lasts from row to row, and that you're told when it's rung or lost, are only tested.
+- If everyone who asks follows the directions to an aim, the steering picks a row that's fresh, has a way home, and is exactly one change nearer. It's the aim itself just when they said "in 1". That the tower rings the row that the steering picks is only tested.
 
 **The board**
 
-The proofs about saving take the store's word for what it does.
+The proofs about saving assume that Stet's storage library does what it says.
 - A performance on the board starts and ends on the opening order, and repeats nothing in between.
-- An entry's count of named rows is how many of the six it has. Ranking by that count, and printing it, are only tested.
-- Each one that comes home is offered to the board once, and players are only told that it's there after a save has succeeded, with the number that the save gave.
+- An entry's count of named rows is how many of the six it has. Ranking by that count is only tested.
+- In a diagram, each line of a bell's lane has one mark, which is in the bell's place and joins up with the mark above it. Setting the lanes out under their headings is only tested.
+- Each performance that comes home is offered to the board once. Players are only told that it's there after a save has succeeded, with the number that the save gave.
 - Saving the latest entry again changes nothing. No save edits an entry, reuses a number, or drops an entry except to make room on a full board. The queue of performances that are waiting to be saved, and which entry is dropped, are only tested.
 
 ## What's only tested
