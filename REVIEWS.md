@@ -33,3 +33,43 @@ All of it was through the built server.
 - Floods of `music`, `show`, `aim` and `take` with over 490 players in, which made a row under half a second late, and 200 players who stop reading.
 - All 720 rows, 10,051 performances for a board of 10,000, and a board saved before `board music` existed.
 - Forty kills and stops while saving, writes that fail and then recover, data files cut short, changed or removed, and a second server on the same folder, also through a link.
+
+## 2027-01-08, second review, at 68af7e4
+The code is the same as in the review above, so its bug still stands.
+
+### Bug: a `wait` is turned down though nobody who has asked could be left out, and the performance is lost
+**Input.** On a fresh server, ann, bob, cy and three others take ropes 1 to 6. They ring 123465, 124356, 124365, 213465, 214356, 214365, 213456, 213546, 123546, 132546, 132456 and 132465, which is the last chance. The three others then stay silent.
+
+| Time | |
+|-|-|
+| 0 s | Ann and bob type `finish`. |
+| 1 s | Cy types `hold`. |
+| 5 s | Ann types `wait`. |
+| 20 s | Bob types `wait`, his first. |
+
+**Right answer.** "bob asks for more time." None of the ticket's three refusals applies. NOTES.md adds one for when "a ringer who has asked would be left out" of a waiting vote's count, but cy wouldn't be. Cy counts until 31 s, and the vote is carried at 30 s, by two of three with cy counted. They'd be home at 40 s. That's just what happens if cy repeats `hold` at 15 s.
+
+**What it did.** Bob gets "The row can't wait any longer." At 25 s the dead end 134256 is rung. At 30 s the finish is called, and "the performance is lost."
+
+This is narrower than the first review's bug. It rests on reading NOTES.md to mean that a count is over once its vote is carried.
+
+### For the owner to decide
+Each was seen, and each could hurt a player, though the rules can be read to allow it.
+- **A safe move that's a moment late can lose the performance.** At row 328 of a random performance, three ringers each took their safe move, but di's `hold` came 0.3 s after the clock had rung the row. It stood as her wish for the next, where her safe move was `later`. The other two took theirs two seconds later, and a dead end was rung. Rule 7 only holds if she notices and changes her wish first.
+- **A silent ringer can still cost the last chance.** After the twelve rows above, ann and bob are left, and bob is away. Ann types `finish` as she's told, and `hold` at 20 s. A dead end is rung at 28 s, two seconds before the call. Only README.md says to wait for the call. The game and its `help` don't.
+- **A vote never lapses.** Ann votes at row 1, and all six ring on to row 300, where `look` shows no vote. They pause, and bob chooses an aim. At 29 s his `wait` gets "Nobody has asked yet, so there's no hurry." At 30 s the finish is called, on one vote of six.
+- **A `wait` stays used up long after its twenty seconds.** Ann asks, bob waits, and ann drops. A minute later she's back and asks again, and bob is refused, so he has eight seconds. Likewise one player used all five under five names, everyone left, and a newcomer's first `wait` was refused a minute later.
+- **A lost connection or a shutdown can carry a vote.** With one vote of two standing at row 300, the other ringer's connection closed, and the finish was called at once. Beside home, with the voter's wish standing too, a SIGTERM put a performance on the board whose call and last row nobody saw. That happened when bob was the voter, and not when ann was.
+- **The tower gives directions to an aim that they can't reach.** After 132546, 132564, 312564, 315264, 312546, 315246, 135264, 153264, 153246, 153426, 135426 and 134526, a lone ringer on rope 1 aims for queens, and sees "queens in 2: ask for later". She does, and "queens is out of reach now", since its only way in was also its only way home.
+- **The same performance can fill a page.** Following the same six aims twenty times made twenty entries of 24 rows, which were the whole first page of `board music`. That's the page that a full board spares, and a later tie ranks below them.
+- **One caller can shut everyone out without giving a name.** With 500 connections that had each sent a blank line, a newcomer got "The tower is full." A blank line a minute kept such a connection for over an hour. This was on the loopback address, and `stet doc` says that an Internet address gets half of the places.
+
+### Tried, with nothing found
+All of it was through the built server.
+- The one-hour and two-minute limits on the real clock, for a ringer, a watcher who is sent news, half a line, and no name.
+- A full board of 720-row performances, 9,990 of them with 50 names and written by a scratch program. The server starts in about 4 s and takes 80 MB, and a page, a diagram or a save takes 2 ms or less. It works with `STET_MEMORY=128M`, but with 96M it starts and lets nobody in.
+- Kills and stops while that board's log was being rewritten, and SIGINT and SIGTERM amid pasted performances.
+- 158,000 commands from one ringer over 57 minutes, with 300 watchers. All 669 performances that came home were announced as saved, and memory stayed at 14 MB or less.
+- 48,000 players who came, played and hung up, eight at a time and most by a reset. No rope or place was left held, nor any of 3,000 names that were checked.
+- Half a line while news arrives, a client that closes its sending side, names such as `GET` and `off`, commands with odd spaces as names, telnet's opening bytes, and the server's output piped back into it.
+- A data folder inside another, one with other files in it, and `--data` as a file, a dangling link, `.` or empty.
