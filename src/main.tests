@@ -881,6 +881,57 @@ test "when ringers wait and ask as a row comes due, it waits if they were told t
   })
 }
 
+// ## Waiting for a row isn't silence
+
+test "ringers whose row was put off are counted for thirty seconds from when it's rung" {
+  with_server(() => {
+    ring_rows("214365")
+    voted = checkpoint().at
+    _ = send("ann", "finish")
+    wait_until(voted, 1s)
+    for name in full_band[1..] { _ = send(name, "hold") }
+    wait_until(voted, 8s)
+    _ = send("ann", "wait")
+    expect row_after(voted, 28s).contains("Row   2   2  4 [1] 3  6  5")
+    expect_call("ann", voted, 58s)
+  })
+}
+
+test "a ringer whose row took the usual eight seconds is counted for thirty more" {
+  with_server(() => {
+    ring_rows("214365")
+    drop_all_but(["ann", "bob"])
+    voted = checkpoint().at
+    _ = send("ann", "finish")
+    wait_until(voted, 1s)
+    _ = send("bob", "hold")
+    expect row_after(voted, 9s).contains("Row   2")
+    expect_call("ann", voted, 39s)
+  })
+}
+
+test "a ringer whose row was put off keeps their rope for two minutes from when it's rung" {
+  with_server(() => {
+    take_ropes(full_band)
+    asked = ann_asks("hold")
+    for i, name in full_band[1..] {
+      wait_until(asked, 7s + 19s * i)
+      _ = send(name, "wait")
+    }
+
+    expect row_after(asked, 103s).contains("Row   1  [1] 3  2  5  4  6")
+    enter("zed")
+    for elapsed in [121s, 220s] {
+      wait_until(asked, elapsed)
+      expect send("zed", "take 1") == "ann has that rope.\n"
+    }
+
+    wait_until(asked, 225s)
+    expect send("zed", "take 1")
+      .starts_with("ann has gone quiet, and loses rope 1.\nzed takes rope 1.\n")
+  })
+}
+
 // ## The board
 
 // A lone ringer on bell 1 rings the shortest performance there is.

@@ -228,6 +228,18 @@ test "calling the finish with no way home ends the performance" {
   expect tower.performance.length() == 0 and tower.deadline() is none
 }
 
+test "a wish that ends with its performance has kept its ringer from being silent until then" {
+  var tower = tower_with(full_band)
+  _ = tower.play_rows(cut_off_from_home) + tower.vote("a") + tower.vote("b")
+  _ = tower.ask("f", :hold, now() + 25s)
+  ended = now() + 30s
+  expect tower.advance(ended).has(:gave_up)
+
+  expect tower.take_rope("gil", 5, now() + 2m).has(:lost_rope("e", 5))
+  expect tower.take_rope("hal", 6, ended + 119_999ms) fails :rope_is_held("f")
+  expect tower.take_rope("hal", 6, ended + 2m).has(:lost_rope("f", 6))
+}
+
 test "ringers who follow the directions are home when they were told" (
   size: u8,
   moves: List<Move>,
