@@ -20,6 +20,7 @@
 12. The board's count of named rows is true of each entry.
 13. When we're told that the row waits, it isn't rung in the next twenty seconds unless every ringer has asked.
 14. A `wait` changes no wish, vote, aim or safe move.
+15. Time spent waiting for a row that I asked for never costs me my place in the count, or my rope.
 
 ## Other rules
 - Nothing is rung until somebody asks. If everyone leaves, the performance waits for the next ringer.

@@ -122,7 +122,7 @@ fn apply(edit tower: Tower, name: Name, action: Action, now: MonotonicTime) -> L
   claim every ringer in old tower.ringers {
     ringer.name == name
       or tower.ringers.has(ringer)
-      or (action is :take_rope(_) and now - ringer.last_heard >= 2m)
+      or (action is :take_rope(_) and ringer.has_been_silent_for(2m, now))
   }
 
   // The wish that's recorded is the one that was made, and only `finish` casts a vote.

@@ -1205,7 +1205,7 @@ data Rope {
   wish: Move? = none,
   wish_age: Duration = 0s,  // since it was first made
   rows_missed: Int = 0,
-  silent_for: Duration = 0s,  // since it was taken, or a wish was accepted
+  silent_for: Duration = 0s,  // since it was taken, or last had a wish standing
   vote_age: Duration? = none,
 }
 
@@ -1243,7 +1243,7 @@ fn Model.take_step(edit self, step: Step) {
 fn Model.pass_time(edit self, time: Duration) {
   for _, edit age in @wait_ages { age += time }
   for _, edit rope in @ropes {
-    rope.silent_for += time
+    if rope.wish is none { rope.silent_for += time }
     rope.wish_age = if rope.wish is none { 0s } else { rope.wish_age + time }
     rope.vote_age = rope.vote_age.map(age => age + time)
   }

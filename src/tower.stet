@@ -151,11 +151,11 @@ pub fn Tower.spare_bell(self, now: MonotonicTime) -> Bell {
   claim fails
     == ((every bell in rounds.bells {
       any ringer in @ringers { ringer.bell == bell }
-    }) and every ringer in @ringers { now - ringer.last_heard < 2m })
+    }) and every ringer in @ringers { not ringer.has_been_silent_for(2m, now) })
 
   claim if fails { fails Refusal.all_ropes_held }
   claim if succeeds {
-    every ringer in @ringers { ringer.bell != result or now - ringer.last_heard >= 2m }
+    every ringer in @ringers { ringer.bell != result or ringer.has_been_silent_for(2m, now) }
   }
 
   free = rounds.bells.first_where(bell => @ringer_of(bell) is none)
@@ -167,12 +167,12 @@ pub fn Tower.spare_bell(self, now: MonotonicTime) -> Bell {
 pub fn Tower.take_rope(edit self, name: Name, bell: Bell, now: MonotonicTime) -> List<News> {
   // Nobody is pushed off a rope unless they've been silent for two minutes.
   claim every ringer in old @ringers {
-    if now - ringer.last_heard < 2m { @ringers.has(ringer) }
+    if not ringer.has_been_silent_for(2m, now) { @ringers.has(ringer) }
   }
 
   // **Rule 5.** The other ropes are left as they were, and the newcomer brings no wish or vote.
   claim fails == any ringer in old @ringers {
-    ringer.name == name or (ringer.bell == bell and now - ringer.last_heard < 2m)
+    ringer.name == name or (ringer.bell == bell and not ringer.has_been_silent_for(2m, now))
   }
 
   claim if fails Refusal(refusal) { refusal.is_true_of(old self, name, now) }
@@ -533,6 +533,12 @@ pub fn Tower.advance(edit self, now: MonotonicTime) -> List<News> {
       before.name == ringer.name
         and ringer.rows_missed == before.rows_missed + Int(is_due and before.request is none)
     }
+  }
+
+  // **Rule 15.** However a wish ends, its ringer's silence starts then. Nobody else's is broken.
+  claim every i, before in staying {
+    @ringers[i].last_heard
+      == if before.request is not none and (is_due or has_ended) { now } else { before.last_heard }
   }
 
   // A wish stands until its row is rung, and is used just once.

@@ -2,9 +2,14 @@
 // apart from the code that they judge, so that one slip can't change both.
 part of tower
 
+// **Rule 15.** A ringer isn't silent while their wish stands.
+pub spec fn Ringer.has_been_silent_for(self, time: Duration, now: MonotonicTime) -> Bool {
+  @request is none and now >= @last_heard + time
+}
+
 // **Rule 9.** This ringer has had thirty seconds to answer a vote, and has been silent for as long.
 spec fn Ringer.is_left_out(self, ringers: [Ringer], now: MonotonicTime) -> Bool {
-  has_old_vote(ringers, now) and @voted_at is none and now >= @last_heard + 30s
+  has_old_vote(ringers, now) and @voted_at is none and @has_been_silent_for(30s, now)
 }
 
 spec fn has_old_vote(ringers: [Ringer], now: MonotonicTime) -> Bool {
@@ -59,7 +64,6 @@ spec fn are_carried_over(before: [Ringer], after: [Ringer], has_ended: Bool) -> 
   after.size == before.size and every i, ringer in before {
     after[i].name == ringer.name
       and after[i].bell == ringer.bell
-      and after[i].last_heard == ringer.last_heard
       and after[i].voted_at == if has_ended { none } else { ringer.voted_at }
   }
 }
@@ -166,7 +170,7 @@ spec fn tells_of(news: [News], rows: [Row], after: Performance) -> Bool {
 pub proof fn silence_cannot_block_the_finish(ringers: [Ringer], now: MonotonicTime) {
   spec votes = ringers.count(ringer => ringer.voted_at is not none)
   spec ringing_on =
-    ringers.count(ringer => ringer.voted_at is none and now < ringer.last_heard + 30s)
+    ringers.count(ringer => ringer.voted_at is none and not ringer.has_been_silent_for(30s, now))
   spec has_waited = any voter in ringers { voter.voted_at is some(time) and now >= time + 30s }
   claim has_majority(ringers, now)
     == (votes > if has_waited { ringing_on } else { ringers.size - votes })
@@ -202,8 +206,10 @@ proof fn the_same_votes_count(before: [Ringer], after: [Ringer], now: MonotonicT
 proof fn each_ringer_is_one_of_three(ringers: [Ringer], now: MonotonicTime) {
   claim ringers.size
     == ringers.count(ringer => ringer.voted_at is not none)
-      + ringers.count(ringer => ringer.voted_at is none and now < ringer.last_heard + 30s)
-      + ringers.count(ringer => ringer.voted_at is none and now >= ringer.last_heard + 30s)
+      + ringers.count(
+        ringer => ringer.voted_at is none and not ringer.has_been_silent_for(30s, now)
+      )
+      + ringers.count(ringer => ringer.voted_at is none and ringer.has_been_silent_for(30s, now))
 }
 
 proof fn the_count_only_falls_at(times: [MonotonicTime], tower: Tower) {
