@@ -836,6 +836,23 @@ test "a wait doesn't break its ringer's silence, and a call doesn't cut it short
   })
 }
 
+test "a second wait at the last chance holds the row until the vote is carried" {
+  with_server(() => {
+    ring_rows(at_last_chance)
+    voted = checkpoint().at
+    _ = send("ann", "finish") + send("bob", "finish")
+    wait_until(voted, 1s)
+    _ = send("cy", "hold")
+    wait_until(voted, 5s)
+    _ = send("ann", "wait")
+    wait_until(voted, 20s)
+    expect send("bob", "wait").ends_with(bob_waits)
+    for name in ["ann", "cy", "di"] { expect receive(name).ends_with(bob_waits) }
+    expect_call("ann", voted, 30s)
+    expect row_after(voted, 40s).contains("Home! That's 13 rows,")
+  })
+}
+
 test "a player can't hold up a row by waiting again, even under new names" {
   with_server(() => {
     take_ropes(["ann", "bob"])
