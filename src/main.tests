@@ -1268,12 +1268,7 @@ fn Model.pass_time(edit self, time: Duration) {
 
 fn Model.grants_time_to(self, player: Player) -> Bool {
   own = @ropes.get(player) else return false
-  var later = copy self
-  later.pass_time(20s)
-  own.wish is none
-    and @ropes.any((_, rope) => rope.wish is not none)
-    and not @wait_ages.has(player)
-    and not later.leaves_out_an_asker()
+  own.wish is none and @ropes.any((_, rope) => rope.wish is not none) and not @wait_ages.has(player)
 }
 
 fn Model.leaves_out(self, rope: Rope) -> Bool {

@@ -275,12 +275,12 @@ pub fn Tower.ask_for_time(edit self, name: Name, now: MonotonicTime) -> List<New
     @waits == old @waits
   }
 
-  // Once somebody has asked, a ringer who hasn't can have more time, as far as rules 5 and 9 allow.
+  // Once somebody has asked, any ringer who hasn't can have one wait, until the row has had five.
   claim succeeds
     == ((any ringer in @ringers { ringer.name == name and ringer.request is none })
       and (any ringer in @ringers { ringer.request is not none })
       and not has_had_more_time(old @waits, name)
-      and (old self).can_wait_longer(now))
+      and old @waits.size < 5)
   claim if fails Refusal(refusal) { refusal.is_true_of(old self, name, now) }
 
   asker = @ringer_named(name) else fail Refusal.has_no_rope

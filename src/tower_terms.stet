@@ -46,15 +46,6 @@ spec fn has_had_more_time(waits: [Wait], name: Name) -> Bool {
   any wait in waits { wait.name.equals_no_case_ascii(name) }
 }
 
-// **Rules 5 and 9.** The row hasn't been put off five times, and another twenty seconds wouldn't
-// leave a ringer who has asked out of the count for the finish.
-spec fn Tower.can_wait_longer(self, now: MonotonicTime) -> Bool {
-  @waits.size < 5
-    and (@performance.is_finish_called or every ringer in @ringers {
-      ringer.request is none or not ringer.is_left_out(@ringers, now + 20s)
-    })
-}
-
 spec fn Ringer.is_about_to_lose_rope(self) -> Bool { @request is none and @rows_missed >= 2 }
 
 spec fn Ringer.starting_over(self) -> Ringer { Ringer { ..self, request: none, voted_at: none } }
@@ -117,7 +108,7 @@ pub spec fn Refusal.is_true_of(self, tower: Tower, name: Name, now: MonotonicTim
       ringer.name == name and ringer.request is not none
     }
     :already_waited => has_had_more_time(tower.waits, name)
-    :cannot_wait => not tower.can_wait_longer(now)
+    :cannot_wait => tower.waits.size == 5
     :not_started => tower.performance.rows.size == 1
     :already_voted(votes, needed) => not tower.performance.is_finish_called
       and (any ringer in tower.ringers { ringer.name == name and ringer.voted_at is not none })
