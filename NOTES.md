@@ -1,10 +1,5 @@
 # Notes
 
-## Open questions
-- **How often may a row be put off?** The ticket for `wait` gives no limit, but then a silent player could repeat it forever, against rule 5. So each player gets one `wait` a row. A player can come back under another name, so a row also takes only five, which is enough for the rest of a full band. A wish can then wait 108 seconds at most. Is that too long, or too strict?
-- **Should extra time count as silence for those who have already asked?** It does here, so a second `wait` could get them left out of the count for the finish while their wish stands, against rule 9. Such a `wait` is turned down. After a row that was put off, they may still have only moments left to ask again. Their thirty seconds could run from the row instead.
-- **Is 135246 a slip in case 2 of the ticket for `wait`?** Its next row, 153624, would move bell 6 two places, against rule 2. The tower rings 132546, 135264 and 153624 there, as it does without a `wait`, and the test expects those.
-
 ## Rules that must always hold
 1. Every row has each of the six bells exactly once.
 2. No bell moves more than one place from one row to the next.
@@ -28,7 +23,8 @@
 - Among rows that grant equally many wishes, the tower keeps a way home first. After that it favors the ringers who have been refused most since they last got their way, takes the shortest path of fresh rows to the aim, or home if the finish is called, and prefers rows with the most fresh rows around them.
 - With no fresh row, the tower finishes if home is one change away. Otherwise it repeats a row, and the performance is lost.
 - The finish is called as soon as the voters are more than half of the ringers who count, and the call stands until the performance ends. The number "needed" that players are told follows the count at that moment.
-- Every ringer counts until a standing vote is thirty seconds old. Then a ringer is left out if they haven't voted, and their last accepted wish or taking of a rope is thirty seconds old or more. They keep their rope, and count again on asking or voting. A vote leaves with its voter.
+- A ringer isn't silent while their wish stands. Their silence runs from when they took their rope, voted, or last had a wish end with its row or its performance, whichever was latest.
+- Every ringer counts until a standing vote is thirty seconds old. Then a ringer is left out if they haven't voted, and have been silent for thirty seconds or more. They keep their rope, and count again on asking or voting. A vote leaves with its voter.
 - Once the finish is called, the opening order is rung as soon as it's one change away, whatever is wished. Until then wishes still come first, so ringers can stray.
 - The finish can't be called before the first change. If it's been called and no way home is left, the performance ends at once, after any row that was due, and is lost.
 - When a performance ends, the bells go back to the opening order, and the ringers keep their ropes.
@@ -41,8 +37,8 @@
 - `aim` is turned down for the first of these that applies: anything after it but one name or `off`; no rope; the finish has been called; there's no aim to call off, or the row has been rung or is out of reach.
 - The clock rings a row once its oldest standing wish is eight seconds old, and its latest `wait` is twenty. The extra time is for that row alone. It stands if its ringer leaves, or every wish does, and it ends with the performance.
 - A `wait` doesn't break its ringer's silence, or put off the count of a vote. It works after the finish has been called, too.
-- `wait` is turned down for the first of these that applies: no rope; no wish is standing; the ringer's own is; a player of that name has had more time for this row ("You've had more time for this row already."); the row has been put off five times, or a vote is waiting and a ringer who has asked would be left out of its count within the twenty seconds ("The row can't wait any longer.").
-- A ringer loses their rope after three rows running without a wish. A newcomer can take it after two minutes without a wish or a vote.
+- `wait` is turned down for the first of these that applies: no rope; no wish is standing; the ringer's own is; a player of that name has had more time for this row ("You've had more time for this row already."); the row has been put off five times ("The row can't wait any longer.").
+- A ringer loses their rope after three rows running without a wish. A newcomer can take it after two minutes of silence.
 - A performance's length is its number of changes, so the opening order counts once.
 - The board credits the first 50 players whose wishes went into a row, and gives the date in UTC. Of two equal lengths, the earlier ranks higher.
 - `board music` lists the entries that have a named row, however old: most named rows first, then fewest rows, then the earlier.

@@ -369,7 +369,7 @@ test "a ringer who has walked away can't block the finish at the last chance" {
 
 const three_rows = "123465 124356 124365"
 
-test "a ringer who rings on is counted until thirty seconds after their last wish" {
+test "a ringer who rings on is counted until thirty seconds after their last row" {
   with_server(() => {
     ring_rows(three_rows)
     drop_all_but(["ann", "bob"])
@@ -377,8 +377,9 @@ test "a ringer who rings on is counted until thirty seconds after their last wis
     _ = send("ann", "finish")
     wait_until(voted, 20s)
     _ = send("bob", "hold")
+    rung = checkpoint().at
     expect send("ann", "hold").contains("Row   4")
-    expect_call("ann", voted, 50s)
+    expect_call("ann", rung, 30s)
   })
 }
 

@@ -27,8 +27,8 @@ const max_rows_missed = 3
 // A newcomer may take over the rope of a ringer who has been silent for this long.
 const max_silence = 2m
 
-// A ringer has this long to answer a vote, and as long again from each wish, before they're left
-// out of the count.
+// A ringer has this long to answer a vote, and as long again from each row that they've asked for,
+// before they're left out of the count.
 pub const time_to_answer = 30s
 
 // `since` is when the ringer first asked, even if they've changed their mind.
@@ -40,7 +40,7 @@ data Wait { name: Name, since: MonotonicTime }
 pub data Ringer {
   name: Name,
   bell: Bell,
-  last_heard: MonotonicTime,
+  last_heard: MonotonicTime,        // which includes when a wish ends
   request: Request? = none,         // for the next row
   rows_missed: Int = 0,             // since they last asked
   voted_at: MonotonicTime? = none,  // to finish this performance
@@ -144,7 +144,9 @@ pub fn Tower.ringer_of(self, bell: Bell) -> read Ringer? {
 
 // ## Ropes
 
-fn Ringer.is_silent(self, now: MonotonicTime) -> Bool { now - @last_heard >= max_silence }
+fn Ringer.is_silent(self, now: MonotonicTime) -> Bool {
+  @request is none and now >= @last_heard + max_silence
+}
 
 // Returns the lowest bell whose rope is free, or else one that may be taken over.
 pub fn Tower.spare_bell(self, now: MonotonicTime) -> Bell {
@@ -261,6 +263,11 @@ pub fn Tower.ask(edit self, name: Name, move: Move, now: MonotonicTime) -> List<
   if @is_row_due(now) { [] } else { [:asked(name, bell, move)] }
 }
 
+// However long a wish has stood, its ringer's silence only starts now.
+fn Ringer.end_wish(edit self, now: MonotonicTime) {
+  if @request.take() is not none { @last_heard = now }
+}
+
 // ## More time
 
 pub fn Tower.ask_for_time(edit self, name: Name, now: MonotonicTime) -> List<News> {
@@ -287,20 +294,10 @@ pub fn Tower.ask_for_time(edit self, name: Name, now: MonotonicTime) -> List<New
   if @ringers.all(ringer => ringer.request is none) { fail Refusal.no_hurry }
   if asker.request is not none { fail Refusal.already_asked }
   if @waits.any(wait => wait.name.equals_no_case_ascii(name)) { fail Refusal.already_waited }
-  if @waits.size >= max_times_put_off or @leaves_out_an_asker_by(now + extra_time) {
-    fail Refusal.cannot_wait
-  }
+  if @waits.size >= max_times_put_off { fail Refusal.cannot_wait }
 
   @waits.push(Wait { name, since: now })
   [:asked_for_time(name)]
-}
-
-// A ringer whose wish is standing is still ringing, so waiting for the row mustn't cost them their
-// place in the count.
-fn Tower.leaves_out_an_asker_by(self, time: MonotonicTime) -> Bool {
-  not @performance.is_finish_called and @ringers.any(ringer => {
-    ringer.request is not none and @left_out_from(ringer) is some(from) and from <= time
-  })
 }
 
 // ## Aiming
@@ -404,7 +401,7 @@ fn Tower.left_out_from(self, ringer: Ringer) -> MonotonicTime? {
     (result is some(time) and now >= time) == ringer.is_left_out(@ringers, now)
   }
 
-  if ringer.voted_at is not none { return none }
+  if ringer.voted_at is not none or ringer.request is not none { return none }
   first_vote = try @ringers.filter_map(voter => voter.voted_at).min()
   max(first_vote, ringer.last_heard) + time_to_answer
 }
@@ -446,10 +443,10 @@ fn Tower.count_votes(edit self, now: MonotonicTime) -> List<News> {
 }
 
 // A band that wants to finish, but has no way home, needn't ring on until it's boxed in.
-fn Tower.give_up_if_cut_off(edit self) -> List<News> {
+fn Tower.give_up_if_cut_off(edit self, now: MonotonicTime) -> List<News> {
   claim if result.has(:gave_up) {
     old @performance.is_finish_called
-      and @ringers == (old @ringers).map(ringer => ringer.starting_over())
+      and @ringers == (old @ringers).map(ringer => ringer.starting_over(now))
   } else {
     result == [] and @ringers == old @ringers and @performance == old @performance
   }
@@ -463,7 +460,7 @@ fn Tower.give_up_if_cut_off(edit self) -> List<News> {
 
   if not @performance.is_finish_called { return [] }
   if Ways(@performance, rounds).distance_from(@performance.current()) is not none { return [] }
-  @end_performance(:gave_up)
+  @end_performance(:gave_up, now)
 }
 
 // ## Ringing
@@ -526,19 +523,16 @@ pub fn Tower.advance(edit self, now: MonotonicTime) -> List<News> {
 
   // **Rule 5.** Everyone keeps their rope, unless this is the third row running that they've
   // missed. They keep their vote too, until the performance ends.
-  spec staying = (old @ringers).filter(ringer => not (is_due and ringer.is_about_to_lose_rope()))
-  claim are_carried_over(staying, @ringers, has_ended)
+  // **Rule 15.** Those who had asked are only silent from now.
+  spec staying = (old @ringers)
+    .filter(ringer => not (is_due and ringer.is_about_to_lose_rope()))
+    .map(ringer => ringer.without_wish(now))
+  claim if is_due or has_ended { are_carried_over(staying, @ringers, has_ended) }
   claim every ringer in @ringers {
     any before in old @ringers {
       before.name == ringer.name
         and ringer.rows_missed == before.rows_missed + Int(is_due and before.request is none)
     }
-  }
-
-  // **Rule 15.** However a wish ends, its ringer's silence starts then. Nobody else's is broken.
-  claim every i, before in staying {
-    @ringers[i].last_heard
-      == if before.request is not none and (is_due or has_ended) { now } else { before.last_heard }
   }
 
   // A wish stands until its row is rung, and is used just once.
@@ -549,11 +543,9 @@ pub fn Tower.advance(edit self, now: MonotonicTime) -> List<News> {
 
   // **Rule 3.** The finish is called just when most of the ringers who count have voted for it,
   // and then it stands. Nobody is told of a call that wasn't made.
-  claim @performance.is_finish_called
-    == (not has_ended and (is_called or has_majority(staying, now)))
-  claim if result.has(:finish_called) {
-    has_majority(old @ringers, now) or has_majority(staying, now)
-  }
+  spec is_carried_after_row = is_due and has_majority(staying, now)
+  claim @performance.is_finish_called == (not has_ended and (is_called or is_carried_after_row))
+  claim if result.has(:finish_called) { has_majority(old @ringers, now) or is_carried_after_row }
 
   claim if @performance.is_finish_called or result.has(:gave_up) {
     old @performance.is_finish_called or result.has(:finish_called)
@@ -576,11 +568,11 @@ pub fn Tower.advance(edit self, now: MonotonicTime) -> List<News> {
   // freed.
   before_row = @count_votes(now)
   prove before_row.count(item => item.is_ending()) == 0
-  if not @is_row_due(now) { return before_row + @give_up_if_cut_off() }
+  if not @is_row_due(now) { return before_row + @give_up_if_cut_off(now) }
 
-  rung = @ring_row()
+  rung = @ring_row(now)
   spec row_ended_it = any item in rung { item.is_ending() }
-  proof the_same_ringers_stay(old @ringers, @ringers, row_ended_it)
+  proof the_same_ringers_stay(old @ringers, @ringers, row_ended_it, now)
   after_row = @free_neglected_ropes() + @count_votes(now)
   prove after_row.count(item => item.is_ending()) == 0
   prove every item in before_row + after_row { not item.is_ending() }
@@ -588,11 +580,13 @@ pub fn Tower.advance(edit self, now: MonotonicTime) -> List<News> {
   // A performance that has just ended can't be given up as well.
   prove if row_ended_it { not @performance.is_finish_called }
   prove if @performance.is_finish_called { rung.count(item => item.is_ending()) == 0 }
-  spec stayers = (old @ringers).filter(ringer => not ringer.is_about_to_lose_rope())
+  spec stayers = (old @ringers)
+    .filter(ringer => not ringer.is_about_to_lose_rope())
+    .map(ringer => ringer.without_wish(now))
   prove stayers == staying
   prove are_carried_over(stayers, @ringers, row_ended_it)
   proof the_same_votes_count(stayers, @ringers, now)
-  before_row + rung + after_row + @give_up_if_cut_off()
+  before_row + rung + after_row + @give_up_if_cut_off(now)
 }
 
 fn Tower.free_neglected_ropes(edit self) -> List<News> {
@@ -626,11 +620,15 @@ fn wishes_of(ringers: [Ringer]) -> List<Wish> {
   ringers.filter_map(ringer => ringer.to_wish())
 }
 
-fn Tower.ring_row(edit self) -> List<News> {
+fn Tower.ring_row(edit self, now: MonotonicTime) -> List<News> {
   claim every ringer in @ringers { ringer.request is none }
   claim @waits == []
   spec has_ended = any item in result { item.is_ending() }
-  claim are_carried_over(old @ringers, @ringers, has_ended)
+  claim are_carried_over(
+    (old @ringers).map(ringer => ringer.without_wish(now)),
+    @ringers,
+    has_ended,
+  )
   claim every i, before in old @ringers {
     @ringers[i].rows_missed == before.rows_missed + Int(before.request is none)
   }
@@ -656,17 +654,17 @@ fn Tower.ring_row(edit self) -> List<News> {
   }
 
   @waits.clear()
-  news = @settle_wishes(from, to)
+  news = @settle_wishes(from, to, now)
   match @performance.ring(to) {
     :going_on => {
       news_of_aim = settle_aim(edit @performance)
       @outlook = Outlook(@performance)
       news + [:reached(@outlook)] + news_of_music(@performance) + news_of_aim
     }
-    :came_home(completed) => news + @end_performance(:came_home(completed, @band))
+    :came_home(completed) => news + @end_performance(:came_home(completed, @band), now)
     :repeated => {
       first_number = @performance.rows.find(to) else panic("a repeated row has been rung")
-      news + @end_performance(:repeated(@performance.length() + 1, to, first_number))
+      news + @end_performance(:repeated(@performance.length() + 1, to, first_number), now)
     }
   }
 }
@@ -701,14 +699,13 @@ fn news_of_music(performance: Performance) -> List<News> {
 }
 
 // Clears every wish, and reports those that the change refused.
-fn Tower.settle_wishes(edit self, from: Row, to: Row) -> List<News> {
+fn Tower.settle_wishes(edit self, from: Row, to: Row, now: MonotonicTime) -> List<News> {
   claim @performance == old @performance
   claim every item in result { item is :refused(_, _) }
   claim @ringers.size == old @ringers.size
   claim every i, before in old @ringers {
     @ringers[i] == Ringer {
-      ..before,
-      request: none,
+      ..before.without_wish(now),
       rows_missed: @ringers[i].rows_missed,
       times_refused: @ringers[i].times_refused,
     } and @ringers[i].rows_missed == before.rows_missed + Int(before.request is none)
@@ -721,7 +718,7 @@ fn Tower.settle_wishes(edit self, from: Row, to: Row) -> List<News> {
       continue
     }
 
-    ringer.request = none
+    ringer.end_wish(now)
     if wish.is_granted(from, to) {
       ringer.times_refused = 0
     } else {
@@ -734,9 +731,9 @@ fn Tower.settle_wishes(edit self, from: Row, to: Row) -> List<News> {
 }
 
 // The ringers keep their ropes for the next performance.
-fn Tower.end_performance(edit self, ending: News) -> List<News> {
+fn Tower.end_performance(edit self, ending: News, now: MonotonicTime) -> List<News> {
   claim @performance.rows == [rounds] and @waits == []
-  claim @ringers == (old @ringers).map(ringer => ringer.starting_over())
+  claim @ringers == (old @ringers).map(ringer => ringer.starting_over(now))
   claim result is [first, :reached(outlook)]
     and first == ending
     and outlook.number == 0
@@ -747,7 +744,7 @@ fn Tower.end_performance(edit self, ending: News) -> List<News> {
   @band = Band()
   @waits.clear()
   for edit ringer in @ringers {
-    ringer.request = none
+    ringer.end_wish(now)
     ringer.voted_at = none
   }
 

@@ -348,13 +348,17 @@ test "each of the other ringers can have their twenty seconds, but new names can
   expect tower.advance(due) is [:reached(_)]
 }
 
-test "voters can't put a row off until the ringer who asked for it is left out of the count" {
+test "however long voters put a row off, the ringers who asked for it stay in the count" {
   var tower = tower_with_a_vote()
   _ = tower.vote("b") + tower.play("c", :hold) + tower.play("d", :hold)
-  _ = tower.ask_for_time("a", now() + 7999ms)
-  expect tower.ask_for_time("b", now() + 10s) fails :cannot_wait
-  _ = tower.ask_for_time("b", now() + 9999ms)
-  expect tower.advance(now() + 29_999ms) is [:reached(_)]
+  for i, name in [full_band[0], "b", "e", "f"] {
+    time = now() + 7s + 19s * i
+    expect tower.ask_for_time(name, time) + tower.advance(time) == [:asked_for_time(name)]
+  }
+
+  expect tower.deadline() == now() + 84s
+  expect tower.advance(now() + 84s) is [:reached(_)]
+  expect tower.deadline() == now() + 114s
 }
 
 test "once the finish is called, the count is no reason to turn down a wait" {

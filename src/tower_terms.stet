@@ -48,13 +48,22 @@ spec fn has_had_more_time(waits: [Wait], name: Name) -> Bool {
 
 spec fn Ringer.is_about_to_lose_rope(self) -> Bool { @request is none and @rows_missed >= 2 }
 
-spec fn Ringer.starting_over(self) -> Ringer { Ringer { ..self, request: none, voted_at: none } }
+// **Rule 15.** However a wish ends, its ringer's silence starts then. Nobody else's is broken.
+spec fn Ringer.without_wish(self, now: MonotonicTime) -> Ringer {
+  if @request is none { self } else { Ringer { ..self, request: none, last_heard: now } }
+}
+
+spec fn Ringer.starting_over(self, now: MonotonicTime) -> Ringer {
+  Ringer { ..@without_wish(now), voted_at: none }
+}
 
 // The same players hold the same ropes, with the same votes unless the performance has ended.
 spec fn are_carried_over(before: [Ringer], after: [Ringer], has_ended: Bool) -> Bool {
   after.size == before.size and every i, ringer in before {
     after[i].name == ringer.name
       and after[i].bell == ringer.bell
+      and after[i].request == ringer.request
+      and after[i].last_heard == ringer.last_heard
       and after[i].voted_at == if has_ended { none } else { ringer.voted_at }
   }
 }
@@ -171,20 +180,27 @@ pub proof fn silence_cannot_block_the_finish(ringers: [Ringer], now: MonotonicTi
 
 // ## Lemmas
 
-proof fn the_same_ringers_stay(before: [Ringer], after: [Ringer], has_ended: Bool) {
-  require are_carried_over(before, after, has_ended)
+proof fn the_same_ringers_stay(
+  before: [Ringer],
+  after: [Ringer],
+  has_ended: Bool,
+  now: MonotonicTime,
+) {
+  require are_carried_over(before.map(ringer => ringer.without_wish(now)), after, has_ended)
   require every i, ringer in before {
     (after[i].rows_missed >= 3) == ringer.is_about_to_lose_rope()
   }
 
   claim are_carried_over(
-    before.filter(ringer => not ringer.is_about_to_lose_rope()),
+    before
+      .filter(ringer => not ringer.is_about_to_lose_rope())
+      .map(ringer => ringer.without_wish(now)),
     after.filter(ringer => ringer.rows_missed < 3),
     has_ended,
   )
 
   if before.size > 0 {
-    the_same_ringers_stay(before[..before.size - 1], after[..after.size - 1], has_ended)
+    the_same_ringers_stay(before[..before.size - 1], after[..after.size - 1], has_ended, now)
   }
 }
 
