@@ -340,15 +340,13 @@ fn expect_just_heard(start_ms: Int, elapsed: Duration) {
   expect 150 <= checkpoint().at - start_ms - elapsed.ms() < 250
 }
 
+const last_chance = "Warning: this is the last chance to get home. Call finish now, and ask for no move until it's called."
+
 test "a ringer who has walked away can't block the finish at the last chance" {
   with_server(() => {
     enter("watcher")
     ring_rows(at_last_chance)
-    expect receive("watcher").ends_with("""
-      Row  12   1  3  2  4  6  5
-      Warning: this is the last chance to get home. Call finish now.
-
-      """)
+    expect receive("watcher").ends_with("Row  12   1  3  2  4  6  5\n{last_chance}\n")
 
     drop_all_but(["ann", "bob"])
     voted = checkpoint().at
@@ -364,6 +362,22 @@ test "a ringer who has walked away can't block the finish at the last chance" {
     expect receive("ann") == ""
     wait(1s)
     expect receive("ann").contains("Home! That's 13 rows,")
+  })
+}
+
+test "help also says to wait for the call, but a wish at the last chance is still taken" {
+  with_server(() => {
+    ring_rows(at_last_chance)
+    drop_all_but(["ann", "bob"])
+    expect send("ann", "help").contains(
+      "\nAt the last chance to get home, call finish, and ask for no move until it's called.\n"
+    )
+
+    voted = checkpoint().at
+    _ = send("ann", "finish")
+    wait_until(voted, 1s)
+    _ = ann_asks("hold")
+    expect row_after(voted, 9s).starts_with("Row  13  [1] 3  4  2  5  6")
   })
 }
 
@@ -633,7 +647,7 @@ test "everyone is told when a row puts the aim out of reach" {
     for name in full_band[..5] {
       [.., row_12, warning, last] = receive(name).lines() else panic("too few lines were sent")
       expect row_12.starts_with("Row  12") and row_12.contains("fresh rows: ")
-      expect warning == "Warning: this is the last chance to get home. Call finish now."
+      expect warning == last_chance
       expect last == "kings is out of reach now."
     }
 
