@@ -248,6 +248,28 @@ test "whoever asks, ringers who heed the warnings never lose their way home" (
   }
 }
 
+// These ringers know only what they're shown. Each votes when told to, and asks for a move as usual
+// unless told not to.
+test "whoever is away, ringers who do as they're told at the last chance get home" {
+  (present, wanted) = (rounds.bells[..each(1..=6)], each(Move.all))
+  var chamber = chamber_after(rows_of("123456 {at_last_chance}")), tx = Tx.for_test()
+  for _ in 0..5 {
+    for bell in present {
+      if chamber.tower.performance.length() == 0 { break }
+      if chamber.shown_to("r{bell}").contains("Call finish") { chamber.play("r{bell}", :finish) }
+      if not chamber.shown_to("r{bell}").contains("ask for no move") {
+        // The hold stands if the other move would go off the end of the row.
+        for move in [:hold, wanted] { chamber.play("r{bell}", :ask(move)) }
+      }
+    }
+
+    _ = tasks.sleep(8s)
+    chamber.advance(edit tx, Clock.monotonic())
+  }
+
+  expect chamber.next_unsaved()?.completed.length() == 13
+}
+
 test "players are told to call the finish just when that's needed and hasn't been done" {
   sample = each(cut_off_from_home, boxed_in_beside_home, boxed_in_away_from_home, beside_a_dead_end)
   rows = rows_of("123456 {sample}").first_items(each(10..=14)).map(row => row)
