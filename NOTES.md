@@ -28,7 +28,7 @@
 - Once the finish is called, the opening order is rung as soon as it's one change away, whatever is wished. Until then wishes still come first, so ringers can stray.
 - The finish can't be called before the first change. If it's been called and no way home is left, the performance ends at once, after any row that was due, and is lost.
 - When a performance ends, the bells go back to the opening order, and the ringers keep their ropes.
-- Ringers are warned when three fresh rows or fewer are within reach, and when there's no way home. Beside home, they're also warned when three or fewer of the rows around it are fresh, and at their last chance to finish. There are no warnings when the next row will be the finish that was called, and none says to call the finish once it has been.
+- Ringers are warned when three fresh rows or fewer are within reach, and when there's no way home. Beside home, they're also warned when three or fewer of the rows around it are fresh, and at their last chance to finish. That warning, and `help`, say to ask for no move until the call, though a wish is still taken. There are no warnings when the next row will be the finish that was called, and none says to call the finish once it has been.
 - When some, but not all, of the fresh rows within reach are dead ends, everyone is told how many, after any other warnings. Each ringer is also shown a safe move, which is their bell's move in the row that the tower would pick if nobody wished. They may ignore it.
 - Safe moves are fixed when their row is reached, until the next is rung, and no wish is handed back. If a call or an aim comes under a warning of dead ends, the tower steers by it at once, but ringers see the counts in place of directions until the next row. That goes for an aim that's only repeated, too. A call beside home shows "home in 1" and no warning.
 - A named row is announced once, when it's rung fresh, after the row and its warnings. It's *in reach* if it's fresh, isn't a dead end, and a path of fresh rows leads to it. No such path goes through the opening order.

@@ -46,7 +46,8 @@ fn words_for(warning: Warning) -> Text {
     :boxed_in_beside_home => "no fresh row is within reach, but home is. The next row will finish."
     :few_ways_in(1) => "only 1 fresh row left next to home."
     :few_ways_in(count) => "only {count} fresh rows left next to home."
-    :last_chance => "this is the last chance to get home. Call finish now."
+    :last_chance =>
+      "this is the last chance to get home. Call finish now, and ask for no move until it's called."
     :cut_off(false) => "there's no way home by fresh rows. Call finish to start again."
     :cut_off(true) => "there's no way home by fresh rows."
     :dead_ends(1, out_of) => "1 of the {out_of} fresh rows is a dead end."

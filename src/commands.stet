@@ -35,6 +35,7 @@ pub const help = """
   Beside each row, you see how many fresh rows each of your moves could lead to.
   The tower steers the other bells, and refuses a wish sooner than repeat a row.
   The longer you stay out, the higher you'll rank, and the fewer fresh rows remain.
+  At the last chance to get home, call finish, and ask for no move until it's called.
   To rank on board music, collect the named rows in as few rows as you can.
   """
 

@@ -73,7 +73,8 @@ fn of_warning(warning: Warning) -> Text {
     :boxed_in => "no fresh row is within reach. The next will be a repeat."
     :boxed_in_beside_home => "no fresh row is within reach, but home is. The next row will finish."
     :few_ways_in(count) => "only {count.with_noun("fresh row", "fresh rows")} left next to home."
-    :last_chance => "this is the last chance to get home. Call finish now."
+    :last_chance =>
+      "this is the last chance to get home. Call finish now, and ask for no move until it's called."
     :cut_off(false) => "there's no way home by fresh rows. Call finish to start again."
     :cut_off(true) => "there's no way home by fresh rows."
     :dead_ends(1, fresh_count) => "1 of the {fresh_count} fresh rows is a dead end."
