@@ -964,6 +964,46 @@ test "a ringer whose row was put off keeps their rope for two minutes from when 
   })
 }
 
+// ## Votes that lapse
+
+// Of these rows, ann votes just after the first, and bob may just after the second. Only her vote
+// lapses, at the last of them. Returns the checkpoint's time at which that was rung.
+fn ring_until_a_vote_lapses(bob_votes: Bool) -> Int {
+  enter("watcher")
+  ring_rows("123465")
+  _ = send("ann", "finish")
+  ask_for_rows("124356", after: row_of("123465"))
+  if bob_votes { _ = send("bob", "finish") }
+  ask_for_rows("124365 213465 214356 214365 213456 213546 123546 132546", after: row_of("124356"))
+  expect not receive("watcher").contains("lapsed")
+
+  for i, wish in "hold hold hold earlier later".words().list() { _ = send(full_band[i], wish) }
+  rung = checkpoint().at
+  news = "left next to home.\nann's vote to finish has lapsed.\n"
+  expect send("flo", "hold").ends_with(news)
+  for name in ["ann", "watcher"] { expect receive(name).ends_with(news) }
+  rung
+}
+
+test "a vote lapses after ten rows, and its ringer may vote again" {
+  with_server(() => {
+    _ = ring_until_a_vote_lapses(bob_votes: false)
+    wait(40s)
+    expect receive("ann") == "" and not send("ann", "look").contains("Votes")
+    for heard in [send("ann", "finish"), receive("watcher")] {
+      expect heard
+        == "ann wants to finish. That's 1 of the 4 ringers needed: type finish to agree. {who_counts}\n"
+    }
+  })
+}
+
+test "a later vote stands when an earlier one lapses, and silence can still carry it" {
+  with_server(() => {
+    rung = ring_until_a_vote_lapses(bob_votes: true)
+    expect_call("ann", rung, 30s)
+  })
+}
+
 // ## The board
 
 // A lone ringer on bell 1 rings the shortest performance there is.
