@@ -1279,6 +1279,7 @@ data Rope {
   rows_missed: Int = 0,
   silent_for: Duration = 0s,  // since it was taken, or last had a wish standing
   vote_age: Duration? = none,
+  rows_since_vote: Int = 0,
 }
 
 // The game as NOTES.md has it. It leaves out the dead ends, which take more steps to reach, and the
@@ -1288,6 +1289,7 @@ type Model {
   rows: List<Row> = [rounds],
   is_called: Bool = false,
   call_count: Int = 0,
+  lapsed: List<Bell> = [],
   wait_ages: Map<Player, Duration> = Map(),
   lengths_saved: List<Int> = [],
 }
@@ -1371,10 +1373,18 @@ fn Model.ring(edit self, next: Row) {
 
   for _, edit rope in @ropes {
     if rope.wish.take() is none { rope.rows_missed += 1 }
+    rope.rows_since_vote = if rope.vote_age is none { 0 } else { rope.rows_since_vote + 1 }
   }
 
   @wait_ages.clear()
   @ropes.retain((_, rope) => rope.rows_missed < 3)
+  for bell in rounds.bells {
+    if not @is_called and edit @ropes.get(bell) is some(rope) and rope.rows_since_vote == 10 {
+      rope = Rope { ..rope, vote_age: none, rows_since_vote: 0 }
+      @lapsed.push(bell)
+    }
+  }
+
   @count_votes()
 }
 
@@ -1426,6 +1436,10 @@ fn check_against_model(steps: [Step]) -> Model {
       expect heard.count("The row waits")
         == Int(step is :wait(bell) and before.grants_time_to(bell))
       expect heard.count("That's all!") == model.call_count - before.call_count
+      expect heard.lines().filter(line => line.contains("lapsed")).join("")
+        == model.lapsed[before.lapsed.size..]
+          .map(bell => "p{bell}'s vote to finish has lapsed.")
+          .join("")
       expect heard.count("On the board") == model.lengths_saved.size - before.lengths_saved.size
 
       // The reply to look comes last.
@@ -1471,6 +1485,17 @@ test "whatever is typed during extra time, the row and any vote come just when t
   put_off = [voter.map(player => Step.vote(player)) else :pause, :wish(1, :hold), :wait(2)]
   waiting = interruptions.flat_map(step => [:pause, step else Step.wait(3)])
   _ = check_against_model(band[..] + put_off + waiting)
+}
+
+test "whatever is typed as a band rings on, a vote lapses or is carried just when the rules say" (
+  voter: Player,
+  interruptions: [Step?; 4],
+) {
+  vote = [Step.grab(1), :wish(1, :later), :grab(2), :grab(3), :vote(voter)]
+  rows =
+    List.filled(3, [Step.wish(1, :hold), :wish(2, :hold), :wish(3, :hold)]).flat_map(row => row)
+  ringing_on = interruptions.flat_map(step => rows + [step else :pause, :pause])
+  _ = check_against_model(vote + ringing_on + List.filled(4, Step.pause))
 }
 
 test "a call is carried when a ringer loses their rope, and doesn't outlast its performance" {
