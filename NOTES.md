@@ -1,5 +1,8 @@
 # Notes
 
+## Open questions
+- **Can a rope that's lost at a vote's tenth row still carry it?** Here it can't. The vote lapses with that row, and the remaining votes are counted afterwards, so any call that they make follows the news of the lapse. A lapsed vote can be cast again at once, but a call can't be taken back.
+
 ## Rules that must always hold
 1. Every row has each of the six bells exactly once.
 2. No bell moves more than one place from one row to the next.
@@ -16,6 +19,7 @@
 13. When we're told that the row waits, it isn't rung in the next twenty seconds unless every ringer has asked.
 14. A `wait` changes no wish, vote, aim or safe move.
 15. Time spent waiting for a row that I asked for never costs me my place in the count, or my rope.
+16. A lapsed vote never counts, and a call never lapses.
 
 ## Other rules
 - Nothing is rung until somebody asks. If everyone leaves, the performance waits for the next ringer.
@@ -25,6 +29,7 @@
 - The finish is called as soon as the voters are more than half of the ringers who count, and the call stands until the performance ends. The number "needed" that players are told follows the count at that moment.
 - A ringer isn't silent while their wish stands. Their silence runs from when they took their rope, voted, or last had a wish end with its row or its performance, whichever was latest.
 - Every ringer counts until a standing vote is thirty seconds old. Then a ringer is left out if they haven't voted, and have been silent for thirty seconds or more. They keep their rope, and count again on asking or voting. A vote leaves with its voter.
+- If the finish isn't called once ten rows have been rung since a vote, that vote lapses, and its ringer may vote again. Repeating `finish` before then doesn't renew it. Everyone is told after that row's other news, with a line for each such voter in rope order. Nothing is said of a vote that goes with its rope or its performance.
 - Once the finish is called, the opening order is rung as soon as it's one change away, whatever is wished. Until then wishes still come first, so ringers can stray.
 - The finish can't be called before the first change. If it's been called and no way home is left, the performance ends at once, after any row that was due, and is lost.
 - When a performance ends, the bells go back to the opening order, and the ringers keep their ropes.

@@ -129,13 +129,12 @@ fn apply(edit tower: Tower, name: Name, action: Action, now: MonotonicTime) -> L
   claim every ringer in tower.ringers {
     if succeeds and ringer.name == name {
       match action {
-        :take_rope(bell) => (bell is none or bell == ringer.bell) and ringer.voted_at is none
+        :take_rope(bell) => (bell is none or bell == ringer.bell) and ringer.vote is none
         :drop_rope => false
-        :ask(move) => ringer.request?.move == move and any before in old tower.ringers {
-          before.name == name and before.voted_at == ringer.voted_at
-        }
+        :ask(move) => ringer.request?.move == move
+          and any before in old tower.ringers { before.name == name and before.vote == ringer.vote }
         :wait => tower.ringers == old tower.ringers
-        :finish => ringer.voted_at == now
+        :finish => ringer.vote?.since == now
         :aim(aim) => tower.performance.aim == aim and tower.ringers == old tower.ringers
       }
     }

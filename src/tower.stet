@@ -31,20 +31,26 @@ const max_silence = 2m
 // before they're left out of the count.
 pub const time_to_answer = 30s
 
+// A vote lapses if the finish hasn't been called once this many more rows have been rung.
+const max_rows_for_a_vote = 10
+
 // `since` is when the ringer first asked, even if they've changed their mind.
 pub data Request { move: Move, since: MonotonicTime }
 
 // A ringer's asking for more time.
 data Wait { name: Name, since: MonotonicTime }
 
+// `row_number` is that of the row that was current when the vote was cast.
+pub data Vote { since: MonotonicTime, row_number: Int }
+
 pub data Ringer {
   name: Name,
   bell: Bell,
-  last_heard: MonotonicTime,        // which includes when a wish ends
-  request: Request? = none,         // for the next row
-  rows_missed: Int = 0,             // since they last asked
-  voted_at: MonotonicTime? = none,  // to finish this performance
-  times_refused: Int = 0,           // since a wish was last granted
+  last_heard: MonotonicTime,  // which includes when a wish ends
+  request: Request? = none,   // for the next row
+  rows_missed: Int = 0,       // since they last asked
+  vote: Vote? = none,         // to finish this performance
+  times_refused: Int = 0,     // since a wish was last granted
 }
 
 pub type Tower {
@@ -63,7 +69,7 @@ pub type Tower {
   // No call and no vote lasts into the next performance, since there's neither before its first
   // change.
   claim if @performance.rows.size == 1 {
-    not @performance.is_finish_called and every ringer in @ringers { ringer.voted_at is none }
+    not @performance.is_finish_called and every ringer in @ringers { ringer.vote is none }
   }
   // A ringer who has asked has missed no rows.
   claim every ringer in @ringers {
@@ -87,10 +93,8 @@ pub type Tower {
   // **Rule 5.** A ringer's vote only comes from `vote_to_finish`.
   claim every method except [vote_to_finish] {
     every ringer in @ringers {
-      if ringer.voted_at is not none {
-        any before in old @ringers {
-          before.name == ringer.name and before.voted_at == ringer.voted_at
-        }
+      if ringer.vote is not none {
+        any before in old @ringers { before.name == ringer.name and before.vote == ringer.vote }
       }
     }
   }
@@ -110,6 +114,7 @@ pub type News =
   | aimed(Name, NamedRow?)
   | lost_aim(NamedRow)
   | wants_finish(name: Name, votes: Int, needed: Int)
+  | vote_lapsed(Name)
   | finish_called
   | gave_up
   | came_home(Completed, Band)
@@ -141,6 +146,8 @@ pub fn Tower.ringer_named(self, name: Name) -> read Ringer? {
 pub fn Tower.ringer_of(self, bell: Bell) -> read Ringer? {
   @ringers.first_where(ringer => ringer.bell == bell)
 }
+
+fn Tower.in_rope_order(self) -> List<Ringer> { @ringers.sorted_by(ringer => ringer.bell) }
 
 // ## Ropes
 
@@ -186,7 +193,7 @@ pub fn Tower.take_rope(edit self, name: Name, bell: Bell, now: MonotonicTime) ->
   claim if succeeds {
     @ringers
       == (old @ringers).filter(ringer => ringer.bell != bell)
-        + [Ringer { name, bell, last_heard: now, request: none, rows_missed: 0, voted_at: none }]
+        + [Ringer { name, bell, last_heard: now, request: none, rows_missed: 0, vote: none }]
   }
 
   if @ringer_named(name) is some(ringer) { fail Refusal.has_rope(ringer.bell) }
@@ -352,7 +359,11 @@ pub fn Tower.vote_to_finish(edit self, name: Name, now: MonotonicTime) -> List<N
   claim every i, ringer in old @ringers {
     @ringers[i]
       == if succeeds and ringer.name == name {
-        Ringer { ..ringer, voted_at: now, last_heard: now }
+        Ringer {
+          ..ringer,
+          vote: Vote { since: now, row_number: @performance.rows.size - 1 },
+          last_heard: now,
+        }
       } else {
         ringer
       }
@@ -362,7 +373,7 @@ pub fn Tower.vote_to_finish(edit self, name: Name, now: MonotonicTime) -> List<N
   claim succeeds
     == (old @performance.rows.size > 1
       and not old @performance.is_finish_called
-      and any ringer in old @ringers { ringer.name == name and ringer.voted_at is none })
+      and any ringer in old @ringers { ringer.name == name and ringer.vote is none })
   claim if fails Refusal(refusal) { refusal.is_true_of(old self, name, now) }
 
   // Unless the vote carries, everyone hears of it, and of how the count stands.
@@ -375,17 +386,15 @@ pub fn Tower.vote_to_finish(edit self, name: Name, now: MonotonicTime) -> List<N
   index = @ringers.find_where(ringer => ringer.name == name) else fail Refusal.has_no_rope
   if @performance.length() == 0 { fail Refusal.not_started }
   if @performance.is_finish_called { fail Refusal.already_called }
-  if @ringers[index].voted_at is not none {
-    fail Refusal.already_voted(@votes(), @votes_needed(now))
-  }
+  if @ringers[index].vote is not none { fail Refusal.already_voted(@votes(), @votes_needed(now)) }
 
-  @ringers[index].voted_at = now
+  @ringers[index].vote = Vote { since: now, row_number: @performance.length() }
   @ringers[index].last_heard = now
   needed = @votes_needed(now)
   if @votes() >= needed { [] } else { [:wants_finish(name, @votes(), needed)] }
 }
 
-fn Tower.votes(self) -> Int { @ringers.count(ringer => ringer.voted_at is not none) }
+fn Tower.votes(self) -> Int { @ringers.count(ringer => ringer.vote is not none) }
 
 fn Tower.votes_needed(self, now: MonotonicTime) -> Int {
   claim 2 * (result - 1) <= ringers_counted(@ringers, now) < 2 * result
@@ -394,15 +403,14 @@ fn Tower.votes_needed(self, now: MonotonicTime) -> Int {
   (@ringers.size - left_out) / 2 + 1
 }
 
-// Returns when this ringer stops being counted if they stay silent. If they were last heard voting
-// in an earlier performance, that makes no difference, since every standing vote came after it.
+// Returns when this ringer stops being counted if they stay silent.
 fn Tower.left_out_from(self, ringer: Ringer) -> MonotonicTime? {
   claim every now: MonotonicTime {
     (result is some(time) and now >= time) == ringer.is_left_out(@ringers, now)
   }
 
-  if ringer.voted_at is not none or ringer.request is not none { return none }
-  first_vote = try @ringers.filter_map(voter => voter.voted_at).min()
+  if ringer.vote is not none or ringer.request is not none { return none }
+  first_vote = try @ringers.filter_map(voter => voter.vote?.since).min()
   max(first_vote, ringer.last_heard) + time_to_answer
 }
 
@@ -440,6 +448,32 @@ fn Tower.count_votes(edit self, now: MonotonicTime) -> List<News> {
   @performance.call_finish()
   @outlook = @outlook.after_steering(@performance)
   [:finish_called, :reached(@outlook)]
+}
+
+fn Ringer.has_stale_vote(self, row_number: Int) -> Bool {
+  @vote is some(vote) and vote.row_number <= row_number - max_rows_for_a_vote
+}
+
+fn Tower.lapse_votes(edit self) -> List<News> {
+  // **Rule 16.** Just the votes that have had their ten rows lapse, and everyone is told of those.
+  spec is_called = old @performance.is_finish_called
+  spec latest = old @performance.rows.size - 1
+  claim @ringers == (old @ringers).map(ringer => ringer.at_row(latest, is_called))
+  claim every item in result { item is :vote_lapsed(_) }
+  claim every name: Name {
+    result.has(:vote_lapsed(name)) == any ringer in old @ringers {
+      ringer.name == name and ringer.loses_vote_at(latest, is_called)
+    }
+  }
+
+  if @performance.is_finish_called { return [] }
+  number = @performance.length()
+  lapsed = @in_rope_order().filter(ringer => ringer.has_stale_vote(number))
+  for edit ringer in @ringers {
+    if ringer.has_stale_vote(number) { ringer.vote = none }
+  }
+
+  lapsed.map(ringer => News.vote_lapsed(ringer.name))
 }
 
 // A band that wants to finish, but has no way home, needn't ring on until it's boxed in.
@@ -522,11 +556,12 @@ pub fn Tower.advance(edit self, now: MonotonicTime) -> List<News> {
   claim result.count(item => item.is_ending()) <= 1
 
   // **Rule 5.** Everyone keeps their rope, unless this is the third row running that they've
-  // missed. They keep their vote too, until the performance ends.
+  // missed. They keep their vote too, until it lapses or the performance ends.
   // **Rule 15.** Those who had asked are only silent from now.
   spec staying = (old @ringers)
     .filter(ringer => not (is_due and ringer.is_about_to_lose_rope()))
     .map(ringer => ringer.without_wish(now))
+    .map(ringer => ringer.at_row(rows.size, is_called))
   claim if is_due or has_ended { are_carried_over(staying, @ringers, has_ended) }
   claim every ringer in @ringers {
     any before in old @ringers {
@@ -541,8 +576,8 @@ pub fn Tower.advance(edit self, now: MonotonicTime) -> List<News> {
     every ringer in @ringers { ringer.request is none }
   }
 
-  // **Rule 3.** The finish is called just when most of the ringers who count have voted for it,
-  // and then it stands. Nobody is told of a call that wasn't made.
+  // **Rules 3 and 16.** The finish is called just when most of the ringers who count have a vote
+  // that hasn't lapsed, and then it stands. Nobody is told of a call that wasn't made.
   spec is_carried_after_row = is_due and has_majority(staying, now)
   claim @performance.is_finish_called == (not has_ended and (is_called or is_carried_after_row))
   claim if result.has(:finish_called) { has_majority(old @ringers, now) or is_carried_after_row }
@@ -565,7 +600,7 @@ pub fn Tower.advance(edit self, now: MonotonicTime) -> List<News> {
   }
 
   // Votes are counted before the row, so that it obeys a call, and again once ropes have been
-  // freed.
+  // freed and old votes have lapsed.
   before_row = @count_votes(now)
   prove before_row.count(item => item.is_ending()) == 0
   if not @is_row_due(now) { return before_row + @give_up_if_cut_off(now) }
@@ -573,7 +608,7 @@ pub fn Tower.advance(edit self, now: MonotonicTime) -> List<News> {
   rung = @ring_row(now)
   spec row_ended_it = any item in rung { item.is_ending() }
   proof the_same_ringers_stay(old @ringers, @ringers, row_ended_it, now)
-  after_row = @free_neglected_ropes() + @count_votes(now)
+  after_row = @free_neglected_ropes() + @lapse_votes() + @count_votes(now)
   prove after_row.count(item => item.is_ending()) == 0
   prove every item in before_row + after_row { not item.is_ending() }
 
@@ -583,6 +618,7 @@ pub fn Tower.advance(edit self, now: MonotonicTime) -> List<News> {
   spec stayers = (old @ringers)
     .filter(ringer => not ringer.is_about_to_lose_rope())
     .map(ringer => ringer.without_wish(now))
+    .map(ringer => ringer.at_row(rows.size, is_called))
   prove stayers == staying
   prove are_carried_over(stayers, @ringers, row_ended_it)
   proof the_same_votes_count(stayers, @ringers, now)
@@ -745,7 +781,7 @@ fn Tower.end_performance(edit self, ending: News, now: MonotonicTime) -> List<Ne
   @waits.clear()
   for edit ringer in @ringers {
     ringer.end_wish(now)
-    ringer.voted_at = none
+    ringer.vote = none
   }
 
   [ending, :reached(@outlook)]

@@ -268,6 +268,78 @@ test "a performance is credited to those who rang in it, even if they've left" {
   expect "{tower.band}" == ""
 }
 
+// ## Votes that lapse
+
+// Everyone but `absent` asks to hold, for this many rows. Returns the news of the last.
+fn Tower.ring_on(edit self, row_count: Int, absent: [Name] = []) -> List<News> {
+  var news = List<News>()
+  for _ in 0..row_count {
+    for ringer in @ringers.filter(ringer => not absent.has(ringer.name)) {
+      _ = @ask(ringer.name, :hold, now())
+    }
+
+    news = @advance(now() + 8s).filter(item => item is not :refused(_, _))
+  }
+
+  news
+}
+
+test "votes lapse in rope order after the row's other news, but not one that goes with its rope" {
+  var tower = Tower()
+  for bell in rounds.bells.reversed() { _ = tower.take_rope(full_band[bell - 1], bell, now()) }
+  _ = tower.ring_on(1) + tower.vote("e") + tower.vote("c") + tower.vote("a") + tower.ring_on(7)
+  expect tower.ring_on(3, absent: ["c"])
+    is [:reached(_), :lost_rope("c", 3), :vote_lapsed("a"), :vote_lapsed("e")]
+  expect tower.deadline() is none
+}
+
+test "a rope that's lost at the ninth row can carry a vote, but not one that's lost at the tenth" {
+  var tower = tower_with(["ann", "bob"])
+  last = each(9, 10)
+  _ = tower.ring_on(1) + tower.vote("ann") + tower.ring_on(last - 3)
+  news = tower.ring_on(3, absent: ["bob"])
+  expect news.has(:finish_called) == (last == 9) and news.has(:vote_lapsed("ann")) == (last == 10)
+}
+
+test "the other votes can be carried at the row where one lapses" {
+  var tower = tower_with_a_vote()
+  _ = tower.ring_on(7) + tower.vote("b") + tower.vote("c")
+  expect tower.ring_on(3, absent: full_band[3..])
+    is [.., :lost_rope("f", 6), :vote_lapsed("a"), :finish_called, :reached(_)]
+}
+
+test "repeating a vote doesn't renew it, but a new one has ten rows of its own" {
+  var tower = tower_with_a_vote()
+  for _ in 0..2 {
+    _ = tower.ring_on(9)
+    expect tower.vote("a") fails :already_voted(1, 4)
+    expect tower.ring_on(1).last() == :vote_lapsed("a")
+    expect tower.vote("a") == [:wants_finish("a", 1, 4)]
+  }
+}
+
+test "a call never lapses, and nor do the votes that made it" {
+  var tower = tower_with(full_band)
+  _ = tower.play_rows("214365 241635 426153 462513")
+  for name in full_band[..4] { _ = tower.vote(name) }
+  for next in "645231 654321 563412 536142 351624 356124 365124 635124 653124 563124 536124".words() {
+    expect tower.play_rows(next).all(item => item is not :vote_lapsed(_))
+    expect tower.performance.is_finish_called
+  }
+}
+
+test "nothing is said of a vote whose tenth row ends the performance" {
+  var tower = tower_with(full_band)
+  rows = rows_of(each("{boxed_in_beside_home} 123456", "{boxed_in_away_from_home} 321456"))
+  var news = List<News>()
+  for i, next in rows {
+    if i == rows.size - 10 { _ = tower.vote("a") }
+    news = tower.play_rows("{next}")
+  }
+
+  expect news is [:came_home(_, _) | :repeated(_, _, _), :reached(_)]
+}
+
 // ## More time
 
 // A full band's first ringer has just asked, and five seconds later its second asks for more time.

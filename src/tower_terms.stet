@@ -9,11 +9,11 @@ pub spec fn Ringer.has_been_silent_for(self, time: Duration, now: MonotonicTime)
 
 // **Rule 9.** This ringer has had thirty seconds to answer a vote, and has been silent for as long.
 spec fn Ringer.is_left_out(self, ringers: [Ringer], now: MonotonicTime) -> Bool {
-  has_old_vote(ringers, now) and @voted_at is none and @has_been_silent_for(30s, now)
+  has_old_vote(ringers, now) and @vote is none and @has_been_silent_for(30s, now)
 }
 
 spec fn has_old_vote(ringers: [Ringer], now: MonotonicTime) -> Bool {
-  any voter in ringers { voter.voted_at is some(time) and now >= time + 30s }
+  any voter in ringers { voter.vote is some(vote) and now >= vote.since + 30s }
 }
 
 spec fn ringers_counted(ringers: [Ringer], now: MonotonicTime) -> Int {
@@ -21,11 +21,11 @@ spec fn ringers_counted(ringers: [Ringer], now: MonotonicTime) -> Int {
 }
 
 spec fn has_majority(ringers: [Ringer], now: MonotonicTime) -> Bool {
-  2 * ringers.count(ringer => ringer.voted_at is not none) > ringers_counted(ringers, now)
+  2 * ringers.count(ringer => ringer.vote is not none) > ringers_counted(ringers, now)
 }
 
 spec fn is_true_count(ringers: [Ringer], now: MonotonicTime, votes: Int, needed: Int) -> Bool {
-  votes == ringers.count(ringer => ringer.voted_at is not none)
+  votes == ringers.count(ringer => ringer.vote is not none)
     and 2 * (needed - 1) <= ringers_counted(ringers, now) < 2 * needed
 }
 
@@ -53,8 +53,17 @@ spec fn Ringer.without_wish(self, now: MonotonicTime) -> Ringer {
   if @request is none { self } else { Ringer { ..self, request: none, last_heard: now } }
 }
 
+// **Rule 16.** Unless the finish has been called, a vote lapses at the tenth row after it.
+spec fn Ringer.loses_vote_at(self, row_number: Int, is_called: Bool) -> Bool {
+  not is_called and @vote is some(vote) and row_number - vote.row_number >= 10
+}
+
+spec fn Ringer.at_row(self, row_number: Int, is_called: Bool) -> Ringer {
+  if @loses_vote_at(row_number, is_called) { Ringer { ..self, vote: none } } else { self }
+}
+
 spec fn Ringer.starting_over(self, now: MonotonicTime) -> Ringer {
-  Ringer { ..@without_wish(now), voted_at: none }
+  Ringer { ..@without_wish(now), vote: none }
 }
 
 // The same players hold the same ropes, with the same votes unless the performance has ended.
@@ -64,7 +73,7 @@ spec fn are_carried_over(before: [Ringer], after: [Ringer], has_ended: Bool) -> 
       and after[i].bell == ringer.bell
       and after[i].request == ringer.request
       and after[i].last_heard == ringer.last_heard
-      and after[i].voted_at == if has_ended { none } else { ringer.voted_at }
+      and after[i].vote == if has_ended { none } else { ringer.vote }
   }
 }
 
@@ -120,7 +129,7 @@ pub spec fn Refusal.is_true_of(self, tower: Tower, name: Name, now: MonotonicTim
     :cannot_wait => tower.waits.size == 5
     :not_started => tower.performance.rows.size == 1
     :already_voted(votes, needed) => not tower.performance.is_finish_called
-      and (any ringer in tower.ringers { ringer.name == name and ringer.voted_at is not none })
+      and (any ringer in tower.ringers { ringer.name == name and ringer.vote is not none })
       and is_true_count(tower.ringers, now, votes, needed)
     :already_called | :too_late_to_aim => tower.performance.is_finish_called
     :no_aim => tower.performance.aim is none
@@ -168,10 +177,10 @@ spec fn tells_of(news: [News], rows: [Row], after: Performance) -> Bool {
 
 // **Rule 9.** `advance` calls the finish just when there's a majority, and this is what that means.
 pub proof fn silence_cannot_block_the_finish(ringers: [Ringer], now: MonotonicTime) {
-  spec votes = ringers.count(ringer => ringer.voted_at is not none)
+  spec votes = ringers.count(ringer => ringer.vote is not none)
   spec ringing_on =
-    ringers.count(ringer => ringer.voted_at is none and not ringer.has_been_silent_for(30s, now))
-  spec has_waited = any voter in ringers { voter.voted_at is some(time) and now >= time + 30s }
+    ringers.count(ringer => ringer.vote is none and not ringer.has_been_silent_for(30s, now))
+  spec has_waited = any voter in ringers { voter.vote is some(vote) and now >= vote.since + 30s }
   claim has_majority(ringers, now)
     == (votes > if has_waited { ringing_on } else { ringers.size - votes })
 
@@ -212,11 +221,9 @@ proof fn the_same_votes_count(before: [Ringer], after: [Ringer], now: MonotonicT
 
 proof fn each_ringer_is_one_of_three(ringers: [Ringer], now: MonotonicTime) {
   claim ringers.size
-    == ringers.count(ringer => ringer.voted_at is not none)
-      + ringers.count(
-        ringer => ringer.voted_at is none and not ringer.has_been_silent_for(30s, now)
-      )
-      + ringers.count(ringer => ringer.voted_at is none and ringer.has_been_silent_for(30s, now))
+    == ringers.count(ringer => ringer.vote is not none)
+      + ringers.count(ringer => ringer.vote is none and not ringer.has_been_silent_for(30s, now))
+      + ringers.count(ringer => ringer.vote is none and ringer.has_been_silent_for(30s, now))
 }
 
 proof fn the_count_only_falls_at(times: [MonotonicTime], tower: Tower) {

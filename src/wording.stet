@@ -30,6 +30,7 @@ pub fn of_news(news: News, own_bell: Bell?) -> Text {
     :aimed(name, none) => "{name} calls off the aim."
     :lost_aim(aim) => "{aim.name} is out of reach now."
     :wants_finish(name, votes, needed) => "{name} wants to finish. That's {votes} of the {needed} ringers needed: type finish to agree. {who_counts}"
+    :vote_lapsed(name) => "{name}'s vote to finish has lapsed."
     :finish_called => "\"That's all!\" The finish is called, and the bells head for {row.rounds}."
     :gave_up => "There's no way home, so the bells stand and the performance is lost.\n"
     :came_home(completed, _) => {
