@@ -1000,7 +1000,45 @@ test "a vote lapses after ten rows, and its ringer may vote again" {
 test "a later vote stands when an earlier one lapses, and silence can still carry it" {
   with_server(() => {
     rung = ring_until_a_vote_lapses(bob_votes: true)
+    expect send("ann", "look").contains(
+      "\nVotes to finish: bob. That's 1 of the 4 ringers needed: type finish to agree. {who_counts}\nRow  11"
+    )
     expect_call("ann", rung, 30s)
+  })
+}
+
+// ## What look says of the finish
+
+test "a newcomer is shown the votes in rope order, and later the call" {
+  with_server(() => {
+    ring_rows("214365")
+    drop_all_but(["ann", "bob", "cy", "di"])
+    _ = send("cy", "finish") + send("ann", "finish") + send("bob", "aim queens")
+    ropes = "Ropes: 1 ann, 2 bob, 3 cy, 4 di, 5 (free), 6 (free)"
+    expect send("zed", "zed").ends_with("""
+      {ropes}
+      Aim: queens
+      Votes to finish: ann, cy. That's 2 of the 3 ringers needed: type finish to agree. {who_counts}
+      Row   1   2  1  4  3  6  5
+
+      """)
+
+    expect send("bob", "finish").contains("That's all!") and receive("zed").contains("That's all!")
+    expect send("zed", "look") == """
+      {ropes}
+      The finish is called, and the bells head for 123456.
+      Row   1   2  1  4  3  6  5
+
+      """
+  })
+}
+
+test "a newcomer is told of a call that came under a warning of dead ends" {
+  with_server(() => {
+    ring_until_ed_has_asked()
+    _ = send("ann", "finish") + send("ed", "finish")
+    expect send("zed", "zed")
+      .contains("\nThe finish is called, and the bells head for 123456.\nRow  13")
   })
 }
 
