@@ -1302,13 +1302,13 @@ type Step =
 type Steps = List<Step> where it.size <= 16
 
 // Each step takes a whole number of beats, and the watcher looks at the end of it. Eight, twenty
-// and thirty seconds end at different ticks in the middle of a beat, so no timer races with
-// anything.
+// and thirty seconds end at different ticks in the middle of a beat, and so do thirty that follow
+// eight or twenty, so no timer races with anything.
 const tick = 40ms
-const beat = 760ms
+const beat = 920ms
 
 fn Step.duration(self) -> Duration {
-  if self is :pause { beat * 11 } else { beat }
+  if self is :pause { beat * 9 } else { beat }
 }
 
 data Rope {
