@@ -1375,14 +1375,30 @@ fn Model.leaves_out_an_asker(self) -> Bool {
   not @is_called and @ropes.any((_, rope) => rope.wish is not none and @leaves_out(rope))
 }
 
+fn Model.voters(self) -> List<Bell> {
+  rounds.bells.filter(bell => @ropes.get(bell)?.vote_age is not none)
+}
+
+fn Model.ringers_counted(self) -> Int { @ropes.count((_, rope) => not @leaves_out(rope)) }
+
 fn Model.count_votes(edit self) {
   expect not @leaves_out_an_asker()  // Rule 9 holds however the row has been put off.
-  left_out = @ropes.count((_, rope) => @leaves_out(rope))
-  votes = @ropes.count((_, rope) => rope.vote_age is not none)
-  if not @is_called and 2 * votes > @ropes.size - left_out {
+  if not @is_called and 2 * @voters().size > @ringers_counted() {
     @is_called = true
     @call_count += 1
   }
+}
+
+// Returns what look should have between the ropes and the row.
+fn Model.line_about_finish(self) -> Text {
+  if @is_called {
+    return "The finish is called, and the bells head for 123456.\n"
+  }
+
+  names = @voters().map(bell => "p{bell}")
+  if names.is_empty() { return "" }
+  count = "That's {names.size} of the {@ringers_counted() / 2 + 1} ringers needed"
+  "Votes to finish: {names.join(", ")}. {count}: type finish to agree. {who_counts}\n"
 }
 
 fn Model.is_row_due(self) -> Bool {
@@ -1488,6 +1504,7 @@ fn check_against_model(steps: [Step]) -> Model {
       })
 
       (_, after_ropes) = heard.cut_text("Ropes: {ropes.join(", ")}\n")
+      expect (after_ropes else "").cut_text("Row ").0 == model.line_about_finish()
       expect row_in(after_ropes else "", model.rows.size - 1) == model.current()
     }
 
