@@ -20,6 +20,7 @@
 14. A `wait` changes no wish, vote, aim or safe move.
 15. Time spent waiting for a row that I asked for never costs me my place in the count, or my rope.
 16. A lapsed vote never counts, and a call never lapses.
+17. What `look` says of the votes and the call is true.
 
 ## Other rules
 - Nothing is rung until somebody asks. If everyone leaves, the performance waits for the next ringer.
@@ -30,6 +31,7 @@
 - A ringer isn't silent while their wish stands. Their silence runs from when they took their rope, voted, or last had a wish end with its row or its performance, whichever was latest.
 - Every ringer counts until a standing vote is thirty seconds old. Then a ringer is left out if they haven't voted, and have been silent for thirty seconds or more. They keep their rope, and count again on asking or voting. A vote leaves with its voter.
 - If the finish isn't called once ten rows have been rung since a vote, that vote lapses, and its ringer may vote again. Repeating `finish` before then doesn't renew it. Everyone is told after that row's other news, with a line for each such voter in rope order. Nothing is said of a vote that goes with its rope or its performance.
+- Just before the row, `look` and the welcome name the voters in rope order, with the count at that moment, or else say that the finish is called. With no vote and no call, there's no such line.
 - Once the finish is called, the opening order is rung as soon as it's one change away, whatever is wished. Until then wishes still come first, so ringers can stray.
 - The finish can't be called before the first change. If it's been called and no way home is left, the performance ends at once, after any row that was due, and is lost.
 - When a performance ends, the bells go back to the opening order, and the ringers keep their ropes.

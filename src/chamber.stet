@@ -68,10 +68,11 @@ pub fn Chamber.leave(edit self, edit tx: Tx, name: Name, now: MonotonicTime) {
 // ## Playing
 
 // This is also what a player is shown as they come in.
-pub fn Chamber.look(edit self, edit tx: Tx, name: Name) {
+pub fn Chamber.look(edit self, edit tx: Tx, name: Name, now: MonotonicTime) {
   if @is_saving_delayed { @tell(edit tx, name, wording.saving_is_delayed) }
   @tell(edit tx, name, wording.of_ropes(@tower))
   if @tower.performance.aim is some(aim) { @tell(edit tx, name, wording.of_aim(aim)) }
+  if @tower.poll(now) is some(poll) { @tell(edit tx, name, wording.of_poll(poll)) }
   @show_row(edit tx, name)
 }
 

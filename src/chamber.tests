@@ -199,7 +199,7 @@ test "a named row is announced just once, and the count starts again with each p
 fn Chamber.shown_to(edit self, name: Name) -> Text {
   var tx = Tx.for_test()
   _ = @take_outbox(name)
-  @look(edit tx, name)
+  @look(edit tx, name, Clock.monotonic())
   @read_from_row(name)
 }
 
@@ -399,7 +399,7 @@ type Errand = play(Action) | look | list_music | read_news | leave_and_return
 fn Chamber.run_errand(edit self, edit tx: Tx, name: Name, errand: Errand) {
   match errand {
     :play(action) => @act(edit tx, name, action, Clock.monotonic())
-    :look => @look(edit tx, name)
+    :look => @look(edit tx, name, Clock.monotonic())
     :list_music => @list_music(edit tx, name)
     :read_news => { _ = @take_outbox(name) }
     :leave_and_return => {

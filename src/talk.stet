@@ -92,7 +92,7 @@ fn act(name: Name, action: Action) {
 }
 
 fn look(name: Name) {
-  shared_state.change(Shared, (chamber, tx) => chamber.look(edit tx, name))
+  shared_state.change(Shared, (chamber, tx) => chamber.look(edit tx, name, Clock.monotonic()))
 }
 
 fn list_music(name: Name) {

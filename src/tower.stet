@@ -394,6 +394,28 @@ pub fn Tower.vote_to_finish(edit self, name: Name, now: MonotonicTime) -> List<N
   if @votes() >= needed { [] } else { [:wants_finish(name, @votes(), needed)] }
 }
 
+// How far the ringers have got with calling the finish. The voters are in rope order.
+pub type Poll = waiting(voters: List<Name>, needed: Int) | called
+
+// Returns none if there's no vote and no call.
+pub fn Tower.poll(self, now: MonotonicTime) -> Poll? {
+  // **Rule 17.** It tells of the call, or else of every standing vote and how the count stands.
+  claim (result is some(:called)) == @performance.is_finish_called
+  claim if result is none {
+    every ringer in @ringers { ringer.vote is none }
+  }
+
+  claim if result is some(:waiting(voters, needed)) {
+    voters.size > 0 and is_true_count(@ringers, now, voters.size, needed) and every name: Name {
+      voters.has(name) == any ringer in @ringers { ringer.name == name and ringer.vote is not none }
+    }
+  }
+
+  if @performance.is_finish_called { return :called }
+  voters = @in_rope_order().filter(ringer => ringer.vote is not none).map(ringer => ringer.name)
+  if voters.is_empty() { none } else { :waiting(voters, @votes_needed(now)) }
+}
+
 fn Tower.votes(self) -> Int { @ringers.count(ringer => ringer.vote is not none) }
 
 fn Tower.votes_needed(self, now: MonotonicTime) -> Int {

@@ -4,7 +4,7 @@ import ./diagram
 import ./music { Reach }
 import ./outlook { Outlook, Warning }
 import ./row { Bell, Move, NamedRow, Row }
-import ./tower { News, Refusal, Tower }
+import ./tower { News, Poll, Refusal, Tower }
 
 pub const how_to_ring: Text = """
   For each row, type earlier, hold or later (or e, h or l). Type finish to head home.
@@ -13,6 +13,8 @@ pub const how_to_ring: Text = """
   """
 
 const who_counts: Text = "Ringers who stay silent for {tower.time_to_answer} aren't counted."
+
+const finish_is_called: Text = "The finish is called, and the bells head for {row.rounds}."
 
 // `own_bell` is the reader's, if they hold a rope.
 pub fn of_news(news: News, own_bell: Bell?) -> Text {
@@ -29,9 +31,9 @@ pub fn of_news(news: News, own_bell: Bell?) -> Text {
     :aimed(name, some(aim)) => "{name} aims for {aim.name}."
     :aimed(name, none) => "{name} calls off the aim."
     :lost_aim(aim) => "{aim.name} is out of reach now."
-    :wants_finish(name, votes, needed) => "{name} wants to finish. That's {votes} of the {needed} ringers needed: type finish to agree. {who_counts}"
+    :wants_finish(name, votes, needed) => "{name} wants to finish. {of_count(votes, needed)}"
     :vote_lapsed(name) => "{name}'s vote to finish has lapsed."
-    :finish_called => "\"That's all!\" The finish is called, and the bells head for {row.rounds}."
+    :finish_called => "\"That's all!\" {finish_is_called}"
     :gave_up => "There's no way home, so the bells stand and the performance is lost.\n"
     :came_home(completed, _) => {
       length = completed.length()
@@ -41,6 +43,10 @@ pub fn of_news(news: News, own_bell: Bell?) -> Text {
       "{of_row(number, row, own_bell)}\nBoxed in! That was row {first_number} again, so the performance is lost.\n"
     }
   }
+}
+
+fn of_count(votes: Int, needed: Int) -> Text {
+  "That's {votes} of the {needed} ringers needed: type finish to agree. {who_counts}"
 }
 
 table of_move(move: Move) -> Str {
@@ -122,6 +128,14 @@ pub fn of_ropes(tower: Tower) -> Text {
 }
 
 pub fn of_aim(aim: NamedRow) -> Text { "Aim: {aim.name}" }
+
+pub fn of_poll(poll: Poll) -> Text {
+  match poll {
+    :waiting(voters, needed) =>
+      "Votes to finish: {voters.join(", ")}. {of_count(voters.size, needed)}"
+    :called => finish_is_called
+  }
+}
 
 pub fn of_music(reaches: [(NamedRow, Reach)]) -> Text {
   reaches
