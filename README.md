@@ -19,7 +19,7 @@ Connect with any line-by-line client, such as `nc 127.0.0.1 9000`, and give a na
 | `aim queens`, or `aim off` | have the tower steer for a named row, or call that off |
 | `finish` | vote to head home |
 | `drop` | let go of your rope, and watch |
-| `look` | see the ropes and the current row |
+| `look` | see the ropes, any aim, votes or call, and the current row |
 | `board`, or `board 2` | list the completed performances, a page at a time |
 | `board music`, or `board music 2` | list those with the most named rows first, and then the shortest |
 | `show 1` | draw every bell's path through one of them |
@@ -27,9 +27,9 @@ Connect with any line-by-line client, such as `nc 127.0.0.1 9000`, and give a na
 
 A row is rung once every ringer has asked, or eight seconds after the first of them did. The tower picks the fresh row that grants the most wishes, and steers the unattended bells so as to keep a way home. It warns you when fresh rows are running out, and at your last chance to get home. When some of the fresh rows are *dead ends*, from which no path of fresh rows gets home, it says so and shows each ringer a safe move. You may ignore it.
 
-If somebody has asked and you need longer, type `wait`. The row then waits twenty seconds, unless every ringer asks sooner. That isn't a wish, so if you never ask, you've missed the row. You get one `wait` a row, and a row takes five at most. While a vote to finish is waiting, you can't put a row off so long that a ringer who has asked would stop being counted.
+If somebody has asked and you need longer, type `wait`. The row then waits twenty seconds, unless every ringer asks sooner. That isn't a wish, so if you never ask, you've missed the row. You get one `wait` a row, and a row takes five at most. Those who have asked lose nothing by it, since a ringer isn't silent while their wish stands.
 
-Once more than half of the ringers type `finish`, each is shown the way home. When a vote is thirty seconds old, ringers who haven't voted and have been silent that long aren't counted, though they keep their ropes. At the last chance, wait for the call before you ask for a move.
+Once more than half of the ringers type `finish`, each is shown the way home. When a vote is thirty seconds old, ringers who haven't voted and have been silent that long aren't counted, though they keep their ropes. A vote lapses if ten more rows are rung without a call, and you may then vote again. At the last chance, ask for no move until the finish is called.
 
 The named rows are queens 135246, kings 531246, tittums 142536, hagdyke 341256, seesaw 321654 and backrounds 654321. Any ringer can aim for one that's *in reach*: it's fresh, it isn't a dead end, and a path of fresh rows leads to it. Each ringer is then shown the way, as in "queens in 2: ask for hold", though wishes still come first. The aim ends when its row is rung or the finish is called, and everyone is told if a row puts it out of reach.
 
@@ -63,7 +63,7 @@ You can ring alone. The lines after `>` are typed, and some replies are left out
 ## What's proved
 The proofs are about what the tower decides, and don't rule out a panic or a hang. The work around those decisions is only tested: reading a command, passing it on with the right name and time, the timer that rings rows and counts votes, and putting the outcome into words and sending it to the players.
 
-A ringer is *heard from* when they take a rope, make a wish or vote.
+A ringer is *heard from* when they take a rope or vote, and for as long as their wish stands, which is until its row is rung or the performance ends.
 
 **Rows**
 - Every row has each bell exactly once, and no bell moves more than one place between the rows of a performance.
@@ -74,13 +74,15 @@ A ringer is *heard from* when they take a rope, make a wish or vote.
 **More time**
 - Once a `wait` is granted, the row isn't rung in the next twenty seconds unless every ringer has asked. The extra time stands whoever leaves, and is gone once the row is rung or the performance ends.
 - A `wait` changes no rope, wish, vote, aim or safe move, nor when its ringer was last heard from.
-- A row is put off five times at most, and never twice under one name.
-- While a vote is waiting, a `wait` is turned down if a ringer who has asked would stop being counted during its twenty seconds. That they're counted until the row is rung is only tested. They can be left out moments after it, even if they've missed no row: see REVIEWS.md.
+- A row is put off five times at most, and never twice under one name. Within those limits, once somebody has asked, any ringer who hasn't is granted a `wait`.
+- However long you wait for a row that you've asked for, you stay in the count and keep your rope. Your thirty seconds and your two minutes only start when it's rung, or the performance ends.
 
 **The finish**
 - It's called just when more than half of the ringers who count have voted for it, and then it stands until the performance ends.
 - Everyone counts until a standing vote is thirty seconds old. After that, the voters need only outnumber the other ringers who have been heard from in the last thirty seconds. The number that's said to be needed is right for the count at that moment.
 - A vote is only the voter's own. Neither a vote nor the call lasts into the next performance.
+- Unless the finish has been called, a vote lapses just as the tenth row after it is rung, and is in no count from then on. The other votes stand. That you're told of it, and in what order, is only tested.
+- What `look` says of the call, the voters and the number needed is true, and it leaves out no call or waiting vote. That the voters are in rope order is only tested.
 - Unless it comes home or has to repeat a row, a performance only ends if the finish was called and there's no way home.
 
 **Ropes**
@@ -113,8 +115,9 @@ The proofs about saving assume that Stet's storage library does what it says.
 ## What's only tested
 - The rest of the steering and the tie-breaks, all of the wording, the order of the warnings and of the reasons for turning down an aim or a `wait`, which names are turned down, the board's order and its credits, the limits on connections, that slow readers hold nobody up, players who act at once, and that a performance is on the board just once after a crash or a disk fault.
 - src/plain.tests is a slow, obvious search. The warnings, counts, safe rows and directions are compared with it at every row of several performances of 400 to 720 rows. So are the lines that each player is sent, through some of over 500. So are the reach of each named row, and the directions to it, at generated points in such performances.
-- src/main.tests plays generated games through the whole server, and compares what a watcher sees with a plain model. In some of them, a vote waits on silent ringers, or a row is put off.
-- test/run.stet has six ringers ring all 720 rows through the built server, with an aim, some waits and 494 watchers. In src/main.tests, a ringer plays on while 300 watchers fall 64 KB behind.
+- src/main.tests plays generated games through the whole server, and compares what a watcher sees with a plain model. In some of them, a vote waits on silent ringers or lapses, or a row is put off.
+- In src/chamber.tests, ringers who do just as the last-chance warning says get home, however many of the others are away.
+- test/run.stet has six ringers ring all 720 rows through the built server, with an aim, some waits, votes that lapse and 494 watchers. In src/main.tests, a ringer plays on while 300 watchers fall 64 KB behind.
 
 ## The code
 In src/, the rules are in row, performance, conductor and tower, each built on the one before. ways searches the fresh rows, and outlook and music say what it finds. None of them waits or touches the network. chamber holds the state that the connections share, talk runs one connection, and timekeeper and recorder work in the background. tower_terms, outlook_proof and ways_proof are only for proofs. NOTES.md has the smaller rules.

@@ -1,6 +1,6 @@
 // Plays the built server at its largest: in a full tower, six ringers set an aim and ring all 720
-// rows, putting some off as often as they may. The performance then has to be on the board after
-// the server is killed.
+// rows, putting some off as often as they may, while three votes keep lapsing. The performance then
+// has to be on the board after the server is killed.
 //
 // This runs in an empty folder, with the program's path in PROGRAM and a free port in PORT.
 import exec
@@ -81,6 +81,22 @@ fn put_off_row(edit ringers: [Client]) {
   }
 }
 
+// Half of the band votes, which isn't enough, once any earlier votes have lapsed.
+fn vote_in_vain(edit ringers: [Client], has_voted: Bool) {
+  for i in reverse 0..3 {
+    if has_voted {
+      _ = ringers[i].read_until("ringer{i + 1}'s vote to finish has lapsed.")
+    }
+
+    ringers[i].say("finish")
+    _ = ringers[i].read_until("ringer{i + 1} wants to finish.")
+  }
+
+  ringers[5].say("look")
+  _ = ringers[5].read_until("Votes to finish: ringer1, ringer2, ringer3. That's 3 of the 4 ")
+  _ = ringers[5].read_until("Row")
+}
+
 // Nobody calls the finish, since by then home is the only place left to go.
 fn ring(port: net.Port, rows: [Text]) {
   var ringers = List<Client>()
@@ -105,6 +121,8 @@ fn ring(port: net.Port, rows: [Text]) {
       bells = line.bytes[8..].filter(byte => byte.is_digit())
       if bells[..6] != rows[number].bytes { panic("the wrong row was rung") }
     }
+
+    if number % 10 == 1 { vote_in_vain(edit ringers, has_voted: number > 1) }
   }
 
   _ = ringers[0].read_until("On the board: 720 rows")
