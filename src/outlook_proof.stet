@@ -89,6 +89,8 @@ proof fn the_tower_steps_toward_the_aim(performance: Performance, distance: Int,
   aim = performance.aim else return
   if not is_in_reach(rung, aim) or not is_distance(rung, from, aim.row, distance) { return }
   ways.a_goal_in_reach_has_a_first_step(rung, from, aim.row)
+
+  // Some row is a step toward the aim.
   prove any other: Row { is_step_toward(rung, from, aim.row, distance, other) }
 
   // With no wishes to grant, the conductor does as well as any such step.
@@ -97,6 +99,7 @@ proof fn the_tower_steps_toward_the_aim(performance: Performance, distance: Int,
       is_step_toward(rung, from, aim.row, distance, next)
     }
   } by {
+    // Every row grants all of no wishes.
     prove conductor.grants_all([], from, other)
   }
 }
