@@ -132,7 +132,7 @@ pub fn Outlook.new(performance: Performance) -> Outlook {
   }
 }
 
-// **Rule 11.** The safe row is the same, unless the next row will be the finish that was called.
+// **Rule 7.** The safe row is the same, unless the next row will be the finish that was called.
 pub spec fn Outlook.safe_moves_stand_in(self, later: Outlook, performance: Performance) -> Bool {
   later.safe_row == if is_finishing(performance) { none } else { @safe_row }
 }

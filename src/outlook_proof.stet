@@ -1,7 +1,7 @@
 // Why ringers who heed the warnings never lose their way home.
 part of outlook
 
-// **Rules 7 and 11.** If there's a way home now, the next row is home or has one too. That holds
+// **Rule 7.** If there's a way home now, the next row is home or has one too. That holds
 // whatever the aim is, and for any safe row, such as one from before an aim or a call. The warning
 // of a last chance is gone once the finish is called.
 pub proof fn heeding_the_warnings_keeps_a_way_home(

@@ -84,7 +84,7 @@ pub type Tower {
   claim every pub method except [advance, set_aim] {
     @performance == old @performance and @outlook == old @outlook
   }
-  // **Rule 13.** Extra time is only given by `ask_for_time`, and no command takes it away.
+  // **Rule 11.** Extra time is only given by `ask_for_time`, and no command takes it away.
   claim every pub method except [advance, ask_for_time] { @waits == old @waits }
   // **Rule 3.** The finish is only ever called by counting the votes.
   claim every method except [advance, count_votes] {
@@ -278,11 +278,11 @@ fn Ringer.end_wish(edit self, now: MonotonicTime) {
 // ## More time
 
 pub fn Tower.ask_for_time(edit self, name: Name, now: MonotonicTime) -> List<News> {
-  // **Rule 14.** A wait changes no wish, vote, aim or safe move, and doesn't break its ringer's
+  // **Rule 11.** A wait changes no wish, vote, aim or safe move, and doesn't break its ringer's
   // silence.
   claim @ringers == old @ringers and @performance == old @performance and @outlook == old @outlook
 
-  // **Rule 13.** Everyone is told that the row waits just when it's been given the time.
+  // **Rule 11.** Everyone is told that the row waits just when it's been given the time.
   claim if succeeds {
     result == [:asked_for_time(name)] and @waits == old @waits + [Wait { name, since: now }]
   } else {
@@ -315,7 +315,7 @@ pub fn Tower.set_aim(edit self, name: Name, aim: NamedRow?) -> List<News> {
   claim @ringers == old @ringers and @performance.rows == old @performance.rows
   claim @performance.is_finish_called == old @performance.is_finish_called
 
-  // **Rule 11.** The safe moves stand, and no directions are shown beside them.
+  // **Rule 7.** The safe moves stand, and no directions are shown beside them.
   claim @outlook.safe_row == old @outlook.safe_row
   claim if succeeds and @outlook.safe_row is not none { @outlook.directions is none }
 
@@ -399,7 +399,7 @@ pub type Poll = waiting(voters: List<Name>, needed: Int) | called
 
 // Returns none if there's no vote and no call.
 pub fn Tower.poll(self, now: MonotonicTime) -> Poll? {
-  // **Rule 17.** It tells of the call, or else of every standing vote and how the count stands.
+  // **Rule 14.** It tells of the call, or else of every standing vote and how the count stands.
   claim (result is some(:called)) == @performance.is_finish_called
   claim if result is none {
     every ringer in @ringers { ringer.vote is none }
@@ -477,7 +477,7 @@ fn Ringer.has_stale_vote(self, row_number: Int) -> Bool {
 }
 
 fn Tower.lapse_votes(edit self) -> List<News> {
-  // **Rule 16.** Just the votes that have had their ten rows lapse, and everyone is told of those.
+  // **Rule 13.** Just the votes that have had their ten rows lapse, and everyone is told of those.
   spec is_called = old @performance.is_finish_called
   spec latest = old @performance.rows.size - 1
   claim @ringers == (old @ringers).map(ringer => ringer.at_row(latest, is_called))
@@ -553,7 +553,7 @@ pub fn Tower.advance(edit self, now: MonotonicTime) -> List<News> {
   claim is_due == any item in result { item.row_numbered(rows.size) is not none }
   claim if not is_due { tells_of(result, rows, @performance) }
 
-  // **Rule 13.** For twenty seconds from a wait, no row goes by without a ringer. The extra time
+  // **Rule 11.** For twenty seconds from a wait, no row goes by without a ringer. The extra time
   // lasts until its row is rung or the performance ends, and no longer.
   claim every wait in old @waits {
     if now < wait.since + 20s and any ringer in old @ringers { ringer.request is none } {
@@ -579,7 +579,7 @@ pub fn Tower.advance(edit self, now: MonotonicTime) -> List<News> {
 
   // **Rule 5.** Everyone keeps their rope, unless this is the third row running that they've
   // missed. They keep their vote too, until it lapses or the performance ends.
-  // **Rule 15.** Those who had asked are only silent from now.
+  // **Rule 9.** Those who had asked are only silent from now.
   spec staying = (old @ringers)
     .filter(ringer => not (is_due and ringer.is_about_to_lose_rope()))
     .map(ringer => ringer.without_wish(now))
@@ -598,7 +598,7 @@ pub fn Tower.advance(edit self, now: MonotonicTime) -> List<News> {
     every ringer in @ringers { ringer.request is none }
   }
 
-  // **Rules 3 and 16.** The finish is called just when most of the ringers who count have a vote
+  // **Rules 3 and 13.** The finish is called just when most of the ringers who count have a vote
   // that hasn't lapsed, and then it stands. Nobody is told of a call that wasn't made.
   spec is_carried_after_row = is_due and has_majority(staying, now)
   claim @performance.is_finish_called == (not has_ended and (is_called or is_carried_after_row))
@@ -608,7 +608,7 @@ pub fn Tower.advance(edit self, now: MonotonicTime) -> List<News> {
     old @performance.is_finish_called or result.has(:finish_called)
   }
 
-  // **Rule 11.** A call leaves the safe moves as they were.
+  // **Rule 7.** A call leaves the safe moves as they were.
   claim if not is_due and not has_ended {
     (old @outlook).safe_moves_stand_in(@outlook, @performance)
   }

@@ -2,7 +2,7 @@
 // apart from the code that they judge, so that one slip can't change both.
 part of tower
 
-// **Rule 15.** A ringer isn't silent while their wish stands.
+// **Rule 9.** A ringer isn't silent while their wish stands.
 pub spec fn Ringer.has_been_silent_for(self, time: Duration, now: MonotonicTime) -> Bool {
   @request is none and now >= @last_heard + time
 }
@@ -48,12 +48,12 @@ spec fn has_had_more_time(waits: [Wait], name: Name) -> Bool {
 
 spec fn Ringer.is_about_to_lose_rope(self) -> Bool { @request is none and @rows_missed >= 2 }
 
-// **Rule 15.** However a wish ends, its ringer's silence starts then. Nobody else's is broken.
+// **Rule 9.** However a wish ends, its ringer's silence starts then. Nobody else's is broken.
 spec fn Ringer.without_wish(self, now: MonotonicTime) -> Ringer {
   if @request is none { self } else { Ringer { ..self, request: none, last_heard: now } }
 }
 
-// **Rule 16.** Unless the finish has been called, a vote lapses at the tenth row after it.
+// **Rule 13.** Unless the finish has been called, a vote lapses at the tenth row after it.
 spec fn Ringer.loses_vote_at(self, row_number: Int, is_called: Bool) -> Bool {
   not is_called and @vote is some(vote) and row_number - vote.row_number >= 10
 }
