@@ -99,10 +99,22 @@ test "a mistyped command is forgiven, and quit closes the connection" {
   })
 }
 
+test "a question mark is the same as help, and a blank line gets no reply" {
+  with_server(() => {
+    enter("ann")
+    expect send("ann", "?") == send("ann", "help")
+    expect send("ann", "") == ""
+  })
+}
+
 test "a line that's too long closes the connection" {
   with_server(() => {
     enter("ann")
-    expect send("ann", "x".repeat(300)) == "That line is too long. Goodbye.\n"
+    expect send("ann", "x".repeat(256)) == "That isn't a command. Type help for the list.\n"
+
+    reply = write_bytes("ann", "x".repeat(each(257, 300)) + "\n", 200ms)
+    expect reply.bytes() == "That line is too long. Goodbye.\n"
+    expect reply.is_closed()
   })
 }
 
@@ -290,6 +302,18 @@ test "a wish still waits only eight seconds when an earlier one has left with it
     expect not receive("bob").contains("Row")
     wait(1s)
     expect receive("bob").starts_with("Row   1")
+  })
+}
+
+test "a wish that comes just after the clock has rung a row stands for the next" {
+  with_server(() => {
+    take_ropes(full_band)
+    drop_all_but(["ann", "bob"])
+    asked = ann_asks("hold")
+    expect row_after(asked, 8s).starts_with("Row   1  [1] 3  2  5  4  6")
+    wait_until(asked, 9s)
+    expect send("bob", "later").ends_with("bob (2) asks to move later.\n")
+    expect row_after(asked, 17s).contains("Row   2   3 [1] 5  2  6  4")
   })
 }
 
@@ -656,6 +680,21 @@ test "everyone is told when a row puts the aim out of reach" {
   })
 }
 
+test "directions can lead toward an aim whose only way in is also its only way home" {
+  with_server(() => {
+    ring_rows("132546 132564 312564 315264 312546 315246 135264 153264 153246 153426 135426 134526")
+    drop_all_but(["ann"])
+    expect send("ann", "aim queens").contains("queens in 2: ask for later\n")
+
+    heard = send("ann", "later")
+    expect heard.starts_with("Row  13   3 [1] 5  4  2  6")
+    expect heard.lines()[1..] == [
+      "Warning: 1 of the 9 fresh rows is a dead end. To be safe, ask for later.",
+      "queens is out of reach now.",
+    ]
+  })
+}
+
 test "an aim leaves the safe moves as they were, and directions wait for the next row" {
   with_server(() => {
     ring_until_ed_has_asked()
@@ -892,6 +931,24 @@ test "a player can't hold up a row by waiting again, even under new names" {
   })
 }
 
+test "a wait stays used up until its row is rung, however long that takes" {
+  with_server(() => {
+    take_ropes(full_band)
+    drop_all_but(["ann", "bob"])
+    asked = ann_asks("hold")
+    wait_until(asked, 1s)
+    expect send("bob", "wait").ends_with(bob_waits)
+    wait_until(asked, 2s)
+    _ = send("ann", "drop")
+
+    wait_until(asked, 60s)
+    _ = send("ann", "take 1\nhold") + receive("bob")
+    wait_until(asked, 61s)
+    expect send("bob", "wait") == "You've had more time for this row already.\n"
+    expect row_after(asked, 68s).starts_with("Row   1  [1] 3  2  5  4  6")
+  })
+}
+
 test "when ringers wait and ask as a row comes due, it waits if they were told that it would" {
   with_server(() => {
     take_ropes(["ann", "bob", "cy", "di"])
@@ -1004,6 +1061,72 @@ test "a later vote stands when an earlier one lapses, and silence can still carr
       "\nVotes to finish: bob. That's 1 of the 4 ringers needed: type finish to agree. {who_counts}\nRow  11"
     )
     expect_call("ann", rung, 30s)
+  })
+}
+
+test "a vote lapses before the count that follows its tenth row" {
+  with_server(() => {
+    ring_rows("214365")
+    drop_all_but(["ann", "bob"])
+    _ = send("ann", "finish")
+    for _ in 0..7 { _ = send("ann", "hold") + send("bob", "hold") }
+    for _ in 0..2 { _ = row_after(ann_asks("hold"), 8s) }
+    wait_until(ann_asks("hold"), 9s)
+
+    for name in full_band {
+      heard = receive(name)
+      expect heard.ends_with(
+        "\nbob has gone quiet, and loses rope 2.\nann's vote to finish has lapsed.\n"
+      )
+      expect not heard.contains("That's all!")
+    }
+
+    shown = send("cy", "look")
+    expect row_in(shown, 11) == row_of("216354") and not shown.contains("finish")
+    expect send("ann", "finish").starts_with("\"That's all!\"")
+  })
+}
+
+test "a row's warning comes first, then its lost aim, and then its lapsed vote" {
+  with_server(() => {
+    enter("watcher")
+    take_ropes(full_band)
+    _ = send("bob", "aim kings")
+    ask_for_rows("123465 124356")
+    _ = send("ann", "finish")
+    ask_for_rows(at_last_chance.trim_prefix("123465 124356"), after: row_of("124356"))
+    expect receive("watcher").ends_with("""
+      Row  12   1  3  2  4  6  5
+      {last_chance}
+      kings is out of reach now.
+      ann's vote to finish has lapsed.
+
+      """)
+  })
+}
+
+test "voters who miss three rows lose their ropes, and nothing is said of their votes" {
+  with_server(() => {
+    ring_rows("214365")
+    drop_all_but(["ann", "bob", "cy", "di"])
+    voted = checkpoint().at
+    _ = send("ann", "finish") + send("bob", "finish") + receive("ed")
+    for i, asked in [1s, 10s, 19s] {
+      wait_until(voted, asked)
+      _ = send("cy", "hold")
+      expect row_after(voted, asked + 8s).contains("Row   {i + 2}")
+    }
+
+    heard = receive("ed")
+    expect not heard.contains("finish") and heard.ends_with("""
+      ann has gone quiet, and loses rope 1.
+      bob has gone quiet, and loses rope 2.
+      di has gone quiet, and loses rope 4.
+
+      """)
+
+    wait_until(voted, 60s)
+    expect receive("ed") == "" and not send("ed", "look").contains("finish")
   })
 }
 
