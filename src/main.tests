@@ -5,26 +5,14 @@ import server/scenarios {
   write_bytes_until,
 }
 import ./commands
-import ./plain
-import ./row { Bell, Move, rounds, Row }
-import ./samples { at_last_chance, beside_a_dead_end, row_of, rows_of, where_steering_differs }
+import ./samples { at_last_chance, beside_a_dead_end, row_of }
+import ./scenes/helpers {
+  ann_asks, ask_for_rows, drop_all_but, enter, expect_call, follow, full_band, last_chance, receive,
+  ring_rows, ring_two_rows, ring_until_ed_has_asked, row_13_for_ann, row_after, row_in, send,
+  take_ropes, three_rows, wait_until, who_counts, with_server,
+}
 
 with scenarios
-
-fn with_server(scenario: fn()) {
-  scenarios.run(main, settings: ["--listen", "127.0.0.1:8090"], scenario)
-}
-
-// Sends a line on the named connection, which stays open, and returns what arrives, including any
-// news that was waiting.
-fn send(connection: Str, line: Str) -> Text {
-  write_bytes(connection, "{line}\n", 200ms).bytes().utf8_lossy()
-}
-
-fn receive(connection: Str) -> Text { write_bytes(connection, "", 200ms).bytes().utf8_lossy() }
-
-// The player's connection has their name.
-fn enter(name: Str) { expect send(name, name).contains("Welcome, {name}.") }
 
 // ## Coming and going
 
@@ -181,16 +169,6 @@ test "a ringer who asks for a second rope is told of their own, even if all six 
 
 // ## Ringing
 
-// Each player enters and takes the next rope, and has then read all their news.
-fn take_ropes(names: [Str]) {
-  for name in names {
-    enter(name)
-    expect send(name, "take").contains("{name} takes rope")
-  }
-
-  for name in names { _ = receive(name) }
-}
-
 test "ringers see each other's wishes, and then the row with their own bell marked" {
   with_server(() => {
     take_ropes(["ann", "bob"])
@@ -246,8 +224,6 @@ test "a lone ringer calls the finish, and is shown the way home" {
     expect send("ann", "hold").contains("Row   5  [1] 2  3  4  5  6\nHome! That's 5 rows,")
   })
 }
-
-const who_counts = "Ringers who stay silent for 30s aren't counted."
 
 test "a ringer is told why a command was turned down, or a wish refused" {
   with_server(() => {
@@ -319,53 +295,6 @@ test "a wish that comes just after the clock has rung a row stands for the next"
 
 // ## Silent ringers and the finish
 
-const full_band: [Str; 6] = ["ann", "bob", "cy", "di", "ed", "flo"]
-
-// The full band takes its ropes, and asks for each of these rows.
-fn ring_rows(rows: Str) {
-  take_ropes(full_band)
-  ask_for_rows(rows)
-}
-
-fn ask_for_rows(rows: Str, after: Row = rounds) {
-  var from = after
-  for to in rows_of(rows) {
-    for bell in rounds.bells {
-      _ = send(full_band[bell - 1], plain.move_of(from, to, bell).name)
-    }
-
-    from = to
-  }
-}
-
-// The rest of the band drop their ropes, and these ringers have then read all their news.
-fn drop_all_but(names: [Str]) {
-  for name in full_band {
-    if not names.has(name) { _ = send(name, "drop") }
-  }
-
-  for name in names { _ = receive(name) }
-}
-
-// Waits until this long after `start_ms`, which is a checkpoint's time.
-fn wait_until(start_ms: Int, elapsed: Duration) {
-  wait(elapsed - Duration.from_ms(checkpoint().at - start_ms))
-}
-
-// The player hears nothing until the finish is called, which is this long after `start_ms`.
-fn expect_call(name: Str, start_ms: Int, elapsed: Duration) {
-  heard = write_bytes_until(name, "", 1m, reply => reply.bytes().contains("home in"))
-  expect heard.bytes().starts_with("\"That's all!\"")
-  expect_just_heard(start_ms, elapsed)
-}
-
-fn expect_just_heard(start_ms: Int, elapsed: Duration) {
-  // A scene takes just over 150 ms to read anything, even a reply that's sent at once.
-  expect 150 <= checkpoint().at - start_ms - elapsed.ms() < 250
-}
-
-const last_chance = "Warning: this is the last chance to get home. Call finish now, and ask for no move until it's called."
-
 test "a ringer who has walked away can't block the finish at the last chance" {
   with_server(() => {
     enter("watcher")
@@ -404,8 +333,6 @@ test "help also says to wait for the call, but a wish at the last chance is stil
     expect row_after(voted, 9s).starts_with("Row  13  [1] 3  4  2  5  6")
   })
 }
-
-const three_rows = "123465 124356 124365"
 
 test "a ringer who rings on is counted until thirty seconds after their last row" {
   with_server(() => {
@@ -498,21 +425,6 @@ test "everyone is warned of a dead end, and the ringers' safe moves fit together
     heard = receive("watcher")
     expect row_in(heard, 13) == row_of("251634") and not heard.contains("couldn't")
   })
-}
-
-const row_13_for_ann = """
-  Row  13  [1] 3  4  2  6  5    fresh rows: earlier 0, hold 2, later 5
-  Warning: 1 of the 7 fresh rows is a dead end. To be safe, ask for later.
-
-  """
-
-// Only ann and ed are left, under a warning of dead ends, and ed has asked for his safe move.
-fn ring_until_ed_has_asked() {
-  ring_rows(where_steering_differs)
-  drop_all_but(["ann", "ed"])
-  expect send("ann", "look").ends_with(row_13_for_ann)
-  expect send("ed", "look").ends_with("To be safe, ask for hold.\n")
-  expect send("ed", "hold") == receive("ann")
 }
 
 test "a call leaves the safe moves as they were, and directions wait for the next row" {
@@ -633,15 +545,6 @@ test "a wish comes before the aim, a call ends it, and each refusal is the first
   })
 }
 
-// A lone ringer types this, and then asks for each move that the directions give. Returns what
-// they're sent from the first row that has none.
-fn follow(line: Str) -> Text {
-  var heard = send("ann", line)
-  while heard.cut_text(": ask for ").1 is some(advice) { heard = send("ann", advice.cut('\n').0) }
-
-  heard
-}
-
 test "a ringer follows the directions to all six named rows, and then home" {
   with_server(() => {
     take_ropes(["ann"])
@@ -753,25 +656,11 @@ test "when ringers aim and ask at once, everyone ends up with the aim that was a
 
 const bob_waits = "bob asks for more time. The row waits up to 20s.\n"
 
-// Returns the checkpoint's time at which she made the wish.
-fn ann_asks(wish: Str) -> Int {
-  asked = checkpoint().at
-  expect send("ann", wish).contains("ann (1) asks to")
-  asked
-}
-
 // Bob types this five seconds after ann's wish, and they both hear that the row waits.
 fn bob_asks_for_time(asked_ms: Int, line: Str = "wait") {
   _ = receive("bob")
   wait_until(asked_ms, 5s)
   for heard in [send("bob", line), receive("ann")] { expect heard == bob_waits }
-}
-
-// Ann is sent her next row this long after `start_ms`. Returns what she hears.
-fn row_after(start_ms: Int, elapsed: Duration) -> Text {
-  heard = write_bytes_until("ann", "", 1m, reply => reply.bytes().contains("Row"))
-  expect_just_heard(start_ms, elapsed)
-  heard.bytes().utf8_lossy()
 }
 
 test "everyone hears that the row waits, and it's rung as soon as every ringer has asked" {
@@ -1167,9 +1056,6 @@ test "a newcomer is told of a call that came under a warning of dead ends" {
 
 // ## The board
 
-// A lone ringer on bell 1 rings the shortest performance there is.
-fn ring_two_rows(name: Str) -> Text { send(name, "later\nfinish\nearlier") }
-
 // Enters under a new name, and counts the entries on the board's first page.
 fn count_entries(reader: Str) -> Int {
   enter(reader)
@@ -1407,284 +1293,4 @@ test "a ringer plays on, and can leave, when 300 watchers have stopped reading" 
       .bytes()
       .ends_with("You fell too far behind. Goodbye.\n")
   })
-}
-
-// ## The whole server against a plain model
-
-// Three players, each of whom only ever takes the rope with their number.
-type Player = Bell where it <= 3
-
-type Step =
-  | grab(Player)
-  | hang_up(Player)
-  | wish(Player, Move)
-  | wait(Player)
-  | vote(Player)
-  | pause
-
-type Steps = List<Step> where it.size <= 16
-
-// Each step takes a whole number of beats, and the watcher looks at the end of it. Eight, twenty
-// and thirty seconds end at different ticks in the middle of a beat, and so do thirty that follow
-// eight or twenty, so no timer races with anything.
-const tick = 40ms
-const beat = 920ms
-
-fn Step.duration(self) -> Duration {
-  if self is :pause { beat * 9 } else { beat }
-}
-
-data Rope {
-  wish: Move? = none,
-  wish_age: Duration = 0s,  // since it was first made
-  rows_missed: Int = 0,
-  silent_for: Duration = 0s,  // since it was taken, or last had a wish standing
-  vote_age: Duration? = none,
-  rows_since_vote: Int = 0,
-}
-
-// The game as NOTES.md has it. It leaves out the dead ends, which take more steps to reach, and the
-// sixth wait for a row, which takes more players.
-type Model {
-  ropes: Map<Bell, Rope> = Map(),
-  rows: List<Row> = [rounds],
-  is_called: Bool = false,
-  call_count: Int = 0,
-  lapsed: List<Bell> = [],
-  wait_ages: Map<Player, Duration> = Map(),
-  lengths_saved: List<Int> = [],
-}
-
-fn Model.current(self) -> Row { @rows[@rows.size - 1] }
-
-fn Model.take_step(edit self, step: Step) {
-  match step {
-    :grab(bell) => { _ = @ropes.get_or_insert(bell, Rope {}) }
-    :hang_up(bell) => { @ropes.swap_remove(bell) }
-    :wish(bell, move) => {
-      edit rope = @ropes.get(bell) else return
-      bells = @rows[@rows.size - 1].bells
-      if (move is :earlier and bells[0] == bell) or (move is :later and bells[5] == bell) { return }
-      rope = Rope { ..rope, wish: move, rows_missed: 0, silent_for: 0s }
-    }
-    :vote(bell) => if @rows.size > 1 and edit @ropes.get(bell) is some(rope) {
-      rope.vote_age = rope.vote_age else 0s
-    }
-    :wait(bell) => if @grants_time_to(bell) { @wait_ages[bell] = 0s }
-    :pause => {}
-  }
-}
-
-fn Model.pass_time(edit self, time: Duration) {
-  for _, edit age in @wait_ages { age += time }
-  for _, edit rope in @ropes {
-    if rope.wish is none { rope.silent_for += time }
-    rope.wish_age = if rope.wish is none { 0s } else { rope.wish_age + time }
-    rope.vote_age = rope.vote_age.map(age => age + time)
-  }
-}
-
-fn Model.grants_time_to(self, player: Player) -> Bool {
-  own = @ropes.get(player) else return false
-  own.wish is none and @ropes.any((_, rope) => rope.wish is not none) and not @wait_ages.has(player)
-}
-
-fn Model.leaves_out(self, rope: Rope) -> Bool {
-  has_old_vote = @ropes.any((_, voter) => voter.vote_age is some(age) and age >= 30s)
-  has_old_vote and rope.vote_age is none and rope.silent_for >= 30s
-}
-
-fn Model.leaves_out_an_asker(self) -> Bool {
-  not @is_called and @ropes.any((_, rope) => rope.wish is not none and @leaves_out(rope))
-}
-
-fn Model.voters(self) -> List<Bell> {
-  rounds.bells.filter(bell => @ropes.get(bell)?.vote_age is not none)
-}
-
-fn Model.ringers_counted(self) -> Int { @ropes.count((_, rope) => not @leaves_out(rope)) }
-
-fn Model.count_votes(edit self) {
-  expect not @leaves_out_an_asker()  // Rule 9 holds however the row has been put off.
-  if not @is_called and 2 * @voters().size > @ringers_counted() {
-    @is_called = true
-    @call_count += 1
-  }
-}
-
-// Returns what look should have between the ropes and the row.
-fn Model.line_about_finish(self) -> Text {
-  if @is_called {
-    return "The finish is called, and the bells head for 123456.\n"
-  }
-
-  names = @voters().map(bell => "p{bell}")
-  if names.is_empty() { return "" }
-  count = "That's {names.size} of the {@ringers_counted() / 2 + 1} ringers needed"
-  "Votes to finish: {names.join(", ")}. {count}: type finish to agree. {who_counts}\n"
-}
-
-fn Model.is_row_due(self) -> Bool {
-  if @ropes.is_empty() { return false }
-  @ropes.all((_, rope) => rope.wish is not none)
-    or (@ropes.any((_, rope) => rope.wish_age >= 8s) and @wait_ages.all((_, age) => age >= 20s))
-}
-
-fn Model.wishes_granted(self, to: Row) -> Int {
-  @ropes.count((bell, rope) => rope.wish == plain.move_of(@current(), to, bell))
-}
-
-// The server may pick any of the best rows, so the model judges its pick and then follows it.
-fn Model.ring(edit self, next: Row) {
-  if @is_called and plain.near(@current()).has(rounds) {
-    expect next == rounds
-    @lengths_saved.push(@rows.size)
-    @rows = [rounds]
-    @is_called = false
-    for _, edit rope in @ropes { rope.vote_age = none }
-  } else {
-    fresh = plain.fresh_near(Set.of(@rows), @current())
-    expect fresh.has(next) and fresh.all(other => @wishes_granted(other) <= @wishes_granted(next))
-    @rows.push(next)
-  }
-
-  for _, edit rope in @ropes {
-    if rope.wish.take() is none { rope.rows_missed += 1 }
-    rope.rows_since_vote = if rope.vote_age is none { 0 } else { rope.rows_since_vote + 1 }
-  }
-
-  @wait_ages.clear()
-  @ropes.retain((_, rope) => rope.rows_missed < 3)
-  for bell in rounds.bells {
-    if not @is_called and edit @ropes.get(bell) is some(rope) and rope.rows_since_vote == 10 {
-      rope = Rope { ..rope, vote_age: none, rows_since_vote: 0 }
-      @lapsed.push(bell)
-    }
-  }
-
-  @count_votes()
-}
-
-// Returns the row with this number, if the watcher has been sent one.
-fn row_in(heard: Str, number: Int) -> Row? {
-  label = "Row {"{number}".pad_start(3)}"
-  line = try heard.lines().first_where(line => line.starts_with(label))
-  row_of(line[label.size..].replace(" ", ""))
-}
-
-fn act_out(step: Step) {
-  match step {
-    :grab(bell) => { _ = send("p{bell}", "take {bell}") }
-    :hang_up(bell) => {
-      close("p{bell}")
-      wait(10ms)
-      enter("p{bell}")
-    }
-    :wish(bell, move) => { _ = send("p{bell}", move.name) }
-    :vote(bell) => { _ = send("p{bell}", "finish") }
-    :wait(bell) => { _ = send("p{bell}", "wait") }
-    :pause => {}
-  }
-}
-
-fn check_against_model(steps: [Step]) -> Model {
-  var model = Model {}
-  with_server(() => {
-    for name in ["p1", "p2", "p3", "watcher"] { enter(name) }
-    started = checkpoint().at
-    var elapsed = 0s
-    for step in steps {
-      wait_until(started, elapsed)
-      act_out(step)
-      elapsed += step.duration()
-      wait_until(started, elapsed - 200ms)
-      heard = send("watcher", "look")
-
-      before = copy model
-      var rung = row_in(heard, model.rows.size)
-      model.take_step(step)
-      for _ in 0..step.duration().ms() / tick.ms() {
-        model.count_votes()
-        if model.is_row_due() { model.ring(rung.take() else panic("a row was due")) }
-        model.pass_time(tick)
-      }
-
-      expect rung is none
-      expect heard.count("The row waits")
-        == Int(step is :wait(bell) and before.grants_time_to(bell))
-      expect heard.count("That's all!") == model.call_count - before.call_count
-      expect heard.lines().filter(line => line.contains("lapsed")).join("")
-        == model.lapsed[before.lapsed.size..]
-          .map(bell => "p{bell}'s vote to finish has lapsed.")
-          .join("")
-      expect heard.count("On the board") == model.lengths_saved.size - before.lengths_saved.size
-
-      // The reply to look comes last.
-      ropes = rounds.bells.map(bell => if model.ropes.has(bell) {
-        "{bell} p{bell}"
-      } else {
-        "{bell} (free)"
-      })
-
-      (_, after_ropes) = heard.cut_text("Ropes: {ropes.join(", ")}\n")
-      expect (after_ropes else "").cut_text("Row ").0 == model.line_about_finish()
-      expect row_in(after_ropes else "", model.rows.size - 1) == model.current()
-    }
-
-    for i, length in model.lengths_saved {
-      expect send("watcher", "show {i + 1}").starts_with("Number {i + 1}: {length} rows")
-    }
-  })
-
-  model
-}
-
-test "whatever players type, a watcher sees the game that the rules describe" (steps: Steps) {
-  // Generated steps seldom get a game going by themselves.
-  _ = check_against_model([Step.grab(1), :wish(1, :later), :grab(2), :pause] + steps)
-}
-
-test "whatever is typed as time passes, a vote is carried just when the rules say" (
-  interruptions: [Step?; 8],
-) {
-  vote = [Step.grab(1), :wish(1, :later), :grab(2), :grab(3), :pause, :vote(1)]
-  waiting = interruptions.flat_map(step => [step else :pause, :pause])
-  model = check_against_model(vote + waiting + List.filled(4, Step.pause))
-
-  // By now everyone has long been silent, so no vote can still be waiting.
-  expect model.is_called or model.ropes.all((_, rope) => rope.vote_age is none)
-}
-
-test "whatever is typed during extra time, the row and any vote come just when the rules say" (
-  voter: Player?,
-  interruptions: [Step?; 6],
-) {
-  band = [Step.grab(1), :wish(1, :later), :grab(2), :grab(3)]
-  put_off = [voter.map(player => Step.vote(player)) else :pause, :wish(1, :hold), :wait(2)]
-  waiting = interruptions.flat_map(step => [:pause, step else Step.wait(3)])
-  _ = check_against_model(band[..] + put_off + waiting)
-}
-
-test "whatever is typed as a band rings on, a vote lapses or is carried just when the rules say" (
-  voter: Player,
-  interruptions: [Step?; 4],
-) {
-  vote = [Step.grab(1), :wish(1, :later), :grab(2), :grab(3), :vote(voter)]
-  rows =
-    List.filled(3, [Step.wish(1, :hold), :wish(2, :hold), :wish(3, :hold)]).flat_map(row => row)
-  ringing_on = interruptions.flat_map(step => rows + [step else :pause, :pause])
-  _ = check_against_model(vote + ringing_on + List.filled(4, Step.pause))
-}
-
-test "a call is carried when a ringer loses their rope, and doesn't outlast its performance" {
-  alone = [Step.wish(1, :hold), :pause]
-  model = check_against_model(
-    [Step.grab(1), :grab(2)]
-      + alone
-      + [:vote(1)]
-      + alone
-      + alone
-      + List.filled(8, Step.wish(1, :hold))
-  )
-  expect model.lengths_saved.size == 1 and model.rows.size > 2 and not model.is_called
 }
