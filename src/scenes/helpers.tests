@@ -1,5 +1,6 @@
 // The steps that scenes share. A scene runs the real main on a simulated network, disk and clock.
 import server/scenarios { checkpoint, wait, write_bytes, write_bytes_until }
+import ../commands
 import ../main
 import ../plain
 import ../row { rounds, Row }
@@ -29,15 +30,23 @@ pub fn row_in(heard: Str, number: Int) -> Row? {
   row_of(line[label.size..].replace(" ", ""))
 }
 
+// Returns the words in the first column of the help, apart from what stands for a number or a name.
+pub fn words_in_help() -> List<Text> {
+  column =
+    commands.help.lines().filter(line => line.starts_with("  ")).map(line => line[..17]).join("")
+  words = column.replace(",", "").words().map(word => copy word)
+  words.filter(word => word.bytes.all(byte => byte is 'a'..='z'))
+}
+
 pub const who_counts = "Ringers who stay silent for 30s aren't counted."
 
 pub const last_chance = "Warning: this is the last chance to get home. Call finish now, and ask for no move until it's called."
 
+pub const bob_waits = "bob asks for more time. The row waits up to 20s.\n"
+
 // ## Ringing
 
 pub const full_band: [Str; 6] = ["ann", "bob", "cy", "di", "ed", "flo"]
-
-pub const three_rows = "123465 124356 124365"
 
 // Each player enters and takes the next rope, and has then read all their news.
 pub fn take_ropes(names: [Str]) {
@@ -114,6 +123,13 @@ pub fn ring_until_ed_has_asked() {
 // Waits until this long after `start_ms`, which is a checkpoint's time.
 pub fn wait_until(start_ms: Int, elapsed: Duration) {
   wait(elapsed - Duration.from_ms(checkpoint().at - start_ms))
+}
+
+// Bob types this five seconds after ann's wish, and they both hear that the row waits.
+pub fn bob_asks_for_time(asked_ms: Int, line: Str = "wait") {
+  _ = receive("bob")
+  wait_until(asked_ms, 5s)
+  for heard in [send("bob", line), receive("ann")] { expect heard == bob_waits }
 }
 
 // Ann is sent her next row this long after `start_ms`. Returns what she hears.
