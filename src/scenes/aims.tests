@@ -94,11 +94,11 @@ test "everyone is told when a row puts the aim out of reach" {
   with_server(() => {
     take_ropes(full_band)
     _ = send("bob", "aim kings")
-    ask_for_rows(at_last_chance.trim_suffix(" 132465"))
+    ask_for_rows(at_last_chance, first: 1, last: 11)
     row_11 = receive("ann").lines().last_where(line => line.starts_with("Row")) else ""
     expect row_11.starts_with("Row  11") and row_11.contains("kings in 4: ")
 
-    ask_for_rows("132465", after: row_of("132456"))
+    ask_for_rows(at_last_chance, first: 12, last: 12)
     for name in full_band[..5] {
       [.., row_12, warning, last] = receive(name).lines() else panic("too few lines were sent")
       expect row_12.starts_with("Row  12") and row_12.contains("fresh rows: ")

@@ -3,7 +3,7 @@ import server/scenarios { checkpoint, wait, write_bytes, write_bytes_until }
 import ../commands
 import ../main
 import ../plain
-import ../row { rounds, Row }
+import ../row { Bell, rounds, Row }
 import ../samples { row_of, rows_of, where_steering_differs }
 
 pub fn with_server(scenario: fn()) {
@@ -61,18 +61,22 @@ pub fn take_ropes(names: [Str]) {
 // The full band takes its ropes, and asks for each of these rows.
 pub fn ring_rows(rows: Str) {
   take_ropes(full_band)
-  ask_for_rows(rows)
+  ask_for_rows(rows, first: 1, last: rows.words().count())
 }
 
-pub fn ask_for_rows(rows: Str, after: Row = rounds) {
-  var from = after
-  for to in rows_of(rows) {
+// The full band asks for a stretch of these rows, which are numbered from 1.
+pub fn ask_for_rows(rows: Str, first: Int, last: Int) {
+  numbered = rows_of("{rounds} {rows}")
+  for number in first..=last {
     for bell in rounds.bells {
-      _ = send(full_band[bell - 1], plain.move_of(from, to, bell).name)
+      _ = ask_for_move(bell, numbered[number - 1], numbered[number])
     }
-
-    from = to
   }
+}
+
+// The bell's ringer asks for its part in this change. Returns what they're sent.
+pub fn ask_for_move(bell: Bell, from: Row, to: Row) -> Text {
+  send(full_band[bell - 1], plain.move_of(from, to, bell).name)
 }
 
 // The rest of the band drop their ropes, and these ringers have then read all their news.

@@ -1,11 +1,12 @@
 // Voting to finish.
 import tasks
 import server/scenarios { checkpoint, send_sigterm, wait }
-import ../samples { at_last_chance, row_of }
+import ../row { Bell }
+import ../samples { at_last_chance, row_of, rows_of }
 import ./helpers {
-  ann_asks, ask_for_rows, bob_asks_for_time, bob_waits, drop_all_but, enter, expect_call, full_band,
-  last_chance, receive, ring_rows, ring_until_ed_has_asked, row_after, row_in, send, take_ropes,
-  wait_until, who_counts, with_server,
+  ann_asks, ask_for_move, ask_for_rows, bob_asks_for_time, bob_waits, drop_all_but, enter,
+  expect_call, full_band, last_chance, receive, ring_rows, ring_until_ed_has_asked, row_after,
+  row_in, send, take_ropes, wait_until, who_counts, with_server,
 }
 
 with scenarios
@@ -248,21 +249,23 @@ test "a ringer whose row took the usual eight seconds is counted for thirty more
 
 // ## Votes that lapse
 
-// Of these rows, ann votes just after the first, and bob may just after the second. Only her vote
-// lapses, at the last of them. Returns the checkpoint's time at which that was rung.
+// On the way to the last chance, ann votes just after row 1, and bob may just after row 2. Only her
+// vote lapses, at row 11. Returns the checkpoint's time at which that was rung.
 fn ring_until_a_vote_lapses(bob_votes: Bool) -> Int {
   enter("watcher")
-  ring_rows("123465")
+  take_ropes(full_band)
+  ask_for_rows(at_last_chance, first: 1, last: 1)
   _ = send("ann", "finish")
-  ask_for_rows("124356", after: row_of("123465"))
+  ask_for_rows(at_last_chance, first: 2, last: 2)
   if bob_votes { _ = send("bob", "finish") }
-  ask_for_rows("124365 213465 214356 214365 213456 213546 123546 132546", after: row_of("124356"))
+  ask_for_rows(at_last_chance, first: 3, last: 10)
   expect not receive("watcher").contains("lapsed")
 
-  for i, wish in "hold hold hold earlier later".words().list() { _ = send(full_band[i], wish) }
+  rows = rows_of("123456 {at_last_chance}")
+  for bell in 1..=5 { _ = ask_for_move(Bell(bell), rows[10], rows[11]) }
   rung = checkpoint().at
   news = "left next to home.\nann's vote to finish has lapsed.\n"
-  expect send("flo", "hold").ends_with(news)
+  expect ask_for_move(6, rows[10], rows[11]).ends_with(news)
   for name in ["ann", "watcher"] { expect receive(name).ends_with(news) }
   rung
 }
@@ -317,9 +320,9 @@ test "a row's warning comes first, then its lost aim, and then its lapsed vote" 
     enter("watcher")
     take_ropes(full_band)
     _ = send("bob", "aim kings")
-    ask_for_rows("123465 124356")
+    ask_for_rows(at_last_chance, first: 1, last: 2)
     _ = send("ann", "finish")
-    ask_for_rows(at_last_chance.trim_prefix("123465 124356"), after: row_of("124356"))
+    ask_for_rows(at_last_chance, first: 3, last: 12)
     expect receive("watcher").ends_with("""
       Row  12   1  3  2  4  6  5
       {last_chance}
