@@ -39,8 +39,9 @@ data Rope {
   rows_since_vote: Int = 0,
 }
 
-// The game as NOTES.md has it. It leaves out the dead ends, which take more steps to reach, and the
-// sixth wait for a row, which takes more players.
+// The game as README.md and NOTES.md have it. It leaves out aims and takeovers, which no step
+// makes. It also leaves out the dead ends, which take more steps to reach, and the sixth wait for a
+// row, which takes more players.
 type Model {
   ropes: Map<Bell, Rope> = Map(),
   rows: List<Row> = [rounds],
@@ -90,10 +91,6 @@ fn Model.leaves_out(self, rope: Rope) -> Bool {
   has_old_vote and rope.vote_age is none and rope.silent_for >= 30s
 }
 
-fn Model.leaves_out_an_asker(self) -> Bool {
-  not @is_called and @ropes.any((_, rope) => rope.wish is not none and @leaves_out(rope))
-}
-
 fn Model.voters(self) -> List<Bell> {
   rounds.bells.filter(bell => @ropes.get(bell)?.vote_age is not none)
 }
@@ -101,7 +98,6 @@ fn Model.voters(self) -> List<Bell> {
 fn Model.ringers_counted(self) -> Int { @ropes.count((_, rope) => not @leaves_out(rope)) }
 
 fn Model.count_votes(edit self) {
-  expect not @leaves_out_an_asker()  // Rule 9 holds however the row has been put off.
   if not @is_called and 2 * @voters().size > @ringers_counted() {
     @is_called = true
     @call_count += 1
