@@ -8,6 +8,11 @@ fn wish(bell: Bell, move: Move, times_refused: Int = 0) -> Wish {
   Wish { bell, move, times_refused }
 }
 
+// This goes by the plain account of a move, and not by `Wish.is_granted`, which it checks.
+fn granted_of(wishes: [Wish], from: Row, to: Row) -> List<Wish> {
+  wishes.filter(each => plain.move_of(from, to, each.bell) == each.move)
+}
+
 expect choose_row(Performance(), []) == row_of("214365")
 
 test "an unattended bell makes way for a ringer" {
@@ -97,23 +102,13 @@ test "whatever is wished, the row is the best of the fresh ones" (seed: u8, move
   chosen = choose_row(performance, wishes)
   expect fresh.is_empty() or fresh.has(chosen)
   for other in fresh {
-    expect score(wishes, from, other) <= score(wishes, from, chosen)
+    expect granted_of(wishes, from, other).size <= granted_of(wishes, from, chosen).size
   }
 }
 
 const every_row = all_rows()
 
 fn shift(from: Row, to: Row, bell: Bell) -> Int { to.place_of(bell) - from.place_of(bell) }
-
-fn score(wishes: [Wish], from: Row, to: Row) -> Int {
-  wishes.count(each => {
-    shift(from, to, each.bell) == match each.move {
-      :earlier => -1
-      :hold => 0
-      :later => 1
-    }
-  })
-}
 
 test "left alone, the conductor keeps a way home and then heads for open ground" (
   seed: u16,
@@ -172,7 +167,7 @@ fn until_a_dead_end(style: Style, seed: Int) -> Performance {
 // Higher is better, in the order that NOTES.md gives.
 fn rank(performance: Performance, wishes: [Wish], to: Row) -> (Int, Bool, Int, Bool, Int, Int) {
   rung = Set.of(performance.rows)
-  granted = wishes.filter(each => plain.move_of(performance.current(), to, each.bell) == each.move)
+  granted = granted_of(wishes, performance.current(), to)
   goal = if performance.is_finish_called { row.rounds } else { performance.aim?.row }
   distance = if goal is some(target) { plain.distance(rung, to, target) } else { none }
   (

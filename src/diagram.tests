@@ -1,7 +1,6 @@
 import ./conductor
 import ./plain { long_walk, Style }
-import ./samples { completed_of }
-import ./performance { Performance }
+import ./samples { completed_of, performance_along }
 
 test "each bell's path has a lane of its own" {
   expect draw(completed_of("214365 241635 214635 124365")).lines() == [
@@ -25,8 +24,7 @@ fn brought_home(walk: [Row], max_length: Int) -> Completed {
   var length = min(max_length, walk.size - 1)
   while plain.distance_home(Set.of(walk[..=length]), walk[length]) is none { length -= 1 }
 
-  var performance = Performance()
-  for next in walk[1..=length] { _ = performance.ring(next) }
+  var performance = performance_along(walk[..=length])
   performance.call_finish()
   loop {
     match performance.ring(conductor.choose_row(performance, [])) {

@@ -1,6 +1,5 @@
 import ./plain { long_walk, Style }
-import ./row { Row }
-import ./samples
+import ./samples { performance_along }
 
 // Compares each named row with the plain account, and returns the reasons that any are out of
 // reach.
@@ -23,12 +22,6 @@ fn check_reach(performance: Performance) -> List<Text> {
   }
 
   reasons
-}
-
-fn performance_along(rows: [Row]) -> Performance {
-  var performance = Performance()
-  for next in rows[1..] { _ = performance.ring(next) }
-  performance
 }
 
 test "each named row's reach agrees with a plain search, at any row of a long performance" (

@@ -1,6 +1,7 @@
 import ./plain { long_walk, Style }
 import ./samples {
-  boxed_in_away_from_home, boxed_in_beside_home, cut_off_from_home, performance_of, random_walk,
+  boxed_in_away_from_home, boxed_in_beside_home, cut_off_from_home, performance_along,
+  performance_of, random_walk,
 }
 
 // Returns the warnings after the first `count` of these rows.
@@ -121,8 +122,7 @@ test "directions to an aim in reach take a shortest path, and agree with the saf
   aim: NamedRow,
 ) {
   rows = long_walk(style, seed)
-  var performance = Performance()
-  for next in rows[1..rows.size - rows_left % rows.size] { _ = performance.ring(next) }
+  var performance = performance_along(rows[..rows.size - rows_left % rows.size])
   rung = Set.of(performance.rows)
   distance = plain.distance_in_reach(rung, performance.current(), aim.row) else return
 

@@ -26,9 +26,12 @@ pub fn rows_of(text: Str) -> List<Row> {
 pub fn row_of(text: Str) -> Row { rows_of(text)[0] }
 
 // Rings the rows, which all have to be fresh, from rounds.
-pub fn performance_of(text: Str) -> Performance {
+pub fn performance_of(text: Str) -> Performance { performance_along(rows_of("{rounds} {text}")) }
+
+// Returns the performance that has these rows, of which the first is rounds.
+pub fn performance_along(rows: [Row]) -> Performance {
   var performance = Performance()
-  for next in rows_of(text) {
+  for next in rows[1..] {
     if not performance.fresh_rows().has(next) { panic("{next} can't be rung here") }
     _ = performance.ring(next)
   }
