@@ -15,6 +15,13 @@ fn Chamber.play(edit self, name: Name, action: Action) {
   @act(edit tx, name, action, Clock.monotonic())
 }
 
+// Lets the time pass, and then does whatever has become due.
+fn Chamber.pass_time(edit self, time: Duration) {
+  var tx = Tx.for_test()
+  _ = tasks.sleep(time)
+  @advance(edit tx, Clock.monotonic())
+}
+
 // Returns what the player has been sent since they last read, from the first row in it.
 fn Chamber.read_from_row(edit self, name: Name) -> Text {
   (_, rest) = @take_outbox(name).text.cut_text("Row ")
@@ -36,6 +43,11 @@ fn full_chamber() -> Chamber {
 
 fn Chamber.ask_for(edit self, from: Row, to: Row) {
   for bell in rounds.bells { @play("r{bell}", :ask(plain.move_of(from, to, bell))) }
+}
+
+// Four of the six ringers vote, which is just enough.
+fn Chamber.call_finish(edit self) {
+  for bell in 1..=4 { @play("r{bell}", :finish) }
 }
 
 fn words_for(warning: Warning) -> Text {
@@ -120,7 +132,7 @@ test "a long performance that ends in a repeat is told in full, and kept off the
 
 test "a long performance that's called with no way home is given up, and kept off the board" {
   var chamber = chamber_after(long_walk(Style.tidy, 2)[..300])
-  for bell in 1..=4 { chamber.play("r{bell}", :finish) }
+  chamber.call_finish()
   expect chamber.take_outbox("w").text.ends_with("""
     There's no way home, so the bells stand and the performance is lost.
 
@@ -143,7 +155,7 @@ test "a thousand performances wait for the board, and players are told of one th
 
 test "everyone hears each refused wish, and then the finish that overruled it" {
   var chamber = chamber_after(rows_of("123456 214365"))
-  for bell in 1..=4 { chamber.play("r{bell}", :finish) }
+  chamber.call_finish()
   for bell in 1..=5 { chamber.play("r{bell}", :ask(:hold)) }
   _ = chamber.take_outbox("w")
   chamber.play("r6", :ask(:earlier))
@@ -166,7 +178,7 @@ test "ringers who each do as they're told come home from a long performance by t
   rows = long_walk(Style.wandering, 2)[..each(200, 400)].map(row => row)
   promised = plain.distance_home(Set.of(rows), rows[rows.size - 1]) else panic("it's cut off")
   var chamber = chamber_after(rows)
-  for bell in 1..=4 { chamber.play("r{bell}", :finish) }
+  chamber.call_finish()
   for left in reverse 1..=promised {
     told = rounds.bells.map(bell => chamber.take_outbox("r{bell}").text)
     for i, text in told {
@@ -188,7 +200,7 @@ test "a named row is announced just once, and the count starts again with each p
       expect not chamber.shown_to("w").contains("named rows")
     }
 
-    for bell in 1..=4 { chamber.play("r{bell}", :finish) }
+    chamber.call_finish()
     chamber.ask_for(rows[4], rounds)
     for name in chamber.outboxes.keys() { _ = chamber.take_outbox(name) }
   }
@@ -223,13 +235,12 @@ test "whoever asks, ringers who heed the warnings never lose their way home" (
   danger: Danger,
   seed: u16,
 ) {
-  var chamber = chamber_in(danger), rng = random.new(seed), tx = Tx.for_test()
+  var chamber = chamber_in(danger), rng = random.new(seed)
   for _ in 0..20 {
     for bell in rounds.bells { chamber.play("r{bell}", :take_rope(bell)) }  // if they've lost it
     if chamber.shown_to("w").contains("last chance") or rng.below(10) == 0 {
       chamber.play("r1", :finish)
-      _ = tasks.sleep(30s)
-      chamber.advance(edit tx, Clock.monotonic())
+      chamber.pass_time(30s)
       expect chamber.tower.performance.is_finish_called
     }
 
@@ -239,8 +250,7 @@ test "whoever asks, ringers who heed the warnings never lose their way home" (
       chamber.play("r{bell}", :ask(move))
     }
 
-    _ = tasks.sleep(8s)
-    chamber.advance(edit tx, Clock.monotonic())
+    chamber.pass_time(8s)
     expect not chamber.take_outbox("w").text.contains("is lost")
     if chamber.next_unsaved() is not none { return }
 
@@ -253,7 +263,7 @@ test "whoever asks, ringers who heed the warnings never lose their way home" (
 // unless told not to.
 test "whoever is away, ringers who do as they're told at the last chance get home" {
   (present, wanted) = (rounds.bells[..each(1..=6)], each(Move.all))
-  var chamber = chamber_after(rows_of("123456 {at_last_chance}")), tx = Tx.for_test()
+  var chamber = chamber_after(rows_of("123456 {at_last_chance}"))
   for _ in 0..5 {
     for bell in present {
       if chamber.tower.performance.length() == 0 { break }
@@ -264,8 +274,7 @@ test "whoever is away, ringers who do as they're told at the last chance get hom
       }
     }
 
-    _ = tasks.sleep(8s)
-    chamber.advance(edit tx, Clock.monotonic())
+    chamber.pass_time(8s)
   }
 
   expect chamber.next_unsaved()?.completed.length() == 13
@@ -294,22 +303,21 @@ test "players are told to call the finish just when that's needed and hasn't bee
 }
 
 test "a call under a warning steers at once, though the safe moves stand" {
-  var chamber = chamber_after(rows_of("123456 {where_steering_differs}")), tx = Tx.for_test()
+  var chamber = chamber_after(rows_of("123456 {where_steering_differs}"))
   before = rounds.bells.map(bell => chamber.shown_to("r{bell}"))
-  for bell in 1..=4 { chamber.play("r{bell}", :finish) }
+  chamber.call_finish()
   expect rounds.bells.map(bell => chamber.read_from_row("r{bell}")) == before
 
   // The safe row grants this wish too, but it's further from home.
   chamber.play("r2", :ask(:earlier))
-  _ = tasks.sleep(8s)
-  chamber.advance(edit tx, Clock.monotonic())
+  chamber.pass_time(8s)
   expect chamber.read_from_row("r2").contains("home in 1: ")
 }
 
 test "a call beside home gives directions, and takes away a warning of dead ends" {
   var chamber = chamber_after(rows_of("123456 {dead_end_beside_home}"))
   expect safe_move_in(chamber.shown_to("r1")) is not none
-  for bell in 1..=4 { chamber.play("r{bell}", :finish) }
+  chamber.call_finish()
   for shown in [chamber.read_from_row("r1"), chamber.shown_to("r1")] {
     expect shown.contains("home in 1: ") and shown.lines().size == 1
   }
@@ -323,12 +331,12 @@ test "no aim or call changes a safe move, or costs the way home of those who too
   before_each_wish: [Steering?; 6],
   is_asking: [Bool; 6],
 ) {
-  var chamber = chamber_in(danger), tx = Tx.for_test()
+  var chamber = chamber_in(danger)
   safe_moves = rounds.bells.map(bell => safe_move_in(chamber.shown_to("r{bell}")))
   for i, bell in rounds.bells {
     match before_each_wish[i] {
       some(:aim(aim)) => chamber.play("r{bell}", :aim(aim))
-      some(:call) => for voter in 1..=4 { chamber.play("r{voter}", :finish) }
+      some(:call) => chamber.call_finish()
       none => {}
     }
 
@@ -338,8 +346,7 @@ test "no aim or call changes a safe move, or costs the way home of those who too
     if is_asking[i] { chamber.play("r{bell}", :ask(safe_moves[i] else :hold)) }
   }
 
-  _ = tasks.sleep(8s)
-  chamber.advance(edit tx, Clock.monotonic())
+  chamber.pass_time(8s)
   expect not chamber.take_outbox("w").text.contains("is lost")
   performance = chamber.tower.performance
   expect plain.distance_home(Set.of(performance.rows), performance.current()) is not none
