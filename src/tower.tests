@@ -107,7 +107,7 @@ test "a band that's boxed in beside home is brought home" {
   expect completed.rows == rows_of("123456 {boxed_in_beside_home} 123456")
 }
 
-// ## Waiting
+// ## Rows that the clock rings
 
 test "a row waits eight seconds from its first wish, however that's changed" {
   var tower = tower_with(["ann", "bob"])
@@ -433,7 +433,7 @@ test "however long voters put a row off, the ringers who asked for it stay in th
   expect tower.deadline() == now() + 114s
 }
 
-test "once the finish is called, the count is no reason to turn down a wait" {
+test "a row can be put off, and put off again, after the finish is called" {
   var tower = tower_with_a_vote()
   for name in full_band[1..4] { _ = tower.vote(name) }
   _ = tower.play("e", :hold) + tower.ask_for_time("a", now() + 5s)
