@@ -1,6 +1,7 @@
 // The rules of play: who holds each rope, what they've asked for, and when the next row is rung.
 // Nothing here waits or reads the clock.
-part tower_terms
+part tower/ropes, tower/wishes, tower/waits
+part tower/terms
 
 import ./band { Band }
 import ./conductor { Wish }
@@ -11,34 +12,12 @@ import ./performance { Completed, Performance }
 import ./row { Bell, is_within_reach, Move, NamedRow, rounds, Row }
 import ./ways { has_way_home, Ways }
 
-// A row waits this long, from its first wish, for the other ringers.
-pub const max_wait = 8s
-
-// A row also waits this long from each time that a ringer asks for more.
-pub const extra_time = 20s
-
-// That's enough for the rest of a full band. Without a limit, one player could hold up a row
-// forever by coming back under new names.
-const max_times_put_off = row.bell_count - 1
-
-// A ringer who lets this many rows go by without a wish loses their rope.
-const max_rows_missed = 3
-
-// A newcomer may take over the rope of a ringer who has been silent for this long.
-const max_silence = 2m
-
 // A ringer has this long to answer a vote, and as long again from each row that they've asked for,
 // before they're left out of the count.
 pub const time_to_answer = 30s
 
 // A vote lapses if the finish hasn't been called once this many more rows have been rung.
 const max_rows_for_a_vote = 10
-
-// `since` is when the ringer first asked, even if they've changed their mind.
-pub data Request { move: Move, since: MonotonicTime }
-
-// A ringer's asking for more time.
-data Wait { name: Name, since: MonotonicTime }
 
 // `row_number` is that of the row that was current when the vote was cast.
 pub data Vote { since: MonotonicTime, row_number: Int }
@@ -148,164 +127,6 @@ pub fn Tower.ringer_of(self, bell: Bell) -> read Ringer? {
 }
 
 fn Tower.in_rope_order(self) -> List<Ringer> { @ringers.sorted_by(ringer => ringer.bell) }
-
-// ## Ropes
-
-fn Ringer.is_silent(self, now: MonotonicTime) -> Bool {
-  @request is none and now >= @last_heard + max_silence
-}
-
-// Returns the lowest bell whose rope is free, or else one that may be taken over.
-pub fn Tower.spare_bell(self, now: MonotonicTime) -> Bell {
-  claim fails
-    == ((every bell in rounds.bells {
-      any ringer in @ringers { ringer.bell == bell }
-    }) and every ringer in @ringers { not ringer.has_been_silent_for(2m, now) })
-
-  claim if fails { fails Refusal.all_ropes_held }
-  claim if succeeds {
-    every ringer in @ringers { ringer.bell != result or ringer.has_been_silent_for(2m, now) }
-  }
-
-  free = rounds.bells.first_where(bell => @ringer_of(bell) is none)
-  free
-    else @ringers.first_where(ringer => ringer.is_silent(now))?.bell
-    else fail Refusal.all_ropes_held
-}
-
-pub fn Tower.take_rope(edit self, name: Name, bell: Bell, now: MonotonicTime) -> List<News> {
-  // Nobody is pushed off a rope unless they've been silent for two minutes.
-  claim every ringer in old @ringers {
-    if not ringer.has_been_silent_for(2m, now) { @ringers.has(ringer) }
-  }
-
-  // **Rule 5.** The other ropes are left as they were, and the newcomer brings no wish or vote.
-  claim fails == any ringer in old @ringers {
-    ringer.name == name or (ringer.bell == bell and not ringer.has_been_silent_for(2m, now))
-  }
-
-  claim if fails Refusal(refusal) { refusal.is_true_of(old self, name, now) }
-  claim if fails :rope_is_held(holder) {
-    any ringer in old @ringers { ringer.name == holder and ringer.bell == bell }
-  }
-
-  claim if fails { @ringers == old @ringers }
-  claim if succeeds {
-    @ringers
-      == (old @ringers).filter(ringer => ringer.bell != bell)
-        + [Ringer { name, bell, last_heard: now, request: none, rows_missed: 0, vote: none }]
-  }
-
-  if @ringer_named(name) is some(ringer) { fail Refusal.has_rope(ringer.bell) }
-  var news = List<News>()
-  if @ringer_of(bell) is some(holder) {
-    if not holder.is_silent(now) { fail Refusal.rope_is_held(holder.name) }
-    news.push(:lost_rope(holder.name, bell))
-  }
-
-  @ringers.retain(ringer => ringer.bell != bell)
-  @ringers.push(Ringer { name, bell, last_heard: now })
-  news + [:took_rope(name, bell)]
-}
-
-pub fn Tower.drop_rope(edit self, name: Name) -> List<News> {
-  // **Rule 5.** A player lets go of their own rope, and the other ringers stay as they were.
-  claim fails == every ringer in old @ringers { ringer.name != name }
-  claim if fails { fails Refusal.has_no_rope }
-  claim @ringers == (old @ringers).filter(ringer => ringer.name != name)
-
-  bell = @ringer_named(name)?.bell else fail Refusal.has_no_rope
-  @ringers.retain(ringer => ringer.name != name)
-  [:dropped_rope(name, bell)]
-}
-
-// ## Wishes
-
-// A ringer may change their wish until the row is rung.
-pub fn Tower.ask(edit self, name: Name, move: Move, now: MonotonicTime) -> List<News> {
-  // **Rule 5.** A player's wish is for their own bell, and touches nobody else's.
-  claim @ringers.size == old @ringers.size
-  claim every i, ringer in old @ringers {
-    if ringer.name != name {
-      @ringers[i] == ringer
-    } else {
-      @ringers[i].bell == ringer.bell and (fails or @ringers[i].request?.move == move)
-    }
-  }
-
-  // A wish isn't a vote. It keeps its ringer's rope, and changing it doesn't put the row off.
-  claim if fails { @ringers == old @ringers }
-  claim every i, ringer in old @ringers {
-    if succeeds and ringer.name == name {
-      @ringers[i] == Ringer {
-        ..ringer,
-        request: Request { move, since: ringer.request?.since else now },
-        rows_missed: 0,
-        last_heard: now,
-      }
-    }
-  }
-
-  // A ringer's wish is only turned down if it would take their bell off the end of the row.
-  spec bells = old @performance.current().bells
-  claim succeeds == any ringer in old @ringers {
-    ringer.name == name
-      and not (move is :earlier and bells[0] == ringer.bell)
-      and not (move is :later and bells[5] == ringer.bell)
-  }
-
-  claim if fails Refusal(refusal) { refusal.is_true_of(old self, name, now) }
-
-  index = @ringers.find_where(ringer => ringer.name == name) else fail Refusal.has_no_rope
-  bell = @ringers[index].bell
-  place = @performance.current().place_of(bell)
-  if move is :earlier and place == 0 { fail Refusal.already_first }
-  if move is :later and place == row.bell_count - 1 { fail Refusal.already_last }
-
-  @ringers[index].request = Request { move, since: @ringers[index].request?.since else now }
-  @ringers[index].rows_missed = 0
-  @ringers[index].last_heard = now
-
-  // The last wish isn't news, since the row itself follows at once.
-  if @is_row_due(now) { [] } else { [:asked(name, bell, move)] }
-}
-
-// However long a wish has stood, its ringer's silence only starts now.
-fn Ringer.end_wish(edit self, now: MonotonicTime) {
-  if @request.take() is not none { @last_heard = now }
-}
-
-// ## More time
-
-pub fn Tower.ask_for_time(edit self, name: Name, now: MonotonicTime) -> List<News> {
-  // **Rule 11.** A wait changes no wish, vote, aim or safe move, and doesn't break its ringer's
-  // silence.
-  claim @ringers == old @ringers and @performance == old @performance and @outlook == old @outlook
-
-  // **Rule 11.** Everyone is told that the row waits just when it's been given the time.
-  claim if succeeds {
-    result == [:asked_for_time(name)] and @waits == old @waits + [Wait { name, since: now }]
-  } else {
-    @waits == old @waits
-  }
-
-  // Once somebody has asked, any ringer who hasn't can have one wait, until the row has had five.
-  claim succeeds
-    == ((any ringer in @ringers { ringer.name == name and ringer.request is none })
-      and (any ringer in @ringers { ringer.request is not none })
-      and not has_had_more_time(old @waits, name)
-      and old @waits.size < 5)
-  claim if fails Refusal(refusal) { refusal.is_true_of(old self, name, now) }
-
-  asker = @ringer_named(name) else fail Refusal.has_no_rope
-  if @ringers.all(ringer => ringer.request is none) { fail Refusal.no_hurry }
-  if asker.request is not none { fail Refusal.already_asked }
-  if @waits.any(wait => wait.name.equals_no_case_ascii(name)) { fail Refusal.already_waited }
-  if @waits.size >= max_times_put_off { fail Refusal.cannot_wait }
-
-  @waits.push(Wait { name, since: now })
-  [:asked_for_time(name)]
-}
 
 // ## Aiming
 
@@ -521,20 +342,6 @@ fn Tower.give_up_if_cut_off(edit self, now: MonotonicTime) -> List<News> {
 
 // ## Ringing
 
-// Returns when the clock will ring the next row, or none if nobody has asked for one.
-fn Tower.row_deadline(self) -> MonotonicTime? {
-  usual = (try @ringers.filter_map(ringer => ringer.request?.since).min()) + max_wait
-  last_wait = @waits.map(wait => wait.since).max() else return usual
-  max(usual, last_wait + extra_time)
-}
-
-fn Tower.is_row_due(self, now: MonotonicTime) -> Bool {
-  claim result == is_time_to_ring(@ringers, @waits, now)
-
-  deadline = @row_deadline() else return false
-  now >= deadline or @ringers.all(ringer => ringer.request is not none)
-}
-
 // Returns when something will next become due, if no player acts before then.
 pub fn Tower.deadline(self) -> MonotonicTime? {
   [@row_deadline(), @vote_deadline()].filter_map(time => time).min()
@@ -647,35 +454,11 @@ pub fn Tower.advance(edit self, now: MonotonicTime) -> List<News> {
   before_row + rung + after_row + @give_up_if_cut_off(now)
 }
 
-fn Tower.free_neglected_ropes(edit self) -> List<News> {
-  // **Rule 5.** It takes three missed rows to lose a rope, and the other ringers stay as they were.
-  claim @ringers == (old @ringers).filter(ringer => ringer.rows_missed < 3)
-  claim every item in result { item is :lost_rope(_, _) }
-
-  absent = @ringers.filter(ringer => ringer.rows_missed >= max_rows_missed)
-  @ringers.retain(ringer => ringer.rows_missed < max_rows_missed)
-  absent.map(ringer => News.lost_rope(ringer.name, ringer.bell))
-}
-
-fn Ringer.to_wish(self) -> Wish? {
-  Wish { bell: @bell, move: try @request?.move, times_refused: @times_refused }
-}
-
 fn Tower.choose_row(self) -> Row {
   claim @performance.allows(result)
   claim is_right_row(@performance.rows, @performance.is_finish_called, @ringers, result)
 
   conductor.choose_row(@performance, wishes_of(@ringers))
-}
-
-fn wishes_of(ringers: [Ringer]) -> List<Wish> {
-  claim every from: Row {
-    every to: Row {
-      conductor.wishes_granted(result, from, to) == requests_granted(ringers, from, to)
-    }
-  }
-
-  ringers.filter_map(ringer => ringer.to_wish())
 }
 
 fn Tower.ring_row(edit self, now: MonotonicTime) -> List<News> {
@@ -754,38 +537,6 @@ fn settle_aim(edit performance: Performance) -> List<News> {
 fn news_of_music(performance: Performance) -> List<News> {
   named = performance.current().named() else return []
   [:rang_named(named, row.count_named(performance.rows))]
-}
-
-// Clears every wish, and reports those that the change refused.
-fn Tower.settle_wishes(edit self, from: Row, to: Row, now: MonotonicTime) -> List<News> {
-  claim @performance == old @performance
-  claim every item in result { item is :refused(_, _) }
-  claim @ringers.size == old @ringers.size
-  claim every i, before in old @ringers {
-    @ringers[i] == Ringer {
-      ..before.without_wish(now),
-      rows_missed: @ringers[i].rows_missed,
-      times_refused: @ringers[i].times_refused,
-    } and @ringers[i].rows_missed == before.rows_missed + Int(before.request is none)
-  }
-
-  var news = List<News>()
-  for edit ringer in @ringers {
-    wish = ringer.to_wish() else {
-      ringer.rows_missed += 1
-      continue
-    }
-
-    ringer.end_wish(now)
-    if wish.is_granted(from, to) {
-      ringer.times_refused = 0
-    } else {
-      ringer.times_refused += 1
-      news.push(:refused(ringer.name, wish.move))
-    }
-  }
-
-  news
 }
 
 // The ringers keep their ropes for the next performance.
