@@ -1,6 +1,7 @@
 // The rules of play: who holds each rope, what they've asked for, and when the next row is rung.
-// Nothing here waits or reads the clock.
-part tower/ropes, tower/wishes, tower/waits
+// This file has the state, and `advance`, which puts the rules in order. Each subject has a part in
+// tower/. Nothing here waits or reads the clock.
+part tower/ropes, tower/wishes, tower/waits, tower/aims, tower/votes, tower/ringing
 part tower/terms
 
 import ./band { Band }
@@ -11,16 +12,6 @@ import ./outlook { Outlook }
 import ./performance { Completed, Performance }
 import ./row { Bell, is_within_reach, Move, NamedRow, rounds, Row }
 import ./ways { has_way_home, Ways }
-
-// A ringer has this long to answer a vote, and as long again from each row that they've asked for,
-// before they're left out of the count.
-pub const time_to_answer = 30s
-
-// A vote lapses if the finish hasn't been called once this many more rows have been rung.
-const max_rows_for_a_vote = 10
-
-// `row_number` is that of the row that was current when the vote was cast.
-pub data Vote { since: MonotonicTime, row_number: Int }
 
 pub data Ringer {
   name: Name,
@@ -127,220 +118,6 @@ pub fn Tower.ringer_of(self, bell: Bell) -> read Ringer? {
 }
 
 fn Tower.in_rope_order(self) -> List<Ringer> { @ringers.sorted_by(ringer => ringer.bell) }
-
-// ## Aiming
-
-// Replaces any earlier aim, or calls it off if `aim` is none.
-pub fn Tower.set_aim(edit self, name: Name, aim: NamedRow?) -> List<News> {
-  // An aim is neither a wish nor a vote. It rings nothing, and doesn't break its ringer's silence.
-  claim @ringers == old @ringers and @performance.rows == old @performance.rows
-  claim @performance.is_finish_called == old @performance.is_finish_called
-
-  // **Rule 7.** The safe moves stand, and no directions are shown beside them.
-  claim @outlook.safe_row == old @outlook.safe_row
-  claim if succeeds and @outlook.safe_row is not none { @outlook.directions is none }
-
-  // Until the call, any ringer can aim for a row that's in reach, or call off an aim.
-  claim succeeds
-    == ((any ringer in @ringers { ringer.name == name })
-      and not @performance.is_finish_called
-      and if aim is some(named) {
-        music.is_in_reach(@performance.rows, named)
-      } else {
-        old @performance.aim is not none
-      })
-
-  claim @performance.aim == if succeeds { aim } else { old @performance.aim }
-  claim if fails Refusal(refusal) {
-    every now: MonotonicTime { refusal.is_true_of(old self, name, now) }
-  }
-
-  if @ringer_named(name) is none { fail Refusal.has_no_rope }
-  if @performance.is_finish_called { fail Refusal.too_late_to_aim }
-  if aim is some(named) {
-    match music.reach_of(@performance, named) {
-      :rung_at(_) => fail Refusal.already_rung(named)
-      :out_of_reach => fail Refusal.out_of_reach(named)
-      :in_reach(_) => {}
-    }
-  } else if @performance.aim is none {
-    fail Refusal.no_aim
-  }
-
-  @performance.set_aim(aim)
-  @outlook = @outlook.after_steering(@performance)
-  [:aimed(name, aim), :reached(@outlook)]
-}
-
-// ## Finishing
-
-pub fn Tower.vote_to_finish(edit self, name: Name, now: MonotonicTime) -> List<News> {
-  // **Rule 5.** A vote is the voter's own, and the other ringers stay as they were.
-  claim @ringers.size == old @ringers.size
-  claim every i, ringer in old @ringers {
-    @ringers[i]
-      == if succeeds and ringer.name == name {
-        Ringer {
-          ..ringer,
-          vote: Vote { since: now, row_number: @performance.rows.size - 1 },
-          last_heard: now,
-        }
-      } else {
-        ringer
-      }
-  }
-
-  // Each ringer can vote once, from the first change until the finish is called.
-  claim succeeds
-    == (old @performance.rows.size > 1
-      and not old @performance.is_finish_called
-      and any ringer in old @ringers { ringer.name == name and ringer.vote is none })
-  claim if fails Refusal(refusal) { refusal.is_true_of(old self, name, now) }
-
-  // Unless the vote carries, everyone hears of it, and of how the count stands.
-  claim if succeeds and not has_majority(@ringers, now) {
-    result is [:wants_finish(voter, votes, needed)]
-      and voter == name
-      and is_true_count(@ringers, now, votes, needed)
-  }
-
-  index = @ringers.find_where(ringer => ringer.name == name) else fail Refusal.has_no_rope
-  if @performance.length() == 0 { fail Refusal.not_started }
-  if @performance.is_finish_called { fail Refusal.already_called }
-  if @ringers[index].vote is not none { fail Refusal.already_voted(@votes(), @votes_needed(now)) }
-
-  @ringers[index].vote = Vote { since: now, row_number: @performance.length() }
-  @ringers[index].last_heard = now
-  needed = @votes_needed(now)
-  if @votes() >= needed { [] } else { [:wants_finish(name, @votes(), needed)] }
-}
-
-// How far the ringers have got with calling the finish. The voters are in rope order.
-pub type Poll = waiting(voters: List<Name>, needed: Int) | called
-
-// Returns none if there's no vote and no call.
-pub fn Tower.poll(self, now: MonotonicTime) -> Poll? {
-  // **Rule 14.** It tells of the call, or else of every standing vote and how the count stands.
-  claim (result is some(:called)) == @performance.is_finish_called
-  claim if result is none {
-    every ringer in @ringers { ringer.vote is none }
-  }
-
-  claim if result is some(:waiting(voters, needed)) {
-    voters.size > 0 and is_true_count(@ringers, now, voters.size, needed) and every name: Name {
-      voters.has(name) == any ringer in @ringers { ringer.name == name and ringer.vote is not none }
-    }
-  }
-
-  if @performance.is_finish_called { return :called }
-  voters = @in_rope_order().filter(ringer => ringer.vote is not none).map(ringer => ringer.name)
-  if voters.is_empty() { none } else { :waiting(voters, @votes_needed(now)) }
-}
-
-fn Tower.votes(self) -> Int { @ringers.count(ringer => ringer.vote is not none) }
-
-fn Tower.votes_needed(self, now: MonotonicTime) -> Int {
-  claim 2 * (result - 1) <= ringers_counted(@ringers, now) < 2 * result
-
-  left_out = @ringers.count(ringer => @left_out_from(ringer) is some(time) and now >= time)
-  (@ringers.size - left_out) / 2 + 1
-}
-
-// Returns when this ringer stops being counted if they stay silent.
-fn Tower.left_out_from(self, ringer: Ringer) -> MonotonicTime? {
-  claim every now: MonotonicTime {
-    (result is some(time) and now >= time) == ringer.is_left_out(@ringers, now)
-  }
-
-  if ringer.vote is not none or ringer.request is not none { return none }
-  first_vote = try @ringers.filter_map(voter => voter.vote?.since).min()
-  max(first_vote, ringer.last_heard) + time_to_answer
-}
-
-// Returns when silence alone will carry the vote, or none if no vote is waiting.
-fn Tower.vote_deadline(self) -> MonotonicTime? {
-  claim if result is some(time) {
-    not @performance.is_finish_called and has_majority(@ringers, time)
-  }
-
-  claim every now: MonotonicTime {
-    if not @performance.is_finish_called
-        and has_majority(@ringers, now)
-        and ringers_counted(@ringers, now) < @ringers.size {
-      result is some(time) and time <= now
-    }
-  }
-
-  if @performance.is_finish_called { return none }
-  times = @ringers.filter_map(ringer => @left_out_from(ringer))
-  proof the_count_only_falls_at(times, self)
-  times.filter(time => @votes() >= @votes_needed(time)).min()
-}
-
-// A vote can also be carried by the departure or the silence of a ringer who hadn't joined it.
-fn Tower.count_votes(edit self, now: MonotonicTime) -> List<News> {
-  claim @performance.is_finish_called
-    == (old @performance.is_finish_called or has_majority(@ringers, now))
-  claim @ringers == old @ringers and @performance.rows == old @performance.rows
-  claim every item in result { not item.is_ending() and item.is_true_of(@performance.rows) }
-  claim result.has(:finish_called)
-    == (@performance.is_finish_called != old @performance.is_finish_called)
-  claim (old @outlook).safe_moves_stand_in(@outlook, @performance)
-
-  if @performance.is_finish_called or @votes() < @votes_needed(now) { return [] }
-  @performance.call_finish()
-  @outlook = @outlook.after_steering(@performance)
-  [:finish_called, :reached(@outlook)]
-}
-
-fn Ringer.has_stale_vote(self, row_number: Int) -> Bool {
-  @vote is some(vote) and vote.row_number <= row_number - max_rows_for_a_vote
-}
-
-fn Tower.lapse_votes(edit self) -> List<News> {
-  // **Rule 13.** Just the votes that have had their ten rows lapse, and everyone is told of those.
-  spec is_called = old @performance.is_finish_called
-  spec latest = old @performance.rows.size - 1
-  claim @ringers == (old @ringers).map(ringer => ringer.at_row(latest, is_called))
-  claim every item in result { item is :vote_lapsed(_) }
-  claim every name: Name {
-    result.has(:vote_lapsed(name)) == any ringer in old @ringers {
-      ringer.name == name and ringer.loses_vote_at(latest, is_called)
-    }
-  }
-
-  if @performance.is_finish_called { return [] }
-  number = @performance.length()
-  lapsed = @in_rope_order().filter(ringer => ringer.has_stale_vote(number))
-  for edit ringer in @ringers {
-    if ringer.has_stale_vote(number) { ringer.vote = none }
-  }
-
-  lapsed.map(ringer => News.vote_lapsed(ringer.name))
-}
-
-// A band that wants to finish, but has no way home, needn't ring on until it's boxed in.
-fn Tower.give_up_if_cut_off(edit self, now: MonotonicTime) -> List<News> {
-  claim if result.has(:gave_up) {
-    old @performance.is_finish_called
-      and @ringers == (old @ringers).map(ringer => ringer.starting_over(now))
-  } else {
-    result == [] and @ringers == old @ringers and @performance == old @performance
-  }
-
-  claim if result.has(:gave_up) { @waits == [] } else { @waits == old @waits }
-  claim tells_of(result, old @performance.rows, @performance)
-  claim result.has(:gave_up)
-    == (old @performance.is_finish_called and is_cut_off(old @performance.rows))
-  claim every item in result { item is :gave_up | :reached(_) }
-  claim result.count(item => item.is_ending()) <= Int(old @performance.is_finish_called)
-
-  if not @performance.is_finish_called { return [] }
-  if Ways(@performance, rounds).distance_from(@performance.current()) is not none { return [] }
-  @end_performance(:gave_up, now)
-}
-
-// ## Ringing
 
 // Returns when something will next become due, if no player acts before then.
 pub fn Tower.deadline(self) -> MonotonicTime? {
@@ -452,110 +229,4 @@ pub fn Tower.advance(edit self, now: MonotonicTime) -> List<News> {
   prove are_carried_over(stayers, @ringers, row_ended_it)
   proof the_same_votes_count(stayers, @ringers, now)
   before_row + rung + after_row + @give_up_if_cut_off(now)
-}
-
-fn Tower.choose_row(self) -> Row {
-  claim @performance.allows(result)
-  claim is_right_row(@performance.rows, @performance.is_finish_called, @ringers, result)
-
-  conductor.choose_row(@performance, wishes_of(@ringers))
-}
-
-fn Tower.ring_row(edit self, now: MonotonicTime) -> List<News> {
-  claim every ringer in @ringers { ringer.request is none }
-  claim @waits == []
-  spec has_ended = any item in result { item.is_ending() }
-  claim are_carried_over(
-    (old @ringers).map(ringer => ringer.without_wish(now)),
-    @ringers,
-    has_ended,
-  )
-  claim every i, before in old @ringers {
-    @ringers[i].rows_missed == before.rows_missed + Int(before.request is none)
-  }
-
-  claim @performance.is_finish_called == (old @performance.is_finish_called and not has_ended)
-  claim every item in result { item is not :finish_called | :gave_up }
-
-  spec rows = old @performance.rows
-  claim any item in result { item.row_numbered(rows.size) is not none }
-  claim every item in result {
-    if item.row_numbered(rows.size) is some(next) {
-      is_right_row(rows, old @performance.is_finish_called, old @ringers, next)
-        and tells_of(result, rows + [next], @performance)
-    }
-  }
-
-  claim result.count(item => item.is_ending()) <= 1
-
-  from = @performance.current()
-  to = @choose_row()
-  for ringer in @ringers {
-    if ringer.request is not none { @band.add(ringer.name) }
-  }
-
-  @waits.clear()
-  news = @settle_wishes(from, to, now)
-  match @performance.ring(to) {
-    :going_on => {
-      news_of_aim = settle_aim(edit @performance)
-      @outlook = Outlook(@performance)
-      news + [:reached(@outlook)] + news_of_music(@performance) + news_of_aim
-    }
-    :came_home(completed) => news + @end_performance(:came_home(completed, @band), now)
-    :repeated => {
-      first_number = @performance.rows.find(to) else panic("a repeated row has been rung")
-      news + @end_performance(:repeated(@performance.length() + 1, to, first_number), now)
-    }
-  }
-}
-
-// Ends the aim if the latest row has rung it, or put it out of reach.
-fn settle_aim(edit performance: Performance) -> List<News> {
-  claim performance.rows == old performance.rows
-  claim performance.is_finish_called == old performance.is_finish_called
-
-  // **Rule 10.** An aim stands just while it's in reach, and we're told if it ends without being
-  // rung.
-  spec is_kept =
-    old performance.aim is some(named) and music.is_in_reach(old performance.rows, named)
-  claim performance.aim == if is_kept { old performance.aim } else { none }
-  claim if old performance.aim is some(named)
-      and not is_kept
-      and not performance.rows.has(named.row) {
-    result == [:lost_aim(named)]
-  } else {
-    result == []
-  }
-
-  aim = performance.aim else return []
-  reach = music.reach_of(performance, aim)
-  if reach is not :in_reach(_) { performance.set_aim(none) }
-  if reach is :out_of_reach { [:lost_aim(aim)] } else { [] }
-}
-
-fn news_of_music(performance: Performance) -> List<News> {
-  named = performance.current().named() else return []
-  [:rang_named(named, row.count_named(performance.rows))]
-}
-
-// The ringers keep their ropes for the next performance.
-fn Tower.end_performance(edit self, ending: News, now: MonotonicTime) -> List<News> {
-  claim @performance.rows == [rounds] and @waits == []
-  claim @ringers == (old @ringers).map(ringer => ringer.starting_over(now))
-  claim result is [first, :reached(outlook)]
-    and first == ending
-    and outlook.number == 0
-    and outlook.row == rounds
-
-  @performance = Performance()
-  @outlook = Outlook(@performance)
-  @band = Band()
-  @waits.clear()
-  for edit ringer in @ringers {
-    ringer.end_wish(now)
-    ringer.vote = none
-  }
-
-  [ending, :reached(@outlook)]
 }
