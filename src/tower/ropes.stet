@@ -30,12 +30,7 @@ pub fn Tower.spare_bell(self, now: MonotonicTime) -> Bell {
 }
 
 pub fn Tower.take_rope(edit self, name: Name, bell: Bell, now: MonotonicTime) -> List<News> {
-  // Nobody is pushed off a rope unless they've been silent for two minutes.
-  claim every ringer in old @ringers {
-    if not ringer.has_been_silent_for(2m, now) { @ringers.has(ringer) }
-  }
-
-  // **Rule 5.** The other ropes are left as they were, and the newcomer brings no wish or vote.
+  // **Rule 5.** Nobody is pushed off a rope unless they've been silent for two minutes.
   claim fails == any ringer in old @ringers {
     ringer.name == name or (ringer.bell == bell and not ringer.has_been_silent_for(2m, now))
   }
@@ -45,6 +40,7 @@ pub fn Tower.take_rope(edit self, name: Name, bell: Bell, now: MonotonicTime) ->
     any ringer in old @ringers { ringer.name == holder and ringer.bell == bell }
   }
 
+  // The other ropes are left as they were, and the newcomer brings no wish or vote.
   claim if fails { @ringers == old @ringers }
   claim if succeeds {
     @ringers

@@ -15,9 +15,9 @@ const max_times_put_off = row.bell_count - 1
 data Wait { name: Name, since: MonotonicTime }
 
 pub fn Tower.ask_for_time(edit self, name: Name, now: MonotonicTime) -> List<News> {
-  // **Rule 11.** A wait changes no wish, vote, aim or safe move, and doesn't break its ringer's
-  // silence.
-  claim @ringers == old @ringers and @performance == old @performance and @outlook == old @outlook
+  // **Rule 11.** A wait changes no wish or vote, and doesn't break its ringer's silence. The claims
+  // on `Tower` cover the aim and the safe moves.
+  claim @ringers == old @ringers
 
   // **Rule 11.** Everyone is told that the row waits just when it's been given the time.
   claim if succeeds {
