@@ -16,11 +16,16 @@ import ./ways { has_way_home, Ways }
 pub data Ringer {
   name: Name,
   bell: Bell,
-  last_heard: MonotonicTime,  // which includes when a wish ends
+  last_heard: MonotonicTime,  // when they took their rope, voted, or had a wish end
   request: Request? = none,   // for the next row
   rows_missed: Int = 0,       // since they last asked
   vote: Vote? = none,         // to finish this performance
   times_refused: Int = 0,     // since a wish was last granted
+}
+
+// **Rule 9.** Returns none while the ringer's wish stands, since waiting for a row isn't silence.
+fn Ringer.silent_since(self) -> MonotonicTime? {
+  if @request is none { @last_heard } else { none }
 }
 
 pub type Tower {

@@ -7,8 +7,8 @@ const max_rows_missed = 3
 // A newcomer may take over the rope of a ringer who has been silent for this long.
 const max_silence = 2m
 
-fn Ringer.is_silent(self, now: MonotonicTime) -> Bool {
-  @request is none and now >= @last_heard + max_silence
+fn Ringer.can_be_replaced(self, now: MonotonicTime) -> Bool {
+  @silent_since() is some(since) and now >= since + max_silence
 }
 
 // Returns the lowest bell whose rope is free, or else one that may be taken over.
@@ -25,7 +25,7 @@ pub fn Tower.spare_bell(self, now: MonotonicTime) -> Bell {
 
   free = rounds.bells.first_where(bell => @ringer_of(bell) is none)
   free
-    else @ringers.first_where(ringer => ringer.is_silent(now))?.bell
+    else @ringers.first_where(ringer => ringer.can_be_replaced(now))?.bell
     else fail Refusal.all_ropes_held
 }
 
@@ -51,7 +51,7 @@ pub fn Tower.take_rope(edit self, name: Name, bell: Bell, now: MonotonicTime) ->
   if @ringer_named(name) is some(ringer) { fail Refusal.has_rope(ringer.bell) }
   var news = List<News>()
   if @ringer_of(bell) is some(holder) {
-    if not holder.is_silent(now) { fail Refusal.rope_is_held(holder.name) }
+    if not holder.can_be_replaced(now) { fail Refusal.rope_is_held(holder.name) }
     news.push(:lost_rope(holder.name, bell))
   }
 

@@ -89,9 +89,10 @@ fn Tower.left_out_from(self, ringer: Ringer) -> MonotonicTime? {
     (result is some(time) and now >= time) == ringer.is_left_out(@ringers, now)
   }
 
-  if ringer.vote is not none or ringer.request is not none { return none }
+  if ringer.vote is not none { return none }
+  silent_since = try ringer.silent_since()
   first_vote = try @ringers.filter_map(voter => voter.vote?.since).min()
-  max(first_vote, ringer.last_heard) + time_to_answer
+  max(first_vote, silent_since) + time_to_answer
 }
 
 // Returns when silence alone will carry the vote, or none if no vote is waiting.

@@ -24,7 +24,6 @@ pub fn Tower.ask(edit self, name: Name, move: Move, now: MonotonicTime) -> List<
         ..ringer,
         request: Request { move, since: ringer.request?.since else now },
         rows_missed: 0,
-        last_heard: now,
       }
     }
   }
@@ -47,7 +46,6 @@ pub fn Tower.ask(edit self, name: Name, move: Move, now: MonotonicTime) -> List<
 
   @ringers[index].request = Request { move, since: @ringers[index].request?.since else now }
   @ringers[index].rows_missed = 0
-  @ringers[index].last_heard = now
 
   // The last wish isn't news, since the row itself follows at once.
   if @is_row_due(now) { [] } else { [:asked(name, bell, move)] }
