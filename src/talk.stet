@@ -11,7 +11,7 @@ import ./names { max_name_size, Name }
 import ./wording
 
 const max_line_size = 256
-const max_silence = 1h  // This is long, since a player may only want to watch.
+const idle_timeout_once_named = 1h  // This is long, since a player may only want to watch.
 
 // Most commands are news to everyone, so one player's flood could overrun the others' outboxes.
 const pace = rate_limit.BucketLimit { n: 50, per: 1s, burst: 100 }
@@ -45,7 +45,7 @@ pub fn handle_connection(edit connection: listener.Connection) {
   player = admit(edit connection, edit allowance) else return connection.send("Goodbye.\n")
   connection.send("Welcome, {player.name}. Type take for a rope, or help for the commands.\n")
   look(player.name)
-  connection.idle_timeout = max_silence
+  connection.idle_timeout = idle_timeout_once_named
   loop {
     delivery = shared_state.change(Shared, (chamber, _) => chamber.take_outbox(player.name))
     connection.send(delivery.text)

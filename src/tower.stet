@@ -172,7 +172,7 @@ pub fn Tower.advance(edit self, now: MonotonicTime) -> List<News> {
   spec staying = (old @ringers)
     .filter(ringer => not (is_due and ringer.is_about_to_lose_rope()))
     .map(ringer => ringer.without_wish(now))
-    .map(ringer => ringer.at_row(rows.size, is_called))
+    .map(ringer => ringer.without_lapsed_vote(rows.size, is_called))
   claim if is_due or has_ended { are_carried_over(staying, @ringers, has_ended) }
   claim every ringer in @ringers {
     any before in old @ringers {
@@ -229,7 +229,7 @@ pub fn Tower.advance(edit self, now: MonotonicTime) -> List<News> {
   spec stayers = (old @ringers)
     .filter(ringer => not ringer.is_about_to_lose_rope())
     .map(ringer => ringer.without_wish(now))
-    .map(ringer => ringer.at_row(rows.size, is_called))
+    .map(ringer => ringer.without_lapsed_vote(rows.size, is_called))
   prove stayers == staying
   prove are_carried_over(stayers, @ringers, row_ended_it)
   proof the_same_votes_count(stayers, @ringers, now)

@@ -8,7 +8,7 @@ import ./tower { News, Poll, Refusal, Tower }
 
 pub const how_to_ring: Text = """
   For each row, type earlier, hold or later (or e, h or l). Type finish to head home.
-  A row is rung once every ringer has asked, or {tower.max_wait} after the first of them did.
+  A row is rung once every ringer has asked, or {tower.time_to_ask} after the first of them did.
   Type wait if you need more time.
   """
 

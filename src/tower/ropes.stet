@@ -5,10 +5,10 @@ part of tower
 const max_rows_missed = 3
 
 // A newcomer may take over the rope of a ringer who has been silent for this long.
-const max_silence = 2m
+const silence_before_takeover = 2m
 
 fn Ringer.can_be_replaced(self, now: MonotonicTime) -> Bool {
-  @silent_since() is some(since) and now >= since + max_silence
+  @silent_since() is some(since) and now >= since + silence_before_takeover
 }
 
 // Returns the lowest bell whose rope is free, or else one that may be taken over.

@@ -58,7 +58,7 @@ spec fn Ringer.loses_vote_at(self, row_number: Int, is_called: Bool) -> Bool {
   not is_called and @vote is some(vote) and row_number - vote.row_number >= 10
 }
 
-spec fn Ringer.at_row(self, row_number: Int, is_called: Bool) -> Ringer {
+spec fn Ringer.without_lapsed_vote(self, row_number: Int, is_called: Bool) -> Ringer {
   if @loses_vote_at(row_number, is_called) { Ringer { ..self, vote: none } } else { self }
 }
 

@@ -139,7 +139,7 @@ fn Tower.lapse_votes(edit self) -> List<News> {
   // **Rule 13.** Just the votes that have had their ten rows lapse, and everyone is told of those.
   spec is_called = old @performance.is_finish_called
   spec latest = old @performance.rows.size - 1
-  claim @ringers == (old @ringers).map(ringer => ringer.at_row(latest, is_called))
+  claim @ringers == (old @ringers).map(ringer => ringer.without_lapsed_vote(latest, is_called))
   claim every item in result { item is :vote_lapsed(_) }
   claim every name: Name {
     result.has(:vote_lapsed(name)) == any ringer in old @ringers {

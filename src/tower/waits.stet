@@ -2,7 +2,7 @@
 part of tower
 
 // A row waits this long, from its first wish, for the other ringers.
-pub const max_wait = 8s
+pub const time_to_ask = 8s
 
 // A row also waits this long from each time that a ringer asks for more.
 pub const extra_time = 20s
@@ -46,7 +46,7 @@ pub fn Tower.ask_for_time(edit self, name: Name, now: MonotonicTime) -> List<New
 
 // Returns when the clock will ring the next row, or none if nobody has asked for one.
 fn Tower.row_deadline(self) -> MonotonicTime? {
-  usual = (try @ringers.filter_map(ringer => ringer.request?.since).min()) + max_wait
+  usual = (try @ringers.filter_map(ringer => ringer.request?.since).min()) + time_to_ask
   last_wait = @waits.map(wait => wait.since).max() else return usual
   max(usual, last_wait + extra_time)
 }
