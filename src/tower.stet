@@ -88,7 +88,7 @@ pub type News =
   | rang_named(named: NamedRow, count: Int)
   | aimed(Name, NamedRow?)
   | lost_aim(NamedRow)
-  | wants_finish(name: Name, votes: Int, needed: Int)
+  | wants_finish(Name, Count)
   | vote_lapsed(Name)
   | finish_called
   | gave_up
@@ -107,7 +107,7 @@ pub type Refusal =
   | already_waited
   | cannot_wait
   | not_started
-  | already_voted(votes: Int, needed: Int)
+  | already_voted(Count)
   | already_called
   | too_late_to_aim
   | no_aim

@@ -160,15 +160,15 @@ test "it takes more than half of the ringers to call the finish" {
   expect tower.vote("ann") fails :not_started
   _ = tower.play_rows("214365")
   expect tower.vote("cy") fails :has_no_rope
-  expect tower.vote("ann") == [:wants_finish("ann", 1, 2)]
-  expect tower.vote("ann") fails :already_voted(1, 2)
+  expect tower.vote("ann") == [:wants_finish("ann", Count { votes: 1, needed: 2 })]
+  expect tower.vote("ann") fails :already_voted(Count { votes: 1, needed: 2 })
   expect tower.vote("bob") is [:finish_called, :reached(_)]
   expect tower.vote("ann") fails :already_called
 
   // The call stands when newcomers arrive.
   for name in full_band[..2] { _ = tower.take_rope(name, tower.spare_bell(now()), now()) }
   expect tower.play_rows("123456") is [:came_home(_, _), :reached(_)]
-  expect not tower.performance.is_finish_called and tower.votes() == 0
+  expect not tower.performance.is_finish_called and tower.count_at(now()).votes == 0
 }
 
 test "a vote is carried when the ringer who was against it leaves" {
@@ -189,7 +189,7 @@ test "ringers who have long been silent still get thirty seconds to answer a vot
   var tower = tower_with(["ann", "bob"])
   _ = tower.play_rows("214365")
   voted = now() + 1h
-  expect tower.vote_to_finish("ann", voted) == [:wants_finish("ann", 1, 2)]
+  expect tower.vote_to_finish("ann", voted) == [:wants_finish("ann", Count { votes: 1, needed: 2 })]
   expect tower.deadline() == voted + 30s
   expect tower.advance(voted + 29_999ms) == []
   expect tower.advance(voted + 30s) is [:finish_called, :reached(_)]
@@ -200,14 +200,14 @@ test "a ringer who was left out counts again on asking, voting or taking a rope"
   var tower = tower_with_a_vote()
   for name in full_band[1..3] { _ = tower.ask(name, :hold, now() + 29s) }
   later = now() + 31s
-  expect tower.advance(later) == [] and tower.votes_needed(later) == 2
+  expect tower.advance(later) == [] and tower.count_at(later).needed == 2
   _ = match each(0..3) {
     0 => tower.ask("d", :hold, later)
     1 => tower.vote_to_finish("d", later)
     else => tower.drop_rope("d") + tower.take_rope("d", 4, later)
   }
 
-  expect tower.advance(later) == [] and tower.votes_needed(later) == 3
+  expect tower.advance(later) == [] and tower.count_at(later).needed == 3
 }
 
 test "the thirty seconds run from the oldest vote that still stands" {
@@ -251,7 +251,7 @@ test "ringers who follow the directions are home when they were told" (
     }
   }
 
-  for name in full_band[..tower.votes_needed(now())] { _ = tower.vote(name) }
+  for name in full_band[..tower.count_at(now()).needed] { _ = tower.vote(name) }
   promised = Outlook(tower.performance).directions?.distance else panic("it's cut off")
   for left in reverse 0..promised {
     way = Outlook(tower.performance).directions else panic("it's cut off")
@@ -312,9 +312,9 @@ test "repeating a vote doesn't renew it, but a new one has ten rows of its own" 
   var tower = tower_with_a_vote()
   for _ in 0..2 {
     _ = tower.ring_on(9)
-    expect tower.vote("a") fails :already_voted(1, 4)
+    expect tower.vote("a") fails :already_voted(Count { votes: 1, needed: 4 })
     expect tower.ring_on(1).last() == :vote_lapsed("a")
-    expect tower.vote("a") == [:wants_finish("a", 1, 4)]
+    expect tower.vote("a") == [:wants_finish("a", Count { votes: 1, needed: 4 })]
   }
 }
 

@@ -4,7 +4,7 @@ import ./diagram
 import ./music { Reach }
 import ./outlook { Outlook, Warning }
 import ./row { Bell, Move, NamedRow, Row }
-import ./tower { News, Poll, Refusal, Tower }
+import ./tower { Count, News, Poll, Refusal, Tower }
 
 pub const how_to_ring: Text = """
   For each row, type earlier, hold or later (or e, h or l). Type finish to head home.
@@ -31,7 +31,7 @@ pub fn of_news(news: News, own_bell: Bell?) -> Text {
     :aimed(name, some(aim)) => "{name} aims for {aim.name}."
     :aimed(name, none) => "{name} calls off the aim."
     :lost_aim(aim) => "{aim.name} is out of reach now."
-    :wants_finish(name, votes, needed) => "{name} wants to finish. {of_count(votes, needed)}"
+    :wants_finish(name, count) => "{name} wants to finish. {of_count(count, invites_votes: true)}"
     :vote_lapsed(name) => "{name}'s vote to finish has lapsed."
     :finish_called => "\"That's all!\" {finish_is_called}"
     :gave_up => "There's no way home, so the bells stand and the performance is lost.\n"
@@ -45,8 +45,9 @@ pub fn of_news(news: News, own_bell: Bell?) -> Text {
   }
 }
 
-fn of_count(votes: Int, needed: Int) -> Text {
-  "That's {votes} of the {needed} ringers needed: type finish to agree. {who_counts}"
+fn of_count(count: Count, invites_votes: Bool) -> Text {
+  invitation = if invites_votes { ": type finish to agree" } else { "" }
+  "That's {count.votes} of the {count.needed} ringers needed{invitation}. {who_counts}"
 }
 
 table of_move(move: Move) -> Str {
@@ -112,8 +113,8 @@ pub fn of_refusal(refusal: Refusal) -> Text {
     :already_waited => "You've had more time for this row already."
     :cannot_wait => "The row can't wait any longer."
     :not_started => "There's nothing to finish yet. Ring a row first."
-    :already_voted(votes, needed) =>
-      "You've already voted to finish. That's {votes} of the {needed} ringers needed. {who_counts}"
+    :already_voted(count) =>
+      "You've already voted to finish. {of_count(count, invites_votes: false)}"
     :already_called => "That's been called already. Keep ringing."
     :too_late_to_aim => "The finish is called. Keep ringing."
     :no_aim => "There's no aim."
@@ -131,8 +132,8 @@ pub fn of_aim(aim: NamedRow) -> Text { "Aim: {aim.name}" }
 
 pub fn of_poll(poll: Poll) -> Text {
   match poll {
-    :waiting(voters, needed) =>
-      "Votes to finish: {voters.join(", ")}. {of_count(voters.size, needed)}"
+    :waiting(voters, count) =>
+      "Votes to finish: {voters.join(", ")}. {of_count(count, invites_votes: true)}"
     :called => finish_is_called
   }
 }

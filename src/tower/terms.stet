@@ -24,9 +24,9 @@ spec fn has_majority(ringers: [Ringer], now: MonotonicTime) -> Bool {
   2 * ringers.count(ringer => ringer.vote is not none) > ringers_counted(ringers, now)
 }
 
-spec fn is_true_count(ringers: [Ringer], now: MonotonicTime, votes: Int, needed: Int) -> Bool {
-  votes == ringers.count(ringer => ringer.vote is not none)
-    and 2 * (needed - 1) <= ringers_counted(ringers, now) < 2 * needed
+spec fn Count.is_true_of(self, ringers: [Ringer], now: MonotonicTime) -> Bool {
+  @votes == ringers.count(ringer => ringer.vote is not none)
+    and 2 * (@needed - 1) <= ringers_counted(ringers, now) < 2 * @needed
 }
 
 spec fn is_in_extra_time(waits: [Wait], now: MonotonicTime) -> Bool {
@@ -128,9 +128,9 @@ pub spec fn Refusal.is_true_of(self, tower: Tower, name: Name, now: MonotonicTim
     :already_waited => has_had_more_time(tower.waits, name)
     :cannot_wait => tower.waits.size == 5
     :not_started => tower.performance.rows.size == 1
-    :already_voted(votes, needed) => not tower.performance.is_finish_called
+    :already_voted(count) => not tower.performance.is_finish_called
       and (any ringer in tower.ringers { ringer.name == name and ringer.vote is not none })
-      and is_true_count(tower.ringers, now, votes, needed)
+      and count.is_true_of(tower.ringers, now)
     :already_called | :too_late_to_aim => tower.performance.is_finish_called
     :no_aim => tower.performance.aim is none
     :already_rung(named) => tower.performance.rows.has(named.row)

@@ -11,6 +11,11 @@ const max_rows_for_a_vote = 10
 // `row_number` is that of the row that was current when the vote was cast.
 pub data Vote { since: MonotonicTime, row_number: Int }
 
+// How many votes stand, and how many it takes to call the finish.
+pub data Count { votes: Int, needed: Int }
+
+fn Count.is_carried(self) -> Bool { @votes >= @needed }
+
 pub fn Tower.vote_to_finish(edit self, name: Name, now: MonotonicTime) -> List<News> {
   // **Rule 5.** A vote is the voter's own, and the other ringers stay as they were.
   claim @ringers.size == old @ringers.size
@@ -36,24 +41,22 @@ pub fn Tower.vote_to_finish(edit self, name: Name, now: MonotonicTime) -> List<N
 
   // Unless the vote carries, everyone hears of it, and of how the count stands.
   claim if succeeds and not has_majority(@ringers, now) {
-    result is [:wants_finish(voter, votes, needed)]
-      and voter == name
-      and is_true_count(@ringers, now, votes, needed)
+    result is [:wants_finish(voter, count)] and voter == name and count.is_true_of(@ringers, now)
   }
 
   index = @ringers.find_where(ringer => ringer.name == name) else fail Refusal.has_no_rope
   if @performance.length() == 0 { fail Refusal.not_started }
   if @performance.is_finish_called { fail Refusal.already_called }
-  if @ringers[index].vote is not none { fail Refusal.already_voted(@votes(), @votes_needed(now)) }
+  if @ringers[index].vote is not none { fail Refusal.already_voted(@count_at(now)) }
 
   @ringers[index].vote = Vote { since: now, row_number: @performance.length() }
   @ringers[index].last_heard = now
-  needed = @votes_needed(now)
-  if @votes() >= needed { [] } else { [:wants_finish(name, @votes(), needed)] }
+  count = @count_at(now)
+  if count.is_carried() { [] } else { [:wants_finish(name, count)] }
 }
 
 // How far the ringers have got with calling the finish. The voters are in rope order.
-pub type Poll = waiting(voters: List<Name>, needed: Int) | called
+pub type Poll = waiting(voters: List<Name>, count: Count) | called
 
 // Returns none if there's no vote and no call.
 pub fn Tower.poll(self, now: MonotonicTime) -> Poll? {
@@ -63,24 +66,29 @@ pub fn Tower.poll(self, now: MonotonicTime) -> Poll? {
     every ringer in @ringers { ringer.vote is none }
   }
 
-  claim if result is some(:waiting(voters, needed)) {
-    voters.size > 0 and is_true_count(@ringers, now, voters.size, needed) and every name: Name {
+  claim if result is some(:waiting(voters, count)) {
+    count.is_true_of(@ringers, now) and count.votes == voters.size and voters.size > 0
+  }
+
+  claim if result is some(:waiting(voters, _)) {
+    every name: Name {
       voters.has(name) == any ringer in @ringers { ringer.name == name and ringer.vote is not none }
     }
   }
 
   if @performance.is_finish_called { return :called }
   voters = @in_rope_order().filter(ringer => ringer.vote is not none).map(ringer => ringer.name)
-  if voters.is_empty() { none } else { :waiting(voters, @votes_needed(now)) }
+  if voters.is_empty() { none } else { :waiting(voters, @count_at(now)) }
 }
 
-fn Tower.votes(self) -> Int { @ringers.count(ringer => ringer.vote is not none) }
-
-fn Tower.votes_needed(self, now: MonotonicTime) -> Int {
-  claim 2 * (result - 1) <= ringers_counted(@ringers, now) < 2 * result
+fn Tower.count_at(self, now: MonotonicTime) -> Count {
+  claim result.is_true_of(@ringers, now)
 
   left_out = @ringers.count(ringer => @left_out_from(ringer) is some(time) and now >= time)
-  (@ringers.size - left_out) / 2 + 1
+  Count {
+    votes: @ringers.count(ringer => ringer.vote is not none),
+    needed: (@ringers.size - left_out) / 2 + 1,
+  }
 }
 
 // Returns when this ringer stops being counted if they stay silent.
@@ -112,7 +120,7 @@ fn Tower.vote_deadline(self) -> MonotonicTime? {
   if @performance.is_finish_called { return none }
   times = @ringers.filter_map(ringer => @left_out_from(ringer))
   proof the_count_only_falls_at(times, self)
-  times.filter(time => @votes() >= @votes_needed(time)).min()
+  times.filter(time => @count_at(time).is_carried()).min()
 }
 
 // A vote can also be carried by the departure or the silence of a ringer who hadn't joined it.
@@ -125,7 +133,7 @@ fn Tower.count_votes(edit self, now: MonotonicTime) -> List<News> {
     == (@performance.is_finish_called != old @performance.is_finish_called)
   claim (old @outlook).safe_moves_stand_in(@outlook, @performance)
 
-  if @performance.is_finish_called or @votes() < @votes_needed(now) { return [] }
+  if @performance.is_finish_called or not @count_at(now).is_carried() { return [] }
   @performance.call_finish()
   @outlook = @outlook.after_steering(@performance)
   [:finish_called, :reached(@outlook)]
