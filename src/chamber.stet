@@ -174,12 +174,7 @@ fn Chamber.announce(edit self, edit tx: Tx, news: [News]) {
 // ## Performances on their way to the board
 
 fn Chamber.queue_for_board(edit self, edit tx: Tx, completed: Completed, band: Band) {
-  if @unsaved.size() >= max_unsaved {
-    return @tell_everyone(
-      edit tx,
-      "The board can't be written, so that performance won't be on it.",
-    )
-  }
+  if @unsaved.size() >= max_unsaved { return @tell_everyone(edit tx, wording.will_not_be_saved) }
 
   id = uuid.v4(Random.bytes(16))
   @unsaved.push_back(Entry { id: "{id}", completed, band, date: time.date(Clock.now()) })
@@ -223,7 +218,7 @@ fn Chamber.tell(edit self, edit tx: Tx, name: Name, message: Str) {
   edit outbox = @outboxes.at_to_edit(name)
   if outbox.is_last { return }
   outbox.is_last = outbox.size + message.size >= max_outbox_size
-  text: Text = if outbox.is_last { "You fell too far behind. Goodbye.\n" } else { "{message}\n" }
+  text: Text = if outbox.is_last { "{wording.too_far_behind}\n" } else { "{message}\n" }
   outbox.size += text.size
   outbox.messages.push_back(text)
   tx.wake_all(output_signal(name))

@@ -15,30 +15,6 @@ pub type Command =
 // A command that changes the tower.
 pub type Action = take_rope(Bell?) | drop_rope | ask(Move) | wait | finish | aim(NamedRow?)
 
-pub const help = """
-  Commands:
-    take [1-6]     take a rope
-    earlier, e     ask for your bell to sound one place earlier in the next row
-    later, l       ask for it to sound one place later
-    hold, h        ask for it to stay where it is
-    wait           ask for more time, if you haven't yet asked for this row
-    finish         vote to head home, which takes more than half of the ringers
-    drop           let go of your rope, and watch
-    look           see the ropes and the current row
-    music          list the named rows, and how far off each one is
-    aim NAME       have the tower steer for one of them, or type aim off
-    board [PAGE]   list the completed performances, longest first
-    board music    list those with the most named rows first, also by PAGE
-    show NUMBER    draw every bell's path through one of them
-    help           show this list
-    quit           leave the tower
-  Beside each row, you see how many fresh rows each of your moves could lead to.
-  The tower steers the other bells, and refuses a wish sooner than repeat a row.
-  The longer you stay out, the higher you'll rank, and the fewer fresh rows remain.
-  At the last chance to get home, call finish, and ask for no move until it's called.
-  To rank on board music, collect the named rows in as few rows as you can.
-  """
-
 pub fn parse(line: Str) -> Command? {
   lower = line.lower_ascii()
   match lower.words().list() {

@@ -7,7 +7,7 @@ import server/listener
 import ./board { database }
 import ./chamber { Shared }
 import ./commands { Action }
-import ./names { max_name_size, Name }
+import ./names { Name }
 import ./wording
 
 const max_line_size = 256
@@ -25,13 +25,6 @@ pub const options: listener.Options = listener.Options {
   shutdown_timeout: 4s,
 }
 
-const greeting = """
-  NEVER THE SAME ROW
-  Six bells ring in one order after another. Each order is called a row.
-  Start from 123456, go as far as you dare, and come home without repeating a row.
-  What's your name?
-  """
-
 // However the connection ends, its Player is dropped, and that frees the name and the rope.
 unique type Player { name: Name } cleanup leave(name)
 
@@ -40,10 +33,10 @@ fn leave(name: Name) {
 }
 
 pub fn handle_connection(edit connection: listener.Connection) {
-  connection.send("{greeting}\n")
+  say(edit connection, wording.greeting)
   var allowance = rate_limit.Bucket.full(pace, Clock.monotonic())
-  player = admit(edit connection, edit allowance) else return connection.send("Goodbye.\n")
-  connection.send("Welcome, {player.name}. Type take for a rope, or help for the commands.\n")
+  player = admit(edit connection, edit allowance) else return say(edit connection, wording.goodbye)
+  say(edit connection, wording.welcome(player.name))
   look(player.name)
   connection.idle_timeout = idle_timeout_once_named
   loop {
@@ -62,19 +55,21 @@ pub fn handle_connection(edit connection: listener.Connection) {
     line = bytes.utf8_lossy()
     if line.is_blank() { continue }
     match commands.parse(line) {
-      none => connection.send("That isn't a command. Type help for the list.\n")
+      none => say(edit connection, wording.not_a_command)
       some(:act(action)) => act(player.name, action)
-      some(:unclear_aim) => connection.send("Type aim and a name that music lists, or aim off.\n")
+      some(:unclear_aim) => say(edit connection, wording.unclear_aim)
       some(:look) => look(player.name)
       some(:music) => list_music(player.name)
       some(:board(listing, page)) =>
-        connection.send("{wording.of_board(database.state(), listing, page)}\n")
-      some(:show(number)) => connection.send("{wording.of_entry(database.state(), number)}\n")
-      some(:help) => connection.send("{commands.help}\n")
-      some(:quit) => return connection.send("Goodbye.\n")
+        say(edit connection, wording.of_board(database.state(), listing, page))
+      some(:show(number)) => say(edit connection, wording.of_entry(database.state(), number))
+      some(:help) => say(edit connection, wording.help)
+      some(:quit) => return say(edit connection, wording.goodbye)
     }
   }
 }
+
+fn say(edit connection: listener.Connection, message: Str) { connection.send("{message}\n") }
 
 // Slows down a player who sends lines too fast. None of their lines is dropped.
 fn keep_pace(edit connection: listener.Connection, edit allowance: rate_limit.Bucket) {
@@ -105,31 +100,24 @@ fn admit(edit connection: listener.Connection, edit allowance: rate_limit.Bucket
     connection.mark_idle()
     line = connection.read_line(max_line_size).utf8_lossy()
     keep_pace(edit connection, edit allowance)
-    problem: Text = match (commands.parse(line), Name.of(line.trim())) {
+    problem: wording.NameProblem = match (commands.parse(line), Name.of(line.trim())) {
       (some(:quit), _) => return none
-      _ if commands.is_command(line) => "Commands can wait until you're in."
-      (_, none) => "A name is 1 to {max_name_size} letters, digits, - or _."
+      _ if commands.is_command(line) => :is_command
+      (_, none) => :malformed
       (_, some(name)) => {
         if shared_state.change(Shared, (chamber, _) => chamber.enter(name)) {
           return Player { name }
         }
 
-        "Someone here has that name."
+        :in_use
       }
     }
 
-    connection.send("{problem} What's your name?\n")
+    say(edit connection, wording.of_name_problem(problem))
   }
 }
 
 pub fn send_goodbye(socket: net.Conn, reason: listener.EndReason) {
-  message = match reason {
-    :full => "The tower is full. Try again later.\n"
-    :draining => "The tower is closing. Goodbye.\n"
-    :idle => "You've been quiet for a long time. Goodbye.\n"
-    :too_long => "That line is too long. Goodbye.\n"
-    :stopped(_) | :closed | :aborted => return
-  }
-
-  _ = Net.write(socket, message)
+  message = wording.of_disconnection(reason) else return
+  _ = Net.write(socket, "{message}\n")
 }

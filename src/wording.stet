@@ -1,10 +1,85 @@
-// Puts the tower and the board into words.
+// All that players are told, apart from the diagrams. Each text is one or more lines, without the
+// last line's ending.
+import server/listener
 import ./board { Board, Entry, Listing }
 import ./diagram
 import ./music { Reach }
+import ./names { max_name_size, Name }
 import ./outlook { Outlook, Warning }
 import ./row { Bell, Move, NamedRow, Row }
 import ./tower { Count, News, Poll, Refusal, Tower }
+
+// ## Coming and going
+
+pub const greeting = """
+  NEVER THE SAME ROW
+  Six bells ring in one order after another. Each order is called a row.
+  Start from 123456, go as far as you dare, and come home without repeating a row.
+  What's your name?
+  """
+
+pub type NameProblem = is_command | malformed | in_use
+
+pub fn of_name_problem(problem: NameProblem) -> Text {
+  reason: Text = match problem {
+    :is_command => "Commands can wait until you're in."
+    :malformed => "A name is 1 to {max_name_size} letters, digits, - or _."
+    :in_use => "Someone here has that name."
+  }
+
+  "{reason} What's your name?"
+}
+
+pub fn welcome(name: Name) -> Text {
+  "Welcome, {name}. Type take for a rope, or help for the commands."
+}
+
+pub const goodbye = "Goodbye."
+
+pub const too_far_behind = "You fell too far behind. Goodbye."
+
+// Returns none if the player has gone, or may be partway through a reply.
+pub fn of_disconnection(reason: listener.EndReason) -> Text? {
+  match reason {
+    :full => "The tower is full. Try again later."
+    :draining => "The tower is closing. Goodbye."
+    :idle => "You've been quiet for a long time. Goodbye."
+    :too_long => "That line is too long. Goodbye."
+    :stopped(_) | :closed | :aborted => none
+  }
+}
+
+// ## Commands
+
+pub const help = """
+  Commands:
+    take [1-6]     take a rope
+    earlier, e     ask for your bell to sound one place earlier in the next row
+    later, l       ask for it to sound one place later
+    hold, h        ask for it to stay where it is
+    wait           ask for more time, if you haven't yet asked for this row
+    finish         vote to head home, which takes more than half of the ringers
+    drop           let go of your rope, and watch
+    look           see the ropes and the current row
+    music          list the named rows, and how far off each one is
+    aim NAME       have the tower steer for one of them, or type aim off
+    board [PAGE]   list the completed performances, longest first
+    board music    list those with the most named rows first, also by PAGE
+    show NUMBER    draw every bell's path through one of them
+    help           show this list
+    quit           leave the tower
+  Beside each row, you see how many fresh rows each of your moves could lead to.
+  The tower steers the other bells, and refuses a wish sooner than repeat a row.
+  The longer you stay out, the higher you'll rank, and the fewer fresh rows remain.
+  At the last chance to get home, call finish, and ask for no move until it's called.
+  To rank on board music, collect the named rows in as few rows as you can.
+  """
+
+pub const not_a_command = "That isn't a command. Type help for the list."
+
+pub const unclear_aim = "Type aim and a name that music lists, or aim off."
+
+// ## The tower
 
 pub const how_to_ring: Text = """
   For each row, type earlier, hold or later (or e, h or l). Type finish to head home.
@@ -189,6 +264,8 @@ pub fn of_entry(board: Board, number: Int) -> Text {
 
 pub const saving_is_delayed: Text =
   "The board can't be written just now. The tower will keep trying."
+
+pub const will_not_be_saved = "The board can't be written, so that performance won't be on it."
 
 pub fn of_saved(entry: Entry, number: Int) -> Text {
   "On the board: {summary(entry)}. Type show {number} for the diagram."

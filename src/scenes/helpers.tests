@@ -1,10 +1,10 @@
 // The steps that scenes share. A scene runs the real main on a simulated network, disk and clock.
 import server/scenarios { checkpoint, wait, write_bytes, write_bytes_until }
-import ../commands
 import ../main
 import ../plain
 import ../row { Bell, rounds, Row }
 import ../samples { row_of, rows_of, where_steering_differs }
+import ../wording
 
 pub fn with_server(scenario: fn()) {
   scenarios.run(main.main, settings: ["--listen", "127.0.0.1:8090"], scenario)
@@ -33,7 +33,7 @@ pub fn row_in(heard: Str, number: Int) -> Row? {
 // Returns the words in the first column of the help, apart from what stands for a number or a name.
 pub fn words_in_help() -> List<Text> {
   column =
-    commands.help.lines().filter(line => line.starts_with("  ")).map(line => line[..17]).join("")
+    wording.help.lines().filter(line => line.starts_with("  ")).map(line => line[..17]).join("")
   words = column.replace(",", "").words().map(word => copy word)
   words.filter(word => word.bytes.all(byte => byte is 'a'..='z'))
 }
