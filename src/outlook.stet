@@ -148,8 +148,10 @@ pub fn Outlook.after_steering(take self, performance: Performance) -> Outlook {
     steering_leaves_the_warnings(before, performance)
   }
 
-  is_next_row_home = performance.is_finish_called and @row.neighbors().has(rounds)
-  if @safe_row is not none and not is_next_row_home { return Outlook { ..self, directions: none } }
+  if @safe_row is not none and not performance.is_finish_next() {
+    return Outlook { ..self, directions: none }
+  }
+
   Outlook(performance)
 }
 
@@ -169,9 +171,9 @@ fn warnings_for(performance: Performance, ways_home: Ways) -> List<Warning> {
     }
   }
 
-  distance = ways_home.distance_from(performance.current())
-  if distance == 1 and performance.is_finish_called { return [] }
+  if performance.is_finish_next() { return [] }
 
+  distance = ways_home.distance_from(performance.current())
   fresh_count = performance.fresh_rows().size
   prove fresh_count == count_fresh_around(performance.rows, performance.current())
   if fresh_count == 0 {

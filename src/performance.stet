@@ -100,6 +100,13 @@ pub spec fn Performance.allows(self, next: Row) -> Bool {
       or every other: Row { not @is_fresh_and_near(other) })
 }
 
+// A finish that's been called is rung as soon as home is one change away.
+pub fn Performance.is_finish_next(self) -> Bool {
+  claim result == (@is_finish_called and @rows.size > 1 and is_within_reach(@current(), rounds))
+
+  @is_finish_called and @current().neighbors().has(rounds)
+}
+
 // Returns the rows that the next one has to be chosen from.
 pub fn Performance.choices(self) -> List<Row> {
   claim result.size > 0
@@ -115,10 +122,11 @@ pub fn Performance.choices(self) -> List<Row> {
     if @is_fresh_and_near(next) and not can_finish { result.has(next) }
   }
 
-  neighbors = @current().neighbors()
+  if @is_finish_next() { return [rounds] }
   fresh = @fresh_rows()
-  if neighbors.has(rounds) and (@is_finish_called or fresh.is_empty()) { return [rounds] }
-  if fresh.is_empty() { copy neighbors[..] } else { fresh }
+  if not fresh.is_empty() { return fresh }
+  neighbors = @current().neighbors()
+  if neighbors.has(rounds) { [rounds] } else { copy neighbors[..] }
 }
 
 // A performance is over once it has come home or repeated a row.
