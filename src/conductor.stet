@@ -1,7 +1,7 @@
 // The conductor picks each row. It reconciles the ringers' wishes, and steers the other bells.
 import ./performance { Performance }
 import ./row { Bell, Move, Row }
-import ./ways { has_way_home, is_step_toward, Ways }
+import ./ways { Course, has_way_home, is_step_toward }
 
 // `times_refused` is how many of this ringer's wishes have been refused since one was granted.
 pub data Wish { bell: Bell, move: Move, times_refused: Int = 0 }
@@ -112,15 +112,10 @@ fn break_tie(performance: Performance, wishes: [Wish], tied: [Row]) -> Row {
   }
 
   from = performance.current()
-  ways_home = Ways(performance, row.rounds)
-  ways_to_aim = performance.aim.map(aim => Ways(performance, aim.row))
+  course = Course(performance)
   tied.min_by(to => {
-    is_dead_end = ways_home.distance_from(to) is none and not performance.rows.has(to)
-    (
-      is_dead_end,
-      -amends(wishes, from, to),
-      steering_cost(performance, ways_to_aim else ways_home, to),
-    )
+    is_dead_end = course.home.distance_from(to) is none and not performance.rows.has(to)
+    (is_dead_end, -amends(wishes, from, to), steering_cost(performance, course, to))
   }) else panic("there's always a choice")
 }
 
@@ -133,8 +128,8 @@ fn amends(wishes: [Wish], from: Row, to: Row) -> Int {
 
 // Lower is better. The conductor takes the shortest way to the aim, or home once the finish is
 // called. Then it heads for open ground. Among equal rows, the first has the most bells moving.
-fn steering_cost(performance: Performance, ways: Ways, to: Row) -> (Bool, Int, Int) {
+fn steering_cost(performance: Performance, course: Course, to: Row) -> (Bool, Int, Int) {
   used_nearby = to.neighbors().count(next => performance.rows.has(next))
-  distance = ways.distance_from(to) else return (true, 0, used_nearby)
-  (false, if performance.goal() is not none { distance } else { 0 }, used_nearby)
+  distance = course.to_goal().distance_from(to) else return (true, 0, used_nearby)
+  (false, if performance.has_goal() { distance } else { 0 }, used_nearby)
 }

@@ -72,8 +72,8 @@ test "a repeat keeps no way home, so ringers who are boxed in still take turns" 
 test "once the finish is called, the conductor takes the shortest way home" {
   var performance = random_walk(seed: each(0..6), max_length: each(5, 60))
   performance.call_finish()
-  distance =
-    Ways(performance, row.rounds).distance_from(performance.current()) else panic("it's cut off")
+  distance = ways.Ways(performance, row.rounds).distance_from(performance.current())
+    else panic("it's cut off")
   for _ in 1..distance {
     expect performance.ring(choose_row(performance, [])) is :going_on
   }

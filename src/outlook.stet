@@ -5,7 +5,7 @@ import ./conductor { Wish }
 import ./music { is_in_reach }
 import ./performance { Performance }
 import ./row { Bell, is_within_reach, Move, NamedRow, rounds, Row }
-import ./ways { has_way, has_way_home, is_distance, is_step_toward, Ways }
+import ./ways { Course, has_way, has_way_home, is_distance, is_step_toward, Ways }
 
 // The shortest way to the aim, or else home, takes `distance` rows, of which `next` is the first.
 pub data Directions { aim: NamedRow?, distance: Int, next: Row }
@@ -119,15 +119,15 @@ pub fn Outlook.new(performance: Performance) -> Outlook {
   // A row that has just been reached has its directions, even under a warning.
   claim (result.directions is not none) == needs_directions(performance)
 
-  ways_home = Ways(performance, rounds)
-  warnings = warnings_for(performance, ways_home)
+  course = Course(performance)
+  warnings = warnings_for(performance, course.home)
   has_dead_ends = warnings.any(warning => warning is :dead_ends(_, _))
   Outlook {
     number: performance.length(),
     row: performance.current(),
     fresh_rows: performance.fresh_rows(),
     warnings,
-    directions: directions_for(performance, ways_home),
+    directions: directions_for(performance, course),
     safe_row: if has_dead_ends { safe_row_of(performance) } else { none },
   }
 }
@@ -216,14 +216,13 @@ fn count_dead_ends(fresh_rows: [Row], ways_home: Ways) -> Int {
   count
 }
 
-fn directions_for(performance: Performance, ways_home: Ways) -> Directions? {
-  proved require ways_home.goal == rounds and ways_home.rung == performance.rows
+fn directions_for(performance: Performance, course: Course) -> Directions? {
+  proved require course.is_true_of(performance)
   claim (result is not none) == needs_directions(performance)
   claim if result is some(way) { way.is_true_of(performance) }
 
-  if performance.goal() is none { return none }
-  ways_to_aim = performance.aim.map(aim => Ways(performance, aim.row))
-  distance = try (ways_to_aim else ways_home).distance_from(performance.current())
+  if not performance.has_goal() { return none }
+  distance = try course.to_goal().distance_from(performance.current())
   next = conductor.choose_row(performance, [])
   proof the_tower_steps_toward_the_aim(performance, distance, next)
   Directions { aim: performance.aim, distance, next }

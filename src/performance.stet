@@ -68,10 +68,8 @@ pub fn Performance.set_aim(edit self, aim: NamedRow?) {
   @aim = aim
 }
 
-// Returns the row that the tower steers for, or none if it only heads for open ground.
-pub fn Performance.goal(self) -> Row? {
-  if @is_finish_called { rounds } else { @aim?.row }
-}
+// Without a call or an aim, the tower only heads for open ground.
+pub fn Performance.has_goal(self) -> Bool { @is_finish_called or @aim is not none }
 
 // Returns the rows that are one change away and haven't been rung.
 pub fn Performance.fresh_rows(self) -> List<Row> {

@@ -131,3 +131,25 @@ pub fn Ways.distance_from(self, row: Row) -> Int? {
   proof it_is_a_way(@rung, row, @goal, Way { rows: way_down(@distances, row, nearest + 1) })
   nearest + 1
 }
+
+// The searches that the steering and the directions both go by.
+pub data Course { home: Ways, to_aim: Ways? }
+
+pub fn Course.new(performance: Performance) -> Course {
+  claim result.is_true_of(performance)
+
+  Course {
+    home: Ways(performance, rounds),
+    to_aim: performance.aim.map(aim => Ways(performance, aim.row)),
+  }
+}
+
+// The goal is the aim if there is one, and otherwise home.
+pub fn Course.to_goal(self) -> read Ways { @to_aim else @home }
+
+pub spec fn Course.is_true_of(self, performance: Performance) -> Bool {
+  @home.goal == rounds
+    and @home.rung == performance.rows
+    and @to_goal().goal == (performance.aim?.row else rounds)
+    and @to_goal().rung == performance.rows
+}
