@@ -89,7 +89,8 @@ fn count_granted(wishes: [Wish], from: Row, to: Row) -> Int {
   wishes.count(wish => wish.is_granted(from, to))
 }
 
-// A way home comes before taking turns.
+// A way home comes before taking turns, and then steering. Among equal rows, the first has the most
+// bells moving.
 fn break_tie(performance: Performance, wishes: [Wish], tied: [Row]) -> Row {
   proved require tied.size > 0
   claim tied.has(result)
@@ -126,10 +127,22 @@ fn amends(wishes: [Wish], from: Row, to: Row) -> Int {
   wishes.sum(wish => if wish.is_granted(from, to) { wish.times_refused } else { 0 })
 }
 
-// Lower is better. The conductor takes the shortest way to the aim, or home once the finish is
-// called. Then it heads for open ground. Among equal rows, the first has the most bells moving.
-fn steering_cost(performance: Performance, course: Course, to: Row) -> (Bool, Int, Int) {
-  used_nearby = to.neighbors().count(next => performance.rows.has(next))
-  distance = course.to_goal().distance_from(to) else return (true, 0, used_nearby)
-  (false, if performance.has_goal() { distance } else { 0 }, used_nearby)
+// Lower is better, and the fields are compared in this order.
+data SteeringCost {
+  // There's no way from this row to the goal. With no aim and no call that's still home, which
+  // matters when the choice is among repeats.
+  is_cut_off: Bool,
+  distance: Int,     // to the goal, if there's an aim or a call
+  used_nearby: Int,  // The fewer of the rows around it have been rung, the more open the ground.
+}
+
+SteeringCost is Ordered
+
+fn steering_cost(performance: Performance, course: Course, to: Row) -> SteeringCost {
+  distance = course.to_goal().distance_from(to)
+  SteeringCost {
+    is_cut_off: distance is none,
+    distance: if performance.has_goal() and distance is some(changes) { changes } else { 0 },
+    used_nearby: to.neighbors().count(next => performance.rows.has(next)),
+  }
 }

@@ -1,7 +1,8 @@
 import ./plain { Style }
 import ./row { NamedRow }
 import ./samples {
-  all_rows, beside_a_dead_end, boxed_in_away_from_home, performance_of, random_walk, row_of,
+  all_rows, beside_a_dead_end, boxed_in_away_from_home, performance_along, performance_of,
+  random_walk, row_of,
 }
 
 fn wish(bell: Bell, move: Move, times_refused: Int = 0) -> Wish {
@@ -118,6 +119,13 @@ test "left alone, the conductor keeps a way home and then heads for open ground"
   rung = Set.of(performance.rows)
   chosen = merit(rung, choose_row(performance, []))
   for other in plain.fresh_near(rung, performance.current()) { expect merit(rung, other) <= chosen }
+}
+
+test "left alone and boxed in, the conductor picks its repeat in the same way" {
+  rows = plain.long_walk(each(Style.all), each(0..10))
+  (rung, near) = (Set.of(rows), plain.near(rows[rows.size - 1]))
+  chosen = merit(rung, choose_row(performance_along(rows), []))
+  expect near.has(row.rounds) or near.all(other => merit(rung, other) <= chosen)
 }
 
 fn merit(rung: Set<Row>, next: Row) -> (Bool, Int) {
