@@ -2,7 +2,7 @@
 // This file has the state, and `advance`, which puts the rules in order. Each subject has a part in
 // tower/. Nothing here waits or reads the clock.
 part tower/ropes, tower/wishes, tower/waits, tower/aims, tower/votes, tower/ringing
-part tower/terms
+part tower/terms, tower/advance_terms
 
 import ./band { Band }
 import ./conductor { Wish }
@@ -131,107 +131,26 @@ pub fn Tower.deadline(self) -> MonotonicTime? {
 
 // Does whatever has become due. Call it after each action, and at the deadline.
 pub fn Tower.advance(edit self, now: MonotonicTime) -> List<News> {
-  // **Rule 5.** No wish is left waiting after eight seconds, except within twenty of a wait.
-  claim every ringer in @ringers {
-    if ringer.request is some(request) { now < request.since + 8s or is_in_extra_time(@waits, now) }
-  }
-
-  // A row is announced just when one is due. Otherwise none is added.
-  spec rows = old @performance.rows
-  spec is_due = is_time_to_ring(old @ringers, old @waits, now)
-  claim is_due == any item in result { item.row_numbered(rows.size) is not none }
-  claim if not is_due { tells_of(result, rows, @performance) }
-
-  // **Rule 11.** For twenty seconds from a wait, no row goes by without a ringer. The extra time
-  // lasts until its row is rung or the performance ends, and no longer.
-  claim every wait in old @waits {
-    if now < wait.since + 20s and any ringer in old @ringers { ringer.request is none } {
-      every item in result { item.row_numbered(rows.size) is none }
-    }
-  }
-
-  spec has_ended = any item in result { item.is_ending() }
-  claim if is_due or has_ended { @waits == [] } else { @waits == old @waits }
-
-  // **Rules 2 to 4, and 8.** The row that's announced is the right one for the wishes and the votes
-  // that the ringers had made, and it's the only row that's added.
-  spec is_called = old @performance.is_finish_called or has_majority(old @ringers, now)
-  claim every item in result {
-    if item.row_numbered(rows.size) is some(next) {
-      is_right_row(rows, is_called, old @ringers, next)
-        and tells_of(result, rows + [next], @performance)
-    }
-  }
+  claim rings_just_when_due(old self, self, result, now)
+  claim rings_the_right_row(old self, self, result, now)
+  claim honors_extra_time(old self, self, result, now)
+  claim carries_the_ringers_over(old self, self, result, now)
+  claim calls_by_majority(old self, self, result, now)
+  claim keeps_wishes_and_safe_moves_for_their_row(old self, self, result, now)
+  claim only_gives_up_when_cut_off(old self, result, now)
 
   // **Rule 6.** A performance ends once, so it's sent to the board once.
   claim result.count(item => item.is_ending()) <= 1
 
-  // **Rule 5.** Everyone keeps their rope, unless this is the third row running that they've
-  // missed. They keep their vote too, until it lapses or the performance ends.
-  // **Rule 9.** Those who had asked are only silent from now.
-  spec staying = (old @ringers)
-    .filter(ringer => not (is_due and ringer.is_about_to_lose_rope()))
-    .map(ringer => ringer.without_wish(now))
-    .map(ringer => ringer.without_lapsed_vote(rows.size, is_called))
-  claim if is_due or has_ended { are_carried_over(staying, @ringers, has_ended) }
-  claim every ringer in @ringers {
-    any before in old @ringers {
-      before.name == ringer.name
-        and ringer.rows_missed == before.rows_missed + Int(is_due and before.request is none)
-    }
-  }
-
-  // A wish stands until its row is rung, and is used just once.
-  claim if not is_due and not has_ended { @ringers == old @ringers }
-  claim if is_due {
-    every ringer in @ringers { ringer.request is none }
-  }
-
-  // **Rules 3 and 13.** The finish is called just when most of the ringers who count have a vote
-  // that hasn't lapsed, and then it stands. Nobody is told of a call that wasn't made.
-  spec is_carried_after_row = is_due and has_majority(staying, now)
-  claim @performance.is_finish_called == (not has_ended and (is_called or is_carried_after_row))
-  claim if result.has(:finish_called) { has_majority(old @ringers, now) or is_carried_after_row }
-
-  claim if @performance.is_finish_called or result.has(:gave_up) {
-    old @performance.is_finish_called or result.has(:finish_called)
-  }
-
-  // **Rule 7.** A call leaves the safe moves as they were.
-  claim if not is_due and not has_ended {
-    (old @outlook).safe_moves_stand_in(@outlook, @performance)
-  }
-
-  // A performance is never given up while it has a way home.
-  claim if result.has(:gave_up) and not is_due { is_cut_off(rows) }
-  claim every item in result {
-    if result.has(:gave_up) and item.row_numbered(rows.size) is some(next) {
-      is_cut_off(rows + [next])
-    }
-  }
-
   // Votes are counted before the row, so that it obeys a call, and again once ropes have been
   // freed and old votes have lapsed.
   before_row = @count_votes(now)
-  prove before_row.count(item => item.is_ending()) == 0
   if not @is_row_due(now) { return before_row + @give_up_if_cut_off(now) }
 
   rung = @ring_row(now)
-  spec row_ended_it = any item in rung { item.is_ending() }
-  proof the_same_ringers_stay(old @ringers, @ringers, row_ended_it, now)
+  proof the_same_ringers_stay(old @ringers, @ringers, has_ending(rung), now)
   after_row = @free_neglected_ropes() + @lapse_votes() + @count_votes(now)
-  prove after_row.count(item => item.is_ending()) == 0
-  prove every item in before_row + after_row { not item.is_ending() }
-
-  // A performance that has just ended can't be given up as well.
-  prove if row_ended_it { not @performance.is_finish_called }
-  prove if @performance.is_finish_called { rung.count(item => item.is_ending()) == 0 }
-  spec stayers = (old @ringers)
-    .filter(ringer => not ringer.is_about_to_lose_rope())
-    .map(ringer => ringer.without_wish(now))
-    .map(ringer => ringer.without_lapsed_vote(rows.size, is_called))
-  prove stayers == staying
-  prove are_carried_over(stayers, @ringers, row_ended_it)
-  proof the_same_votes_count(stayers, @ringers, now)
+  proof only_the_row_can_end_it(before_row, rung, after_row)
+  proof the_same_votes_count(ringers_staying(old self, now), @ringers, has_ending(rung), now)
   before_row + rung + after_row + @give_up_if_cut_off(now)
 }

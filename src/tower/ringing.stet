@@ -11,7 +11,7 @@ fn Tower.choose_row(self) -> Row {
 fn Tower.ring_row(edit self, now: MonotonicTime) -> List<News> {
   claim every ringer in @ringers { ringer.request is none }
   claim @waits == []
-  spec has_ended = any item in result { item.is_ending() }
+  spec has_ended = has_ending(result)
   claim are_carried_over(
     (old @ringers).map(ringer => ringer.without_wish(now)),
     @ringers,

@@ -167,10 +167,14 @@ spec fn News.is_true_of(self, rows: [Row]) -> Bool {
 
 spec fn News.is_ending(self) -> Bool { self is :came_home(_, _) | :repeated(_, _, _) | :gave_up }
 
+spec fn has_ending(news: [News]) -> Bool {
+  any item in news { item.is_ending() }
+}
+
 // The news is all true of `rows`, and the tower goes on from them, unless the news has an ending.
 spec fn tells_of(news: [News], rows: [Row], after: Performance) -> Bool {
   (every item in news { item.is_true_of(rows) })
-    and after.rows == if any item in news { item.is_ending() } { [rounds] } else { rows }
+    and after.rows == if has_ending(news) { [rounds] } else { rows }
 }
 
 // ## What the rules add up to
@@ -213,10 +217,15 @@ proof fn the_same_ringers_stay(
   }
 }
 
-proof fn the_same_votes_count(before: [Ringer], after: [Ringer], now: MonotonicTime) {
-  claim if are_carried_over(before, after, false) {
-    has_majority(before, now) == has_majority(after, now)
-  }
+proof fn the_same_votes_count(
+  before: [Ringer],
+  after: [Ringer],
+  has_ended: Bool,
+  now: MonotonicTime,
+) {
+  require are_carried_over(before, after, has_ended)
+
+  claim has_majority(after, now) == (not has_ended and has_majority(before, now))
 }
 
 proof fn each_ringer_is_one_of_three(ringers: [Ringer], now: MonotonicTime) {
@@ -244,4 +253,12 @@ proof fn the_count_only_falls_at(times: [MonotonicTime], tower: Tower) {
       ringer.is_left_out(ringers, latest) == ringer.is_left_out(ringers, now)
     }
   }
+}
+
+proof fn only_the_row_can_end_it(before_row: [News], rung: [News], after_row: [News]) {
+  require not has_ending(before_row), not has_ending(after_row)
+
+  claim has_ending(before_row + rung + after_row) == has_ending(rung)
+  claim (before_row + rung + after_row).count(item => item.is_ending())
+    == if has_ending(rung) { rung.count(item => item.is_ending()) } else { 0 }
 }
