@@ -2,7 +2,7 @@
 // This file has the state, and `advance`, which puts the rules in order. Each subject has a part in
 // tower/. Nothing here waits or reads the clock.
 part tower/ropes, tower/wishes, tower/waits, tower/aims, tower/votes, tower/ringing
-part tower/terms, tower/advance_terms
+part tower/terms, tower/advance_terms, tower/lemmas
 
 import ./band { Band }
 import ./conductor { Wish }
@@ -131,6 +131,7 @@ pub fn Tower.deadline(self) -> MonotonicTime? {
 
 // Does whatever has become due. Call it after each action, and at the deadline.
 pub fn Tower.advance(edit self, now: MonotonicTime) -> List<News> {
+  // tower/advance_terms.stet spells these out.
   claim rings_just_when_due(old self, self, result, now)
   claim rings_the_right_row(old self, self, result, now)
   claim honors_extra_time(old self, self, result, now)
